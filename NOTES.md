@@ -1,0 +1,29 @@
+# Notes
+
+## Open questions
+The spec is silent on these. Each has the answer that the program gives today.
+
+- **What happens when an order fails after an irreversible step may have happened?** That step is
+  never undone, so nor are the steps that it relied on. Every other step is undone, and the order
+  ends as `partly_unwound` for staff to sort out. To keep a step whenever shipping goes ahead, have
+  shipping rely on it.
+- **Does "in reverse order" apply to steps that ran side by side?** No. It's the reverse of the
+  order that the plan requires, so steps that don't rely on each other are undone side by side.
+- **When is an outcome unknown?** When a service took a message and didn't answer in time. The step
+  is offered again, and the order fails once it's out of tries. A refusal only speaks for its own
+  try, so a step is possibly done unless every try was refused.
+- **What if a service refuses an undo?** The undo is offered again, without end, and the steps that
+  it relied on wait. Staff can see that, but can't skip it.
+- **Can a completed order be canceled?** Yes, if it has no irreversible step.
+
+## Rules that must always hold
+1. No service is asked to do a step before the steps that it relies on are confirmed, or after the
+   order has failed or been canceled.
+2. A step is undone only after the steps that relied on it are undone.
+3. A step with an unknown outcome is treated as possibly done. An order isn't reported as unwound
+   while any of it may still be in effect.
+4. Once an irreversible step is handed out, cancellation is refused. Nobody is asked to undo one.
+5. No order is left hanging. Until it has gone as far as it can, a message is on offer or a
+   deadline is running.
+6. A crash loses nothing that the server has acknowledged or handed out.
+7. Only staff define, place and cancel orders, and a service takes and answers only its own messages.
