@@ -1,0 +1,45 @@
+// A plan says which steps an order takes, who does each, and what each relies on.
+import server/store
+import ./rejection { Rejection }
+import ./words { Name }
+
+pub const max_steps = 64
+
+// A step as staff wrote it.
+pub data Definition {
+  name: Name,
+  service: Name,
+  after: List<Name> = [],  // The steps that it relies on.
+  is_irreversible: Bool = false,
+}
+
+// `needs` has the positions of the steps in `definition.after`.
+pub data Entry { definition: Definition, needs: List<Size> }
+
+pub type Plan { pub readonly entries: List<Entry> }
+  // A step only relies on earlier ones, so steps can't wait for each other in a circle.
+  claim every at, entry in @entries {
+    every need in entry.needs { need < at }
+  }
+
+pub Plan is store.Row
+
+pub fn Plan.new(definitions: [Definition]) -> Plan {
+  if definitions.is_empty() { fail Rejection.malformed }
+  if definitions.size > max_steps { fail Rejection.too_many_steps }
+
+  var entries = List<Entry>()
+  for at, definition in definitions {
+    earlier = definitions[..at]
+    if position_of(definition.name, earlier) is not none { fail Rejection.duplicate_step }
+    needs =
+      definition.after.map(name => position_of(name, earlier) else fail Rejection.unknown_step)
+    entries.push(Entry { definition, needs })
+  }
+
+  Plan { entries }
+}
+
+fn position_of(name: Name, definitions: [Definition]) -> Size? {
+  definitions.find_where(definition => definition.name == name)
+}

@@ -1,0 +1,59 @@
+// Parses a line into a request. README.md lists the commands.
+import ./plans { Definition, Plan }
+import ./rejection { Rejection }
+import ./words { Name }
+
+pub type Request = define_plan(name: Name, plan: Plan)
+
+pub fn parse(line: [u8]) -> Request {
+  var words = Words { rest: line.utf8() else fail Rejection.malformed }
+  request: Request = match words.next() {
+    "PLAN" => :define_plan(words.name(), parse_plan(words.take_rest()))
+    else => fail Rejection.unknown_command
+  }
+
+  if not words.is_empty() { fail Rejection.malformed }
+  request
+}
+
+// Reads steps such as "book by printer; ship by warehouse after book irreversible".
+fn parse_plan(text: Str) -> Plan {
+  Plan(text.split(';').list().map(step => parse_definition(step)))
+}
+
+fn parse_definition(text: Str) -> Definition {
+  var words = Words { rest: text }
+  name = words.name()
+  if words.next() != "by" { fail Rejection.malformed }
+
+  var definition = Definition { name, service: words.name() }, seen = Set<Text>()
+  while not words.is_empty() {
+    option = words.next()
+    if not seen.add(option) { fail Rejection.malformed }
+    match option {
+      "after" => definition.after = words.next().split(',').list().map(word => parse_name(word))
+      "irreversible" => definition.is_irreversible = true
+      else => fail Rejection.malformed
+    }
+  }
+
+  definition
+}
+
+fn parse_name(word: Str) -> Name { Name.of(word) else fail Rejection.malformed }
+
+// The part of a line that hasn't been read yet.
+type Words { rest: Str }
+
+fn Words.is_empty(self) -> Bool { @rest.is_blank() }
+
+// Returns "" at the end of the line.
+fn Words.next(edit self) -> Text {
+  (word, rest) = @rest.trim_start().cut(' ')
+  @rest = rest else ""
+  word
+}
+
+fn Words.take_rest(edit self) -> Text { replace(edit @rest, "").trim() }
+
+fn Words.name(edit self) -> Name { parse_name(@next()) }
