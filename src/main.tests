@@ -1,13 +1,37 @@
 // These tests run the real main on a simulated network, disk and clock.
-import server/scenarios { set_disk_fault, write_bytes }
+import server/scenarios { checkpoint, kill, set_disk_fault, start, write_bytes }
 
 with scenarios
 
 const deluxe = "PLAN deluxe book by printer; code by keys; engrave by engraver after book; "
   + "ship by warehouse after engrave,code irreversible"
 
+const services: List<Text> = ["printer", "keys", "engraver", "warehouse"]
+
+fn token_of(name: Str) -> Text { "{name}-0123456789abcdef" }
+
+// Starts the server, with a connection that's signed in for "staff" and for each service.
 fn with_server(scenario: fn()) {
-  scenarios.run(main, settings: ["--listen", "127.0.0.1:8090"], scenario)
+  staff_tokens = "STAFF_TOKENS=ann:{token_of("staff")}"
+  service_tokens = "SERVICE_TOKENS=" + services.map(name => "{name}:{token_of(name)}").join(",")
+  scenarios.run(
+    main,
+    settings: ["--listen", "127.0.0.1:8090", staff_tokens, service_tokens],
+    () => {
+      sign_everyone_in()
+      scenario()
+    },
+  )
+}
+
+fn sign_everyone_in() {
+  sign_in("staff", "staff")
+  for service in services { sign_in(service, service) }
+}
+
+fn sign_in(connection: Str, name: Str) {
+  role = if name == "staff" { "STAFF" } else { "SERVICE" }
+  expect send(connection, "AUTH {role} {token_of(name)}") == "OK"
 }
 
 // Sends a request on the named connection, which stays open. Returns the reply, which is empty if
@@ -32,11 +56,42 @@ test "a line that's too long closes the connection" {
   })
 }
 
+// ## Access
+
+test "a client that doesn't begin with a token for its role is turned away" {
+  first_line = each(
+    deluxe[..],
+    "AUTH STAFF",
+    "AUTH STAFF guess",
+    "AUTH STAFF printer-0123456789abcdef",
+    "AUTH SERVICE staff-0123456789abcdef",
+  )
+  with_server(() => {
+    reply = write_bytes("stranger", "{first_line}\n{deluxe}\n", 1s)
+    expect reply.bytes() == "ERR denied\n" and reply.is_closed()
+  })
+}
+
+test "a service can't do what staff do" {
+  with_server(() => { expect send("printer", deluxe) == "ERR denied" })
+}
+
+test "the server doesn't start if a service has a staff token, or a name that no plan could use" {
+  tokens = each("printer:staff-0123456789abcdef", "print/er:printer-0123456789abcdef")
+  with_server(() => {
+    kill()
+    since = checkpoint()
+    start(["SERVICE_TOKENS={tokens}"])
+    expect since.exit_codes() == [2]
+  })
+}
+
 // ## Plans
 
 test "staff define a plan, and are told what's wrong with a bad one" {
   with_server(() => {
     expect send("staff", "PLAN deluxe ship by warehouse after book") == "ERR unknown_step"
+    expect send("staff", "PLAN deluxe ship by wearhouse") == "ERR unknown_service"
     expect send("staff", deluxe) == "OK"
   })
 }

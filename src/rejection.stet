@@ -1,7 +1,10 @@
 // Why a request was rejected. The client gets "ERR" and the case's name, and nothing has changed.
 pub type Rejection =
+  | denied           // The client hasn't signed in, or may not do that.
+  | try_later        // The client's address has sent too many wrong tokens.
   | unknown_command  // There's no such command.
   | malformed        // An argument is missing, misspelled or out of range.
   | too_many_steps   // The plan is over the limit.
   | duplicate_step   // Two of the plan's steps have the same name.
   | unknown_step     // There's no such step. In a plan, there's none earlier in the list.
+  | unknown_service  // The plan names a service that has no token, so it could never call in.

@@ -3,6 +3,7 @@ import error
 import net
 import server/listener
 import server/rules
+import ./access { Accounts, Caller }
 import ./protocol
 import ./rejection { Rejection }
 import ./state { database }
@@ -17,11 +18,18 @@ pub const options: listener.Options = listener.Options {
   memory_per_connection: 4 * max_line_size,
 }
 
-pub fn handle_connection(edit connection: listener.Connection) {
+pub fn handle_connection(edit connection: listener.Connection, accounts: Accounts) {
+  connection.mark_idle()
+  first_line = connection.read_line(max_line_size)
+  caller = accounts.sign_in(connection.socket, first_line) catch reason {
+    return connection.send("ERR {reason.name}\n")
+  }
+
+  connection.send("OK\n")
   loop {
     connection.mark_idle()
     line = connection.read_line(max_line_size)
-    reply = respond(protocol.parse(line)) catch e {
+    reply = respond(accounts, caller, protocol.parse(line)) catch e {
       match e {
         // The client may be speaking another protocol, so its later lines mustn't run as commands.
         Rejection(:unknown_command) => return connection.send("ERR unknown_command\n")
@@ -37,9 +45,14 @@ pub fn handle_connection(edit connection: listener.Connection) {
   }
 }
 
-fn respond(request: protocol.Request) -> Text {
+fn respond(accounts: Accounts, caller: Caller, request: protocol.Request) -> Text {
+  if caller is not :staff { fail Rejection.denied }
   match request {
     :define_plan(name, plan) => {
+      if not plan.entries.all(entry => accounts.has_service(entry.definition.service)) {
+        fail Rejection.unknown_service
+      }
+
       database.change(rules.no_caller(), (state, _) => state.define_plan(name, plan))
       "OK"
     }

@@ -1,0 +1,48 @@
+// Who a client is. Staff and services each have tokens, which are read at startup.
+import net
+import settings
+import server/auth_throttle
+import server/config
+import ./rejection { Rejection }
+import ./words { Name }
+
+pub type Caller = staff | service(Name)
+
+pub type Accounts { staff: config.Tokens, services: config.Tokens }
+
+pub fn Accounts.from_env() -> Accounts {
+  staff = config.tokens_from_env("STAFF_TOKENS")
+  services = config.tokens_from_env("SERVICE_TOKENS")
+  if staff.overlaps(services) {
+    fail settings.invalid("SERVICE_TOKENS", "it shares a token with STAFF_TOKENS")
+  }
+
+  if services.names().any(name => Name.of(name) is none) {
+    fail settings.invalid("SERVICE_TOKENS", "it has a name that a plan couldn't use")
+  }
+
+  Accounts { staff, services }
+}
+
+pub fn Accounts.has_service(self, name: Name) -> Bool { @services.has(name) }
+
+// `line` is the first that the client sent.
+pub fn Accounts.sign_in(self, socket: net.Conn, line: [u8]) -> Caller {
+  match line.utf8_lossy().words().list() {
+    ["AUTH", "STAFF", token] => {
+      _ = owner_of(token, socket, @staff)
+      :staff
+    }
+    ["AUTH", "SERVICE", token] =>
+      :service(Name.of(owner_of(token, socket, @services)) else panic("from_env checks the names"))
+    else => fail Rejection.denied
+  }
+}
+
+fn owner_of(token: Str, socket: net.Conn, tokens: config.Tokens) -> Text {
+  match auth_throttle.verify_token_text(socket, token, tokens) {
+    :valid(name) => name
+    :invalid => fail Rejection.denied
+    :try_later => fail Rejection.try_later
+  }
+}
