@@ -24,6 +24,15 @@ fn with_server(scenario: fn()) {
   )
 }
 
+// The same, with the deluxe plan defined, and order 7 placed on it.
+fn with_order(scenario: fn()) {
+  with_server(() => {
+    expect send("staff", deluxe) == "OK"
+    expect send("staff", "ORDER 7 deluxe For Sam") == "OK"
+    scenario()
+  })
+}
+
 fn sign_everyone_in() {
   sign_in("staff", "staff")
   for service in services { sign_in(service, service) }
@@ -73,7 +82,11 @@ test "a client that doesn't begin with a token for its role is turned away" {
 }
 
 test "a service can't do what staff do" {
-  with_server(() => { expect send("printer", deluxe) == "ERR denied" })
+  with_order(() => {
+    for request in [deluxe[..], "ORDER 8 deluxe", "STATUS 7"] {
+      expect send("printer", request) == "ERR denied"
+    }
+  })
 }
 
 test "the server doesn't start if a service has a staff token, or a name that no plan could use" {
@@ -102,5 +115,38 @@ test "a plan that can't be saved isn't acknowledged" {
     expect send("staff", deluxe) == "ERR try_later"
     set_disk_fault(:ok)
     expect send("staff", deluxe) == "OK"
+  })
+}
+
+// ## Placing orders
+
+test "an order keeps the steps that its plan had when it was placed" {
+  with_order(() => {
+    expect send("staff", "PLAN deluxe code by keys") == "OK"
+    expect send("staff", "ORDER 8 deluxe") == "OK"
+    expect send("staff", "STATUS 8") == "OK 1 running\ncode keys not_sent"
+    expect send("staff", "STATUS 7") == """
+      OK 4 running
+      book printer not_sent
+      code keys not_sent
+      engrave engraver not_sent
+      ship warehouse not_sent
+      """
+  })
+}
+
+test "an order can be sent again, but its id can't be used for another" {
+  with_order(() => {
+    expect send("staff", "PLAN basic code by keys") == "OK"
+    expect send("staff", "ORDER 7 deluxe For Sam") == "OK"
+    expect send("staff", "ORDER 7 deluxe For Kim") == "ERR order_exists"
+    expect send("staff", "ORDER 7 basic For Sam") == "ERR order_exists"
+  })
+}
+
+test "an order needs a plan" {
+  with_server(() => {
+    expect send("staff", "ORDER 8 deluxe") == "ERR unknown_plan"
+    expect send("staff", "STATUS 8") == "ERR unknown_order"
   })
 }

@@ -1,14 +1,19 @@
 // Parses a line into a request. README.md lists the commands.
 import ./plans { Definition, Plan }
 import ./rejection { Rejection }
-import ./words { Name }
+import ./words { Details, Name }
 
-pub type Request = define_plan(name: Name, plan: Plan)
+pub type Request =
+  | define_plan(name: Name, plan: Plan)
+  | place_order(id: Name, plan: Name, details: Details)
+  | status(id: Name)
 
 pub fn parse(line: [u8]) -> Request {
   var words = Words { rest: line.utf8() else fail Rejection.malformed }
   request: Request = match words.next() {
     "PLAN" => :define_plan(words.name(), parse_plan(words.take_rest()))
+    "ORDER" => :place_order(words.name(), words.name(), words.details())
+    "STATUS" => :status(words.name())
     else => fail Rejection.unknown_command
   }
 
@@ -57,3 +62,5 @@ fn Words.next(edit self) -> Text {
 fn Words.take_rest(edit self) -> Text { replace(edit @rest, "").trim() }
 
 fn Words.name(edit self) -> Name { parse_name(@next()) }
+
+fn Words.details(edit self) -> Details { Details.of(@take_rest()) else fail Rejection.malformed }

@@ -18,6 +18,20 @@ test "a name has at most 64 bytes" {
   expect parse_name("a".repeat(65)) fails :malformed
 }
 
+test "an order's details are the rest of the line" {
+  expect parse("ORDER 7 deluxe For Zoë,  with love ")
+    == :place_order("7", "deluxe", "For Zoë,  with love")
+  expect parse("ORDER 7 deluxe") == :place_order("7", "deluxe", "")
+}
+
+test "details have at most 4,096 bytes, and can't hold a line of their own" {
+  expect parse("ORDER 7 deluxe {"a".repeat(4_096)}") is :place_order(_, _, _)
+  expect parse("ORDER 7 deluxe {"a".repeat(4_097)}") fails :malformed
+  expect parse("ORDER 7 deluxe a\rUNDO 8 book 1") fails :malformed
+}
+
+test "a command takes no more words than it needs" { expect parse("STATUS 7 8") fails :malformed }
+
 test "no line makes the parser panic" (line: List<u8>) {
   _ = parse(concat([each("", "PLAN p ", "PLAN p a by s "), line])) catch _ { return }
 }

@@ -1,12 +1,11 @@
-// Handles one connection. A request that changes something gets its reply only once that's on disk.
+// Handles one connection: it signs the client in, and then replies to each line.
 import error
 import net
 import server/listener
-import server/rules
-import ./access { Accounts, Caller }
+import ./access { Accounts }
+import ./commands
 import ./protocol
 import ./rejection { Rejection }
-import ./state { database }
 
 const max_line_size = 16_384
 
@@ -29,7 +28,7 @@ pub fn handle_connection(edit connection: listener.Connection, accounts: Account
   loop {
     connection.mark_idle()
     line = connection.read_line(max_line_size)
-    reply = respond(accounts, caller, protocol.parse(line)) catch e {
+    reply = commands.run(accounts, caller, protocol.parse(line)) catch e {
       match e {
         // The client may be speaking another protocol, so its later lines mustn't run as commands.
         Rejection(:unknown_command) => return connection.send("ERR unknown_command\n")
@@ -42,20 +41,6 @@ pub fn handle_connection(edit connection: listener.Connection, accounts: Account
     }
 
     connection.send("{reply}\n")
-  }
-}
-
-fn respond(accounts: Accounts, caller: Caller, request: protocol.Request) -> Text {
-  if caller is not :staff { fail Rejection.denied }
-  match request {
-    :define_plan(name, plan) => {
-      if not plan.entries.all(entry => accounts.has_service(entry.definition.service)) {
-        fail Rejection.unknown_service
-      }
-
-      database.change(rules.no_caller(), (state, _) => state.define_plan(name, plan))
-      "OK"
-    }
   }
 }
 
