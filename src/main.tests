@@ -1,4 +1,5 @@
 // These tests run the real main on a simulated network, disk and clock.
+import tasks
 import server/scenarios { checkpoint, kill, set_disk_fault, start, write_bytes }
 
 with scenarios
@@ -49,6 +50,27 @@ fn send(connection: Str, request: Str) -> Text {
   write_bytes(connection, "{request}\n", 10s).bytes().utf8_lossy().trim_end()
 }
 
+// Has the service take its next message, which has to be this one of order 7's.
+fn receive(service: Str, message: Str) { expect send(service, "NEXT") == "{message} For Sam" }
+
+fn confirm(service: Str, message: Str) {
+  receive(service, message)
+  expect send(service, "CONFIRM {message}") == "OK"
+}
+
+fn confirm_all_but_shipping() {
+  confirm("printer", "DO 7 book 1")
+  confirm("keys", "DO 7 code 1")
+  confirm("engraver", "DO 7 engrave 1")
+}
+
+fn expect_no_messages() {
+  for service in services { expect send(service, "NEXT") == "NONE" }
+}
+
+// The first line of order 7's status.
+fn summary() -> Text { send("staff", "STATUS 7").cut('\n').0 }
+
 // ## Connections
 
 test "a line that isn't a command closes the connection, and the lines after it aren't run" {
@@ -86,6 +108,15 @@ test "a service can't do what staff do" {
     for request in [deluxe[..], "ORDER 8 deluxe", "STATUS 7"] {
       expect send("printer", request) == "ERR denied"
     }
+  })
+}
+
+test "only a step's own service takes or answers its messages" {
+  with_order(() => {
+    expect send("staff", "NEXT") == "ERR denied"
+    receive("printer", "DO 7 book 1")
+    for other in ["staff", "keys"] { expect send(other, "CONFIRM DO 7 book 1") == "ERR denied" }
+    expect send("engraver", "NEXT") == "NONE"
   })
 }
 
@@ -148,5 +179,60 @@ test "an order needs a plan" {
   with_server(() => {
     expect send("staff", "ORDER 8 deluxe") == "ERR unknown_plan"
     expect send("staff", "STATUS 8") == "ERR unknown_order"
+  })
+}
+
+// ## Doing steps
+
+test "steps run side by side, and each waits for the ones that it relies on" {
+  with_order(() => {
+    receive("printer", "DO 7 book 1")
+    receive("keys", "DO 7 code 1")
+    expect_no_messages()
+
+    expect send("printer", "CONFIRM DO 7 book 1 copy 17 of 500") == "OK"
+    confirm("engraver", "DO 7 engrave 1")
+    expect_no_messages()
+    expect send("staff", "STATUS 7") == """
+      OK 4 running
+      book printer done copy 17 of 500
+      code keys sent
+      engrave engraver done
+      ship warehouse not_sent
+      """
+
+    expect send("keys", "CONFIRM DO 7 code 1") == "OK"
+    confirm("warehouse", "DO 7 ship 1")
+    expect summary() == "OK 4 completed"
+    expect_no_messages()
+  })
+}
+
+test "a service gets the oldest order's messages first, however many it has there" {
+  with_server(() => {
+    expect send("staff", "PLAN codes game by keys; music by keys") == "OK"
+    for id in ["z", "a"] { expect send("staff", "ORDER {id} codes") == "OK" }
+    replies = List.filled_by(5, _ => send("keys", "NEXT"))
+    expect replies == ["DO z game 1", "DO z music 1", "DO a game 1", "DO a music 1", "NONE"]
+  })
+}
+
+test "an answer can be repeated, but can't come before its message" {
+  with_order(() => {
+    expect send("printer", "CONFIRM DO 7 book 1") == "ERR not_sent"
+    confirm("printer", "DO 7 book 1")
+    expect send("printer", "CONFIRM DO 7 book 1") == "OK"
+    expect send("printer", "CONFIRM DO 7 book 0") == "ERR not_sent"
+    expect send("printer", "CONFIRM DO 7 book 2") == "ERR not_sent"
+    expect send("printer", "CONFIRM DO 7 poster 1") == "ERR unknown_step"
+    expect send("printer", "CONFIRM DO 8 book 1") == "ERR unknown_order"
+  })
+}
+
+test "when two workers of a service call in at once, only one gets the message" {
+  with_order(() => {
+    sign_in("other", "printer")
+    replies = simulate(only: [], () => tasks.map(["printer", "other"], name => send(name, "NEXT")))
+    expect replies.sorted() == ["DO 7 book 1 For Sam", "NONE"]
   })
 }

@@ -1,19 +1,26 @@
 // Parses a line into a request. README.md lists the commands.
+import ./messages { Action, Answer, MessageId }
 import ./plans { Definition, Plan }
 import ./rejection { Rejection }
-import ./words { Details, Name }
+import ./words { Details, Name, Note }
 
-pub type Request =
+pub type Request = staff(StaffRequest) | service(ServiceRequest)
+
+pub type StaffRequest =
   | define_plan(name: Name, plan: Plan)
   | place_order(id: Name, plan: Name, details: Details)
   | status(id: Name)
 
+pub type ServiceRequest = next | answer(id: MessageId, answer: Answer, note: Note)
+
 pub fn parse(line: [u8]) -> Request {
   var words = Words { rest: line.utf8() else fail Rejection.malformed }
   request: Request = match words.next() {
-    "PLAN" => :define_plan(words.name(), parse_plan(words.take_rest()))
-    "ORDER" => :place_order(words.name(), words.name(), words.details())
-    "STATUS" => :status(words.name())
+    "PLAN" => :staff(:define_plan(words.name(), parse_plan(words.take_rest())))
+    "ORDER" => :staff(:place_order(words.name(), words.name(), words.details()))
+    "STATUS" => :staff(:status(words.name()))
+    "NEXT" => :service(:next)
+    "CONFIRM" => :service(:answer(words.message_id(), :confirmed, words.note()))
     else => fail Rejection.unknown_command
   }
 
@@ -64,3 +71,13 @@ fn Words.take_rest(edit self) -> Text { replace(edit @rest, "").trim() }
 fn Words.name(edit self) -> Name { parse_name(@next()) }
 
 fn Words.details(edit self) -> Details { Details.of(@take_rest()) else fail Rejection.malformed }
+
+fn Words.note(edit self) -> Note { Note.of(@take_rest()) else fail Rejection.malformed }
+
+fn Words.number(edit self) -> Int { @next().parse_digits(10) else fail Rejection.malformed }
+
+fn Words.message_id(edit self) -> MessageId {
+  word = @next()
+  action = Action.all.first_where(action => action.word == word) else fail Rejection.malformed
+  MessageId { action, order: @name(), step: @name(), attempt: @number() }
+}

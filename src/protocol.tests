@@ -20,18 +20,32 @@ test "a name has at most 64 bytes" {
 
 test "an order's details are the rest of the line" {
   expect parse("ORDER 7 deluxe For Zoë,  with love ")
-    == :place_order("7", "deluxe", "For Zoë,  with love")
-  expect parse("ORDER 7 deluxe") == :place_order("7", "deluxe", "")
+    == :staff(:place_order("7", "deluxe", "For Zoë,  with love"))
+  expect parse("ORDER 7 deluxe") == :staff(:place_order("7", "deluxe", ""))
 }
 
 test "details have at most 4,096 bytes, and can't hold a line of their own" {
-  expect parse("ORDER 7 deluxe {"a".repeat(4_096)}") is :place_order(_, _, _)
+  expect parse("ORDER 7 deluxe {"a".repeat(4_096)}") is :staff(:place_order(_, _, _))
   expect parse("ORDER 7 deluxe {"a".repeat(4_097)}") fails :malformed
   expect parse("ORDER 7 deluxe a\rUNDO 8 book 1") fails :malformed
+}
+
+test "an answer names its message in full, and has a note of at most 256 bytes" {
+  id = MessageId { action: :perform, order: "7", step: "book", attempt: 1 }
+  note = Note.of("a".repeat(256)) else panic("it fits")
+  expect parse("CONFIRM DO 7 book 1 {note}") == :service(:answer(id, :confirmed, note))
+  expect parse("CONFIRM DO 7 book 1 {note}a") fails :malformed
+  bad_id = each("7 book 1", "DO 7 book", "DO 7 book -1", "DO 7 book 99999999999999999999")
+  expect parse("CONFIRM {bad_id}") fails :malformed
 }
 
 test "a command takes no more words than it needs" { expect parse("STATUS 7 8") fails :malformed }
 
 test "no line makes the parser panic" (line: List<u8>) {
-  _ = parse(concat([each("", "PLAN p ", "PLAN p a by s "), line])) catch _ { return }
+  _ = parse(concat([
+    each("", "PLAN p ", "PLAN p a by s ", "ORDER 7 p ", "CONFIRM DO "),
+    line,
+  ])) catch _ {
+    return
+  }
 }

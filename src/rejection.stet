@@ -11,3 +11,4 @@ pub type Rejection =
   | unknown_plan     // There's no such plan.
   | unknown_order    // There's no such order.
   | order_exists     // An order with another plan or other details has that id.
+  | not_sent         // The answer is to a message that hasn't been handed out.

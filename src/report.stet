@@ -5,7 +5,16 @@ import ./steps { Step }
 // The reply to STATUS, which has a line for the order and then one for each step.
 pub fn status(order: Order) -> Text {
   lines = order.steps.map(step => step_line(step))
-  "OK {lines.size} running\n" + lines.join("\n")
+  "OK {lines.size} {order.phase().name}\n" + lines.join("\n")
 }
 
-fn step_line(step: Step) -> Text { "{step.definition.name} {step.definition.service} not_sent" }
+fn step_line(step: Step) -> Text {
+  line = "{step.definition.name} {step.definition.service} {outcome(step).name}"
+  if step.note.is_empty() { line } else { "{line} {step.note}" }
+}
+
+type Outcome = not_sent | sent | done
+
+fn outcome(step: Step) -> Outcome {
+  if step.is_confirmed() { :done } else if step.was_handed_out() { :sent } else { :not_sent }
+}

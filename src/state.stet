@@ -1,14 +1,28 @@
 // The stored data.
 import server/saved_state
 import server/store
+import ./messages { Answer, Message, MessageId }
 import ./orders { Order }
 import ./plans { Plan }
 import ./rejection { Rejection }
-import ./words { Details, Name }
+import ./words { Details, Name, Note }
+
+data OrderIndexes {
+  // The services that have a message waiting, with the order's number so that the oldest is first.
+  offers: store.Index<(Name, Int)>,
+}
+
+OrderIndexes is store.Indexes<Name, Order> {
+  fn add_keys(edit self, _id: Name, order: Order) {
+    for at, step in order.steps {
+      if order.offer(at) is not none { @offers.add((step.definition.service, order.number)) }
+    }
+  }
+}
 
 pub type State {
   plans: store.Table<Name, Plan> = store.Table(),
-  orders: store.Table<Name, Order> = store.Table(),
+  orders: store.Table<Name, Order, store.InMemory, OrderIndexes> = store.Table(),
   orders_placed: Int = 0,
 }
 
@@ -19,6 +33,8 @@ pub const database = saved_state.Database<State>.new()
 pub State is saved_state.Stored {
   fn rules(_before: State, _after: State, edit _tx: saved_state.Tx) {}
 }
+
+// ## Staff
 
 pub fn State.define_plan(edit self, name: Name, take plan: Plan) { @plans.put(name, plan) }
 
@@ -35,3 +51,25 @@ pub fn State.place_order(edit self, id: Name, plan_name: Name, details: Details)
 }
 
 pub fn State.order(self, id: Name) -> Order { @orders.get(id) else fail Rejection.unknown_order }
+
+// ## Services
+
+// Hands out the service's next message, from the oldest order that has one.
+pub fn State.take_message(edit self, service: Name) -> Message? {
+  id = try @orders.all_by(it => it.offers).under(service).limit(1).keys().first()
+  var order = @orders.get(id) else panic("the index only has orders that exist")
+  at = order.first_offer_to(service) else panic("the index says that there's an offer")
+  (action, attempt) = order.hand_out(at)
+  step = order.steps[at].definition.name
+  message = Message { id: MessageId { action, order: id, step, attempt }, details: order.details }
+  @orders.put(id, order)
+  message
+}
+
+pub fn State.record_answer(edit self, service: Name, id: MessageId, answer: Answer, note: Note) {
+  @edit_order(id.order, order => order.record_answer(service, id, answer, note))
+}
+
+fn State.edit_order(edit self, id: Name, make_edit: fn(edit Order) fails Rejection) {
+  if not @orders.update(id, make_edit) { fail Rejection.unknown_order }
+}

@@ -6,6 +6,9 @@ pub type Name = Text where is_name(it)
 // What the services need to know about an order, such as the words to engrave.
 pub type Details = Text where it.size <= 4_096 and is_one_line(it)
 
+// What a service tells staff with an answer, such as the number of the book that it set aside.
+pub type Note = Text where it.size <= 256 and is_one_line(it)
+
 fn is_name(text: Str) -> Bool {
   1 <= text.size <= 64
     and text.bytes.all(c => c is 'a'..='z' | 'A'..='Z' | '0'..='9' | '-' | '_' | '.')

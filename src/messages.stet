@@ -1,0 +1,19 @@
+// What a service is sent, and what it sends back.
+import ./words { Details, Name }
+
+pub table Action | word: Str {
+  perform        | "DO"
+}
+
+// The first four words of a message, which the service repeats in its answer. Attempts count
+// from 1.
+pub data MessageId { action: Action, order: Name, step: Name, attempt: Int }
+
+pub data Message { id: MessageId, details: Details }
+
+pub type Answer = confirmed
+
+pub fn Message.line(self) -> Text {
+  head = "{@id.action.word} {@id.order} {@id.step} {@id.attempt}"
+  if @details.is_empty() { head } else { "{head} {@details}" }
+}
