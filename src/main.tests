@@ -58,6 +58,11 @@ fn confirm(service: Str, message: Str) {
   expect send(service, "CONFIRM {message}") == "OK"
 }
 
+fn refuse(service: Str, message: Str) {
+  receive(service, message)
+  expect send(service, "REFUSE {message}") == "OK"
+}
+
 fn confirm_all_but_shipping() {
   confirm("printer", "DO 7 book 1")
   confirm("keys", "DO 7 code 1")
@@ -234,5 +239,65 @@ test "when two workers of a service call in at once, only one gets the message" 
     sign_in("other", "printer")
     replies = simulate(only: [], () => tasks.map(["printer", "other"], name => send(name, "NEXT")))
     expect replies.sorted() == ["DO 7 book 1 For Sam", "NONE"]
+  })
+}
+
+// ## Undoing steps
+
+test "after a refusal, each step is undone once the steps that relied on it are" {
+  with_order(() => {
+    confirm_all_but_shipping()
+    refuse("warehouse", "DO 7 ship 1")
+    receive("engraver", "UNDO 7 engrave 1")
+    confirm("keys", "UNDO 7 code 1")
+    expect_no_messages()
+
+    expect send("engraver", "CONFIRM UNDO 7 engrave 1") == "OK"
+    expect summary() == "OK 4 unwinding"
+    confirm("printer", "UNDO 7 book 1")
+    expect summary() == "OK 4 unwound"
+    expect_no_messages()
+  })
+}
+
+test "a step that's out when the order fails is only undone after its answer, and if it needs it" {
+  was_done = each(true, false)
+  with_order(() => {
+    receive("printer", "DO 7 book 1")
+    refuse("keys", "DO 7 code 1")
+    expect_no_messages()
+    expect summary() == "OK 4 unwinding"
+
+    expect send("printer", "{if was_done { "CONFIRM" } else { "REFUSE" }} DO 7 book 1") == "OK"
+    if was_done { confirm("printer", "UNDO 7 book 1") }
+    expect_no_messages()
+    expect summary() == "OK 4 unwound"
+  })
+}
+
+test "an undo that's refused is offered again, and holds up the steps that it relied on" {
+  with_order(() => {
+    confirm("printer", "DO 7 book 1")
+    confirm("engraver", "DO 7 engrave 1")
+    refuse("keys", "DO 7 code 1")
+    refuse("engraver", "UNDO 7 engrave 1")
+    expect send("printer", "NEXT") == "NONE"
+
+    confirm("engraver", "UNDO 7 engrave 2")
+    receive("printer", "UNDO 7 book 1")
+  })
+}
+
+test "an answer can't be taken back" {
+  with_order(() => {
+    confirm("printer", "DO 7 book 1")
+    expect send("printer", "REFUSE DO 7 book 1") == "ERR already_answered"
+    refuse("keys", "DO 7 code 1")
+    expect send("keys", "CONFIRM DO 7 code 1") == "ERR already_answered"
+
+    expect send("printer", "CONFIRM UNDO 7 book 1") == "ERR not_sent"
+    confirm("printer", "UNDO 7 book 1")
+    expect send("printer", "CONFIRM UNDO 7 book 1") == "OK"
+    expect send("printer", "REFUSE UNDO 7 book 1") == "ERR already_answered"
   })
 }

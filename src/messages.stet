@@ -3,6 +3,7 @@ import ./words { Details, Name }
 
 pub table Action | word: Str {
   perform        | "DO"
+  undo           | "UNDO"
 }
 
 // The first four words of a message, which the service repeats in its answer. Attempts count
@@ -11,7 +12,7 @@ pub data MessageId { action: Action, order: Name, step: Name, attempt: Int }
 
 pub data Message { id: MessageId, details: Details }
 
-pub type Answer = confirmed
+pub type Answer = confirmed | refused
 
 pub fn Message.line(self) -> Text {
   head = "{@id.action.word} {@id.order} {@id.step} {@id.attempt}"

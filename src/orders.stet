@@ -6,12 +6,16 @@ import ./rejection { Rejection }
 import ./steps { Step }
 import ./words { Details, Name, Note }
 
+// Why an order stopped going forward.
+pub type Stop = refused(step: Name)
+
 // An order has its own copy of the steps, so redefining a plan doesn't affect it.
 pub type Order {
   pub readonly number: Int,  // Counts the orders as they're placed.
   pub readonly plan: Name,
   pub readonly details: Details,
   pub readonly steps: List<Step>,
+  pub readonly stop: Stop? = none,
 }
 
 pub Order is store.Row
@@ -25,12 +29,22 @@ pub fn Order.new(number: Int, plan_name: Name, plan: Plan, details: Details) -> 
 
 // Returns the message that's waiting for the step at this position, if there is one.
 pub fn Order.offer(self, at: Size) -> Action? {
-  if @is_ready_to_perform(at) { :perform } else { none }
+  if @steps[at].is_out { return none }
+  if @stop is none and @is_ready_to_perform(at) { return :perform }
+  if @stop is not none and @is_ready_to_undo(at) { return :undo }
+  none
 }
 
 fn Order.is_ready_to_perform(self, at: Size) -> Bool {
   step = @steps[at]
-  not step.was_handed_out() and step.needs.all(need => @steps[need].is_confirmed())
+  not step.is_confirmed() and step.needs.all(need => @steps[need].is_confirmed())
+}
+
+fn Order.is_ready_to_undo(self, at: Size) -> Bool {
+  step = @steps[at]
+  step.may_be_in_effect()
+    and not step.definition.is_irreversible
+    and not @steps.any(later => later.needs.has(at) and later.may_be_in_effect())
 }
 
 pub fn Order.first_offer_to(self, service: Name) -> Size? {
@@ -44,8 +58,18 @@ pub fn Order.first_offer_to(self, service: Name) -> Size? {
 // Records that a step's message has been handed out, and returns its action and its attempt.
 pub fn Order.hand_out(edit self, at: Size) -> (Action, Int) {
   action = @offer(at) else panic("only a message that's on offer is handed out")
-  @steps[at].attempts.push(none)
-  (action, @steps[at].attempts.size)
+  edit step = @steps[at]
+  step.is_out = true
+  match action {
+    :perform => {
+      step.attempts.push(none)
+      (action, step.attempts.size)
+    }
+    :undo => {
+      step.undo_attempts += 1
+      (action, step.undo_attempts)
+    }
+  }
 }
 
 // ## Answers
@@ -53,19 +77,48 @@ pub fn Order.hand_out(edit self, at: Size) -> (Action, Int) {
 // Sending the same answer again does nothing, so it's safe to retry after a lost reply.
 pub fn Order.record_answer(edit self, service: Name, id: MessageId, answer: Answer, note: Note) {
   at = @steps.find_where(step => step.definition.name == id.step) else fail Rejection.unknown_step
-  edit step = @steps[at]
-  if step.definition.service != service { fail Rejection.denied }
-  if not 1 <= id.attempt <= step.attempts.size { fail Rejection.not_sent }
-  if step.attempts[id.attempt - 1] == answer { return }
+  if @steps[at].definition.service != service { fail Rejection.denied }
+  match id.action {
+    :perform => @answer_perform(at, id.attempt, answer, note)
+    :undo => @answer_undo(at, id.attempt, answer, note)
+  }
+}
 
-  step.attempts[id.attempt - 1] = answer
+fn Order.answer_perform(edit self, at: Size, attempt: Int, answer: Answer, note: Note) {
+  edit step = @steps[at]
+  if not 1 <= attempt <= step.attempts.size { fail Rejection.not_sent }
+  if step.attempts[attempt - 1] is some(earlier) {
+    if earlier != answer { fail Rejection.already_answered }
+    return
+  }
+
+  step.attempts[attempt - 1] = answer
   step.note = note
+  step.is_out = false
+  if not step.is_confirmed() and @stop is none { @stop = :refused(step.definition.name) }
+}
+
+fn Order.answer_undo(edit self, at: Size, attempt: Int, answer: Answer, note: Note) {
+  edit step = @steps[at]
+  if not 1 <= attempt <= step.undo_attempts { fail Rejection.not_sent }
+  if step.is_undone() {
+    if answer is :refused { fail Rejection.already_answered }
+    return
+  }
+
+  step.undo_answer = answer
+  step.note = note
+  step.is_out = false
 }
 
 // ## Progress
 
-pub type Phase = running | completed
+pub type Phase = running | completed | unwinding | unwound
 
 pub fn Order.phase(self) -> Phase {
-  if @steps.all(step => step.is_confirmed()) { :completed } else { :running }
+  if @stop is none {
+    if @steps.all(step => step.is_confirmed()) { :completed } else { :running }
+  } else {
+    if @steps.any(step => step.may_be_in_effect()) { :unwinding } else { :unwound }
+  }
 }

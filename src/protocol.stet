@@ -21,6 +21,7 @@ pub fn parse(line: [u8]) -> Request {
     "STATUS" => :staff(:status(words.name()))
     "NEXT" => :service(:next)
     "CONFIRM" => :service(:answer(words.message_id(), :confirmed, words.note()))
+    "REFUSE" => :service(:answer(words.message_id(), :refused, words.note()))
     else => fail Rejection.unknown_command
   }
 

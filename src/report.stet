@@ -13,8 +13,10 @@ fn step_line(step: Step) -> Text {
   if step.note.is_empty() { line } else { "{line} {step.note}" }
 }
 
-type Outcome = not_sent | sent | done
+type Outcome = not_sent | sent | done | refused
 
 fn outcome(step: Step) -> Outcome {
-  if step.is_confirmed() { :done } else if step.was_handed_out() { :sent } else { :not_sent }
+  if not step.was_handed_out() { return :not_sent }
+  if step.is_confirmed() { return :done }
+  if step.may_have_happened() { :sent } else { :refused }
 }

@@ -7,9 +7,21 @@ pub data Step {
   definition: Definition,
   needs: List<Size>,             // The positions of the steps that it relies on.
   attempts: List<Answer?> = [],  // The answer to each DO that was handed out, if there is one.
+  undo_attempts: Size = 0,       // How many UNDOs were handed out.
+  undo_answer: Answer? = none,   // The latest answer to any of them.
+  is_out: Bool = false,          // Whether the latest message is waiting for its answer.
   note: Note = "",               // The latest that its service sent.
 }
 
 pub fn Step.was_handed_out(self) -> Bool { not @attempts.is_empty() }
 
 pub fn Step.is_confirmed(self) -> Bool { @attempts.any(answer => answer is some(:confirmed)) }
+
+// An attempt that has no answer may have been carried out.
+pub fn Step.may_have_happened(self) -> Bool {
+  @attempts.any(answer => answer is not some(:refused))
+}
+
+pub fn Step.is_undone(self) -> Bool { @undo_answer is some(:confirmed) }
+
+pub fn Step.may_be_in_effect(self) -> Bool { @may_have_happened() and not @is_undone() }
