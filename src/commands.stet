@@ -30,6 +30,10 @@ fn run_for_staff(accounts: Accounts, request: StaffRequest) -> Text {
       database.change(rules.no_caller(), (state, _) => state.place_order(id, plan, details))
       "OK"
     }
+    :cancel(id) => {
+      database.change(rules.no_caller(), (state, _) => state.cancel(id))
+      "OK"
+    }
     :status(id) => report.status(database.state().order(id))
   }
 }

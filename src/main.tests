@@ -110,7 +110,7 @@ test "a client that doesn't begin with a token for its role is turned away" {
 
 test "a service can't do what staff do" {
   with_order(() => {
-    for request in [deluxe[..], "ORDER 8 deluxe", "STATUS 7"] {
+    for request in [deluxe[..], "ORDER 8 deluxe", "CANCEL 7", "STATUS 7"] {
       expect send("printer", request) == "ERR denied"
     }
   })
@@ -299,5 +299,63 @@ test "an answer can't be taken back" {
     confirm("printer", "UNDO 7 book 1")
     expect send("printer", "CONFIRM UNDO 7 book 1") == "OK"
     expect send("printer", "REFUSE UNDO 7 book 1") == "ERR already_answered"
+  })
+}
+
+// ## Canceling
+
+test "an order that's canceled before it begins has nothing to undo, and a retry doesn't revive it" {
+  with_order(() => {
+    expect send("staff", "CANCEL 8") == "ERR unknown_order"
+    for _ in 0..2 { expect send("staff", "CANCEL 7") == "OK" }
+    expect send("staff", "ORDER 7 deluxe For Sam") == "OK"
+    expect summary() == "OK 4 unwound"
+    expect_no_messages()
+  })
+}
+
+test "an order can be canceled while its irreversible step is only on offer" {
+  with_order(() => {
+    confirm_all_but_shipping()
+    expect send("staff", "CANCEL 7") == "OK"
+    expect send("warehouse", "NEXT") == "NONE"
+    receive("engraver", "UNDO 7 engrave 1")
+  })
+}
+
+test "once an irreversible step is handed out, cancellation is refused, whatever the answer" {
+  answer = each("CONFIRM", "REFUSE")
+  with_order(() => {
+    confirm_all_but_shipping()
+    receive("warehouse", "DO 7 ship 1")
+    expect send("staff", "CANCEL 7") == "ERR irreversible"
+    expect_no_messages()
+
+    expect send("warehouse", "{answer} DO 7 ship 1") == "OK"
+    expect send("staff", "CANCEL 7") == "ERR irreversible"
+  })
+}
+
+test "a completed order can be canceled if all of it can be undone" {
+  with_server(() => {
+    for request in ["PLAN basic code by keys", "ORDER 7 basic For Sam"] {
+      expect send("staff", request) == "OK"
+    }
+
+    confirm("keys", "DO 7 code 1")
+    expect summary() == "OK 1 completed"
+    expect send("staff", "CANCEL 7") == "OK"
+    receive("keys", "UNDO 7 code 1")
+  })
+}
+
+test "when a cancellation races with shipping, exactly one of them wins" {
+  with_order(() => {
+    confirm_all_but_shipping()
+    replies = simulate(only: [], () => {
+      tasks.all(() => send("staff", "CANCEL 7"), () => send("warehouse", "NEXT"))
+    })
+
+    expect replies == ("OK", "NONE") or replies == ("ERR irreversible", "DO 7 ship 1 For Sam")
   })
 }

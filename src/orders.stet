@@ -7,7 +7,7 @@ import ./steps { Step }
 import ./words { Details, Name, Note }
 
 // Why an order stopped going forward.
-pub type Stop = refused(step: Name)
+pub type Stop = canceled | refused(step: Name)
 
 // An order has its own copy of the steps, so redefining a plan doesn't affect it.
 pub type Order {
@@ -109,6 +109,17 @@ fn Order.answer_undo(edit self, at: Size, attempt: Int, answer: Answer, note: No
   step.undo_answer = answer
   step.note = note
   step.is_out = false
+}
+
+// ## Canceling
+
+// An order that has already stopped keeps its first reason.
+pub fn Order.cancel(edit self) {
+  if @steps.any(step => step.definition.is_irreversible and step.was_handed_out()) {
+    fail Rejection.irreversible
+  }
+
+  if @stop is none { @stop = :canceled }
 }
 
 // ## Progress

@@ -9,6 +9,7 @@ pub type Request = staff(StaffRequest) | service(ServiceRequest)
 pub type StaffRequest =
   | define_plan(name: Name, plan: Plan)
   | place_order(id: Name, plan: Name, details: Details)
+  | cancel(id: Name)
   | status(id: Name)
 
 pub type ServiceRequest = next | answer(id: MessageId, answer: Answer, note: Note)
@@ -18,6 +19,7 @@ pub fn parse(line: [u8]) -> Request {
   request: Request = match words.next() {
     "PLAN" => :staff(:define_plan(words.name(), parse_plan(words.take_rest())))
     "ORDER" => :staff(:place_order(words.name(), words.name(), words.details()))
+    "CANCEL" => :staff(:cancel(words.name()))
     "STATUS" => :staff(:status(words.name()))
     "NEXT" => :service(:next)
     "CONFIRM" => :service(:answer(words.message_id(), :confirmed, words.note()))

@@ -13,3 +13,4 @@ pub type Rejection =
   | order_exists      // An order with another plan or other details has that id.
   | not_sent          // The answer is to a message that hasn't been handed out.
   | already_answered  // The answer contradicts an earlier one.
+  | irreversible      // The order can't be canceled, because an irreversible step was handed out.

@@ -50,6 +50,8 @@ pub fn State.place_order(edit self, id: Name, plan_name: Name, details: Details)
   @orders.insert(id, Order(@orders_placed, plan_name, plan, details))
 }
 
+pub fn State.cancel(edit self, id: Name) { @edit_order(id, order => order.cancel()) }
+
 pub fn State.order(self, id: Name) -> Order { @orders.get(id) else fail Rejection.unknown_order }
 
 // ## Services
