@@ -10,8 +10,8 @@ The spec is silent on these. Each has the answer that the program gives today.
 - **Does "in reverse order" apply to steps that ran side by side?** No. It's the reverse of the
   order that the plan requires, so steps that don't rely on each other are undone side by side.
 - **When is an outcome unknown?** When a service took a message and didn't answer in time. The step
-  is offered again, and the order fails once it's out of tries. A refusal only speaks for its own
-  try, so a step is possibly done unless every try was refused.
+  is offered again, and the order fails once it's out of attempts. A refusal only speaks for its
+  own attempt, so a step is possibly done unless every attempt was refused.
 - **What if a service refuses an undo?** The undo is offered again, without end, and the steps that
   it relied on wait. Staff can see that, but can't skip it.
 - **Can a completed order be canceled?** Yes, if it has no irreversible step.

@@ -42,7 +42,8 @@ fn run_for_service(service: Name, request: ServiceRequest) -> Text {
   match request {
     // The hand-out is saved before it's sent, so a crash can't hide a step that may have happened.
     :next => {
-      message = database.change(rules.no_caller(), (state, _) => state.take_message(service))
+      message =
+        database.change(rules.no_caller(), (state, tx) => state.take_message(service, tx.now))
       message?.line() else "NONE"
     }
     :answer(id, answer, note) => {

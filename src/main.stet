@@ -8,7 +8,7 @@ import tasks
 import server/listener
 import server/saved_state
 import ./access { Accounts }
-import ./state { database }
+import ./state { database, enforce_deadlines }
 import ./talk
 
 data Options is cli.Cli {
@@ -24,6 +24,7 @@ fn serve(address: net.Address, accounts: Accounts) {
     port => Console.line("listening on {address.line_with_port(port)}"),
     connection => talk.handle_connection(edit connection, accounts),
     talk.send_goodbye,
+    background: enforce_deadlines,
   )
   if not has_listened { tasks.quit(1) }
 }

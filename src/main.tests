@@ -1,6 +1,6 @@
 // These tests run the real main on a simulated network, disk and clock.
 import tasks
-import server/scenarios { checkpoint, kill, set_disk_fault, start, write_bytes }
+import server/scenarios { checkpoint, kill, set_disk_fault, start, wait, write_bytes }
 
 with scenarios
 
@@ -275,14 +275,16 @@ test "a step that's out when the order fails is only undone after its answer, an
   })
 }
 
-test "an undo that's refused is offered again, and holds up the steps that it relied on" {
+test "an undo that's refused is offered again after a pause, and holds up the steps that it relied on" {
   with_order(() => {
     confirm("printer", "DO 7 book 1")
     confirm("engraver", "DO 7 engrave 1")
     refuse("keys", "DO 7 code 1")
     refuse("engraver", "UNDO 7 engrave 1")
-    expect send("printer", "NEXT") == "NONE"
+    expect_no_messages()
 
+    wait(61s)
+    expect send("printer", "NEXT") == "NONE"
     confirm("engraver", "UNDO 7 engrave 2")
     receive("printer", "UNDO 7 book 1")
   })
@@ -299,6 +301,67 @@ test "an answer can't be taken back" {
     confirm("printer", "UNDO 7 book 1")
     expect send("printer", "CONFIRM UNDO 7 book 1") == "OK"
     expect send("printer", "REFUSE UNDO 7 book 1") == "ERR already_answered"
+  })
+}
+
+// ## Unknown outcomes
+
+test "a step that's never answered is tried three times, and then undone as possibly done" {
+  with_order(() => {
+    for attempt in 1..=3 {
+      receive("printer", "DO 7 book {attempt}")
+      wait(55s)
+      expect send("printer", "NEXT") == "NONE"
+      expect summary() == "OK 4 running"
+      wait(6s)
+    }
+
+    expect send("staff", "STATUS 7").contains("book printer unknown")
+    confirm("printer", "UNDO 7 book 1")
+    expect summary() == "OK 4 unwound"
+  })
+}
+
+test "a refusal doesn't clear an earlier attempt that got no answer" {
+  with_order(() => {
+    receive("printer", "DO 7 book 1")
+    wait(61s)
+    refuse("printer", "DO 7 book 2")
+    receive("printer", "UNDO 7 book 1")
+    expect send("printer", "REFUSE DO 7 book 1") == "ERR too_late"
+    expect summary() == "OK 4 unwinding"
+  })
+}
+
+test "a late confirmation counts, but an undo still waits for the attempt that's out" {
+  with_order(() => {
+    receive("printer", "DO 7 book 1")
+    wait(61s)
+    receive("printer", "DO 7 book 2")
+    expect send("printer", "CONFIRM DO 7 book 1") == "OK"
+    confirm("engraver", "DO 7 engrave 1")
+
+    expect send("staff", "CANCEL 7") == "OK"
+    confirm("engraver", "UNDO 7 engrave 1")
+    expect_no_messages()
+    wait(61s)
+    receive("printer", "UNDO 7 book 1")
+  })
+}
+
+test "an undo that gets no answer is offered again, past the step's limit on attempts" {
+  with_server(() => {
+    for request in ["PLAN quick code by keys timeout 5 attempts 1", "ORDER 7 quick For Sam"] {
+      expect send("staff", request) == "OK"
+    }
+
+    for message in ["DO 7 code 1", "UNDO 7 code 1", "UNDO 7 code 2", "UNDO 7 code 3"] {
+      receive("keys", message)
+      wait(6s)
+    }
+
+    expect send("keys", "CONFIRM UNDO 7 code 1") == "OK"
+    expect summary() == "OK 1 unwound"
   })
 }
 

@@ -7,7 +7,7 @@ import ./steps { Step }
 import ./words { Details, Name, Note }
 
 // Why an order stopped going forward.
-pub type Stop = canceled | refused(step: Name)
+pub type Stop = canceled | refused(step: Name) | unanswered(step: Name)
 
 // An order has its own copy of the steps, so redefining a plan doesn't affect it.
 pub type Order {
@@ -29,7 +29,7 @@ pub fn Order.new(number: Int, plan_name: Name, plan: Plan, details: Details) -> 
 
 // Returns the message that's waiting for the step at this position, if there is one.
 pub fn Order.offer(self, at: Size) -> Action? {
-  if @steps[at].is_out { return none }
+  if @steps[at].deadline is not none { return none }
   if @stop is none and @is_ready_to_perform(at) { return :perform }
   if @stop is not none and @is_ready_to_undo(at) { return :undo }
   none
@@ -56,10 +56,10 @@ pub fn Order.first_offer_to(self, service: Name) -> Size? {
 }
 
 // Records that a step's message has been handed out, and returns its action and its attempt.
-pub fn Order.hand_out(edit self, at: Size) -> (Action, Int) {
+pub fn Order.hand_out(edit self, at: Size, now: Moment) -> (Action, Int) {
   action = @offer(at) else panic("only a message that's on offer is handed out")
   edit step = @steps[at]
-  step.is_out = true
+  step.deadline = now + Duration.from_seconds(step.definition.timeout)
   match action {
     :perform => {
       step.attempts.push(none)
@@ -92,9 +92,16 @@ fn Order.answer_perform(edit self, at: Size, attempt: Int, answer: Answer, note:
     return
   }
 
+  // The undo can't be called back, so the step has to go on counting as possibly done.
+  if step.undo_attempts > 0 { fail Rejection.too_late }
+
   step.attempts[attempt - 1] = answer
   step.note = note
-  step.is_out = false
+
+  // A later attempt may still be under way, and an undo mustn't overtake it.
+  if attempt < step.attempts.size { return }
+
+  step.deadline = none
   if not step.is_confirmed() and @stop is none { @stop = :refused(step.definition.name) }
 }
 
@@ -108,7 +115,28 @@ fn Order.answer_undo(edit self, at: Size, attempt: Int, answer: Answer, note: No
 
   step.undo_answer = answer
   step.note = note
-  step.is_out = false
+
+  // After a refusal the deadline stays, so that there's a pause before the next attempt.
+  if answer is :confirmed { step.deadline = none }
+}
+
+// ## Deadlines
+
+pub fn Order.next_deadline(self) -> Moment? { @steps.filter_map(step => step.deadline).min() }
+
+// Stops waiting for the answers that are overdue, which puts their steps back on offer. If a step
+// is out of attempts, the order fails.
+pub fn Order.expire(edit self, now: Moment) {
+  for edit step in @steps {
+    deadline = step.deadline else continue
+    if now < deadline { continue }
+
+    step.deadline = none
+    is_out_of_attempts = step.attempts.size >= step.definition.max_attempts
+    if @stop is none and is_out_of_attempts and not step.is_confirmed() {
+      @stop = :unanswered(step.definition.name)
+    }
+  }
 }
 
 // ## Canceling

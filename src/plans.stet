@@ -5,12 +5,17 @@ import ./words { Name }
 
 pub const max_steps = 64
 
+pub type TimeoutSeconds = Int where 1 <= it <= 365 * 24 * 60 * 60
+pub type AttemptLimit = Int where 1 <= it <= 100
+
 // A step as staff wrote it.
 pub data Definition {
   name: Name,
   service: Name,
   after: List<Name> = [],  // The steps that it relies on.
   is_irreversible: Bool = false,
+  timeout: TimeoutSeconds = 60,    // How long its service has to answer a message.
+  max_attempts: AttemptLimit = 3,  // How many DOs may go unanswered before the order fails.
 }
 
 // `needs` has the positions of the steps in `definition.after`.

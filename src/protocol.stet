@@ -1,6 +1,6 @@
 // Parses a line into a request. README.md lists the commands.
 import ./messages { Action, Answer, MessageId }
-import ./plans { Definition, Plan }
+import ./plans { AttemptLimit, Definition, Plan, TimeoutSeconds }
 import ./rejection { Rejection }
 import ./words { Details, Name, Note }
 
@@ -48,6 +48,10 @@ fn parse_definition(text: Str) -> Definition {
     match option {
       "after" => definition.after = words.next().split(',').list().map(word => parse_name(word))
       "irreversible" => definition.is_irreversible = true
+      "timeout" =>
+        definition.timeout = TimeoutSeconds.of(words.number()) else fail Rejection.malformed
+      "attempts" =>
+        definition.max_attempts = AttemptLimit.of(words.number()) else fail Rejection.malformed
       else => fail Rejection.malformed
     }
   }

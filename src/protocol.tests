@@ -9,6 +9,13 @@ test "a plan that's misspelled is rejected" {
   expect parse("PLAN deluxe {steps}") fails :malformed
 }
 
+test "a step's timeout is from a second to a year, and it has 1 to 100 attempts" {
+  expect parse_definition("a by s timeout 31536000 attempts 100")
+    == Definition { name: "a", service: "s", timeout: 31_536_000, max_attempts: 100 }
+  option = each("timeout 0", "timeout 31536001", "timeout 5s", "attempts 0", "attempts 101")
+  expect parse_definition("a by s {option}") fails :malformed
+}
+
 test "an option can't be given twice" {
   expect parse("PLAN deluxe a by s; b by s; c by s after a after b") fails :malformed
 }

@@ -14,3 +14,4 @@ pub type Rejection =
   | not_sent          // The answer is to a message that hasn't been handed out.
   | already_answered  // The answer contradicts an earlier one.
   | irreversible      // The order can't be canceled, because an irreversible step was handed out.
+  | too_late          // The answer is to a DO, and the step's UNDO has already been handed out.

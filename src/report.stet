@@ -13,10 +13,11 @@ fn step_line(step: Step) -> Text {
   if step.note.is_empty() { line } else { "{line} {step.note}" }
 }
 
-type Outcome = not_sent | sent | done | refused
+type Outcome = not_sent | sent | unknown | done | refused
 
 fn outcome(step: Step) -> Outcome {
   if not step.was_handed_out() { return :not_sent }
   if step.is_confirmed() { return :done }
-  if step.may_have_happened() { :sent } else { :refused }
+  if not step.may_have_happened() { return :refused }
+  if step.deadline is not none and step.undo_attempts == 0 { :sent } else { :unknown }
 }

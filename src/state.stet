@@ -1,4 +1,5 @@
 // The stored data.
+import server/jobs
 import server/saved_state
 import server/store
 import ./messages { Answer, Message, MessageId }
@@ -10,10 +11,12 @@ import ./words { Details, Name, Note }
 data OrderIndexes {
   // The services that have a message waiting, with the order's number so that the oldest is first.
   offers: store.Index<(Name, Int)>,
+  deadlines: store.Due,
 }
 
 OrderIndexes is store.Indexes<Name, Order> {
   fn add_keys(edit self, _id: Name, order: Order) {
+    @deadlines.add(order.next_deadline())
     for at, step in order.steps {
       if order.offer(at) is not none { @offers.add((step.definition.service, order.number)) }
     }
@@ -57,11 +60,11 @@ pub fn State.order(self, id: Name) -> Order { @orders.get(id) else fail Rejectio
 // ## Services
 
 // Hands out the service's next message, from the oldest order that has one.
-pub fn State.take_message(edit self, service: Name) -> Message? {
+pub fn State.take_message(edit self, service: Name, now: Moment) -> Message? {
   id = try @orders.all_by(it => it.offers).under(service).limit(1).keys().first()
   var order = @orders.get(id) else panic("the index only has orders that exist")
   at = order.first_offer_to(service) else panic("the index says that there's an offer")
-  (action, attempt) = order.hand_out(at)
+  (action, attempt) = order.hand_out(at, now)
   step = order.steps[at].definition.name
   message = Message { id: MessageId { action, order: id, step, attempt }, details: order.details }
   @orders.put(id, order)
@@ -74,4 +77,17 @@ pub fn State.record_answer(edit self, service: Name, id: MessageId, answer: Answ
 
 fn State.edit_order(edit self, id: Name, make_edit: fn(edit Order) fails Rejection) {
   if not @orders.update(id, make_edit) { fail Rejection.unknown_order }
+}
+
+// ## Deadlines
+
+// Runs until the server stops.
+pub fn enforce_deadlines() {
+  jobs.when_due(database, state => state.orders.times(it => it.deadlines), expire_order)
+}
+
+fn expire_order(edit state: State, edit tx: saved_state.Tx, id: Name) {
+  if not state.orders.update(id, order => order.expire(tx.now)) {
+    panic("a row that's due is there")
+  }
 }

@@ -9,7 +9,7 @@ pub data Step {
   attempts: List<Answer?> = [],  // The answer to each DO that was handed out, if there is one.
   undo_attempts: Size = 0,       // How many UNDOs were handed out.
   undo_answer: Answer? = none,   // The latest answer to any of them.
-  is_out: Bool = false,          // Whether the latest message is waiting for its answer.
+  deadline: Moment? = none,      // While this is set, the step has no message on offer.
   note: Note = "",               // The latest that its service sent.
 }
 
