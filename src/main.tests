@@ -160,13 +160,13 @@ test "an order keeps the steps that its plan had when it was placed" {
   with_order(() => {
     expect send("staff", "PLAN deluxe code by keys") == "OK"
     expect send("staff", "ORDER 8 deluxe") == "OK"
-    expect send("staff", "STATUS 8") == "OK 1 running\ncode keys not_sent"
+    expect send("staff", "STATUS 8") == "OK 1 running\ncode keys not_sent -"
     expect send("staff", "STATUS 7") == """
       OK 4 running
-      book printer not_sent
-      code keys not_sent
-      engrave engraver not_sent
-      ship warehouse not_sent
+      book printer not_sent -
+      code keys not_sent -
+      engrave engraver not_sent -
+      ship warehouse not_sent -
       """
   })
 }
@@ -200,10 +200,10 @@ test "steps run side by side, and each waits for the ones that it relies on" {
     expect_no_messages()
     expect send("staff", "STATUS 7") == """
       OK 4 running
-      book printer done copy 17 of 500
-      code keys sent
-      engrave engraver done
-      ship warehouse not_sent
+      book printer done - copy 17 of 500
+      code keys sent -
+      engrave engraver done -
+      ship warehouse not_sent -
       """
 
     expect send("keys", "CONFIRM DO 7 code 1") == "OK"
@@ -253,9 +253,9 @@ test "after a refusal, each step is undone once the steps that relied on it are"
     expect_no_messages()
 
     expect send("engraver", "CONFIRM UNDO 7 engrave 1") == "OK"
-    expect summary() == "OK 4 unwinding"
+    expect summary() == "OK 4 unwinding refused:ship undone=2 left=1 kept=0"
     confirm("printer", "UNDO 7 book 1")
-    expect summary() == "OK 4 unwound"
+    expect summary() == "OK 4 unwound refused:ship undone=3 left=0 kept=0"
     expect_no_messages()
   })
 }
@@ -266,12 +266,13 @@ test "a step that's out when the order fails is only undone after its answer, an
     receive("printer", "DO 7 book 1")
     refuse("keys", "DO 7 code 1")
     expect_no_messages()
-    expect summary() == "OK 4 unwinding"
+    expect summary() == "OK 4 unwinding refused:code undone=0 left=1 kept=0"
 
     expect send("printer", "{if was_done { "CONFIRM" } else { "REFUSE" }} DO 7 book 1") == "OK"
     if was_done { confirm("printer", "UNDO 7 book 1") }
     expect_no_messages()
-    expect summary() == "OK 4 unwound"
+    expect summary()
+      == "OK 4 unwound refused:code undone={if was_done { 1 } else { 0 }} left=0 kept=0"
   })
 }
 
@@ -318,7 +319,7 @@ test "a step that's never answered is tried three times, and then undone as poss
 
     expect send("staff", "STATUS 7").contains("book printer unknown")
     confirm("printer", "UNDO 7 book 1")
-    expect summary() == "OK 4 unwound"
+    expect summary() == "OK 4 unwound unanswered:book undone=1 left=0 kept=0"
   })
 }
 
@@ -329,7 +330,7 @@ test "a refusal doesn't clear an earlier attempt that got no answer" {
     refuse("printer", "DO 7 book 2")
     receive("printer", "UNDO 7 book 1")
     expect send("printer", "REFUSE DO 7 book 1") == "ERR too_late"
-    expect summary() == "OK 4 unwinding"
+    expect summary() == "OK 4 unwinding refused:book undone=0 left=1 kept=0"
   })
 }
 
@@ -361,7 +362,7 @@ test "an undo that gets no answer is offered again, past the step's limit on att
     }
 
     expect send("keys", "CONFIRM UNDO 7 code 1") == "OK"
-    expect summary() == "OK 1 unwound"
+    expect summary() == "OK 1 unwound unanswered:code undone=1 left=0 kept=0"
   })
 }
 
@@ -372,7 +373,7 @@ test "an order that's canceled before it begins has nothing to undo, and a retry
     expect send("staff", "CANCEL 8") == "ERR unknown_order"
     for _ in 0..2 { expect send("staff", "CANCEL 7") == "OK" }
     expect send("staff", "ORDER 7 deluxe For Sam") == "OK"
-    expect summary() == "OK 4 unwound"
+    expect summary() == "OK 4 unwound canceled undone=0 left=0 kept=0"
     expect_no_messages()
   })
 }
@@ -420,5 +421,61 @@ test "when a cancellation races with shipping, exactly one of them wins" {
     })
 
     expect replies == ("OK", "NONE") or replies == ("ERR irreversible", "DO 7 ship 1 For Sam")
+  })
+}
+
+// ## Reports
+
+test "the report shows how far each step has unwound, and what holds it up" {
+  with_order(() => {
+    confirm_all_but_shipping()
+    receive("warehouse", "DO 7 ship 1")
+    expect send("warehouse", "REFUSE DO 7 ship 1 no such street") == "OK"
+    receive("keys", "UNDO 7 code 1")
+    receive("engraver", "UNDO 7 engrave 1")
+    expect send("engraver", "REFUSE UNDO 7 engrave 1 the laser is down") == "OK"
+    expect send("staff", "STATUS 7") == """
+      OK 4 unwinding refused:ship undone=0 left=3 kept=0
+      book printer done to_undo
+      code keys done undo_sent
+      engrave engraver done undo_refused the laser is down
+      ship warehouse refused - no such street
+      """
+  })
+}
+
+// Leaves order 7 as far unwound as it can be, while nobody knows whether it was shipped.
+fn lose_the_shipment() {
+  plan = "PLAN risky book by printer; code by keys; engrave by engraver after book; "
+    + "ship by warehouse after engrave irreversible attempts 1"
+  for request in [plan[..], "ORDER 7 risky For Sam"] { expect send("staff", request) == "OK" }
+  confirm_all_but_shipping()
+  receive("warehouse", "DO 7 ship 1")
+  wait(61s)
+  expect summary() == "OK 4 unwinding unanswered:ship undone=0 left=1 kept=3"
+  confirm("keys", "UNDO 7 code 1")
+}
+
+test "an irreversible step that may have happened is kept, with all that it relied on" {
+  with_server(() => {
+    lose_the_shipment()
+    expect_no_messages()
+    expect send("staff", "STATUS 7") == """
+      OK 4 partly_unwound unanswered:ship undone=1 left=0 kept=3
+      book printer done kept
+      code keys done undone
+      engrave engraver done kept
+      ship warehouse unknown kept
+      """
+  })
+}
+
+test "unwinding goes on if an irreversible step turns out not to have happened" {
+  with_server(() => {
+    lose_the_shipment()
+    expect send("warehouse", "REFUSE DO 7 ship 1") == "OK"
+    confirm("engraver", "UNDO 7 engrave 1")
+    confirm("printer", "UNDO 7 book 1")
+    expect summary() == "OK 4 unwound unanswered:ship undone=3 left=0 kept=0"
   })
 }

@@ -152,12 +152,39 @@ pub fn Order.cancel(edit self) {
 
 // ## Progress
 
-pub type Phase = running | completed | unwinding | unwound
+pub type Phase =
+  | running
+  | completed
+  | unwinding
+  | unwound
+  | partly_unwound  // All that's left is irreversible steps, and the steps that they relied on.
 
 pub fn Order.phase(self) -> Phase {
   if @stop is none {
-    if @steps.all(step => step.is_confirmed()) { :completed } else { :running }
-  } else {
-    if @steps.any(step => step.may_be_in_effect()) { :unwinding } else { :unwound }
+    return if @steps.all(step => step.is_confirmed()) { :completed } else { :running }
   }
+
+  if not @steps.any(step => step.may_be_in_effect()) { return :unwound }
+  if @is_active() { :unwinding } else { :partly_unwound }
+}
+
+// Whether a message is on offer or a deadline is running.
+fn Order.is_active(self) -> Bool {
+  for at, step in @steps {
+    if step.deadline is not none or @offer(at) is not none { return true }
+  }
+
+  false
+}
+
+// Says of each step whether it has to stay in effect, because it's irreversible or because a step
+// that has to stay relied on it.
+pub fn Order.kept_steps(self) -> List<Bool> {
+  var is_kept = @steps.map(step => step.definition.is_irreversible and step.may_be_in_effect())
+  for at, step in reverse @steps {
+    if not is_kept[at] { continue }
+    for need in step.needs { is_kept[need] = true }
+  }
+
+  is_kept
 }
