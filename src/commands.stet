@@ -35,6 +35,7 @@ fn run_for_staff(accounts: Accounts, request: StaffRequest) -> Text {
       "OK"
     }
     :status(id) => report.status(database.state().order(id))
+    :list(phase, after) => report.listing(database.state().orders_in(phase, after))
   }
 }
 

@@ -110,7 +110,7 @@ test "a client that doesn't begin with a token for its role is turned away" {
 
 test "a service can't do what staff do" {
   with_order(() => {
-    for request in [deluxe[..], "ORDER 8 deluxe", "CANCEL 7", "STATUS 7"] {
+    for request in [deluxe[..], "ORDER 8 deluxe", "CANCEL 7", "STATUS 7", "ORDERS running"] {
       expect send("printer", request) == "ERR denied"
     }
   })
@@ -477,5 +477,17 @@ test "unwinding goes on if an irreversible step turns out not to have happened" 
     confirm("engraver", "UNDO 7 engrave 1")
     confirm("printer", "UNDO 7 book 1")
     expect summary() == "OK 4 unwound unanswered:ship undone=3 left=0 kept=0"
+  })
+}
+
+test "staff can find the orders that are in a phase" {
+  with_server(() => {
+    lose_the_shipment()
+    for id in ["c", "a", "b"] { expect send("staff", "ORDER {id} risky") == "OK" }
+    expect send("staff", "ORDERS partly_unwound") == "OK 1\n7"
+    expect send("staff", "ORDERS running") == "OK 3\na\nb\nc"
+    expect send("staff", "ORDERS running a") == "OK 2\nb\nc"
+    expect send("staff", "ORDERS unwinding") == "OK 0"
+    expect send("staff", "ORDERS lost") == "ERR malformed"
   })
 }

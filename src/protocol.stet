@@ -1,5 +1,6 @@
 // Parses a line into a request. README.md lists the commands.
 import ./messages { Action, Answer, MessageId }
+import ./orders { Phase }
 import ./plans { AttemptLimit, Definition, Plan, TimeoutSeconds }
 import ./rejection { Rejection }
 import ./words { Details, Name, Note }
@@ -11,6 +12,7 @@ pub type StaffRequest =
   | place_order(id: Name, plan: Name, details: Details)
   | cancel(id: Name)
   | status(id: Name)
+  | list(phase: Phase, after: Name?)
 
 pub type ServiceRequest = next | answer(id: MessageId, answer: Answer, note: Note)
 
@@ -21,6 +23,7 @@ pub fn parse(line: [u8]) -> Request {
     "ORDER" => :staff(:place_order(words.name(), words.name(), words.details()))
     "CANCEL" => :staff(:cancel(words.name()))
     "STATUS" => :staff(:status(words.name()))
+    "ORDERS" => :staff(:list(words.phase(), if words.is_empty() { none } else { words.name() }))
     "NEXT" => :service(:next)
     "CONFIRM" => :service(:answer(words.message_id(), :confirmed, words.note()))
     "REFUSE" => :service(:answer(words.message_id(), :refused, words.note()))
@@ -82,6 +85,8 @@ fn Words.details(edit self) -> Details { Details.of(@take_rest()) else fail Reje
 fn Words.note(edit self) -> Note { Note.of(@take_rest()) else fail Rejection.malformed }
 
 fn Words.number(edit self) -> Int { @next().parse_digits(10) else fail Rejection.malformed }
+
+fn Words.phase(edit self) -> Phase { Phase.from_name(@next()) else fail Rejection.malformed }
 
 fn Words.message_id(edit self) -> MessageId {
   word = @next()

@@ -1,6 +1,7 @@
 // Tells staff how far an order has got, or how far it has unwound.
 import ./orders { Order, Stop }
 import ./steps { Step }
+import ./words { Name }
 
 // What became of a step's DO.
 type Outcome = not_sent | sent | unknown | done | refused
@@ -18,6 +19,14 @@ pub fn status(order: Order) -> Text {
   var text = "OK {order.steps.size} {order.phase().name}"
   if order.stop is some(stop) { text.add(" {reason(stop)} {totals(unwindings)}") }
   for at, step in order.steps { text.add("\n{step_line(step, unwindings[at])}") }
+
+  text
+}
+
+// The reply to ORDERS.
+pub fn listing(ids: [Name]) -> Text {
+  var text = "OK {ids.size}"
+  for id in ids { text.add("\n{id}") }
 
   text
 }

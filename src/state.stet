@@ -3,19 +3,23 @@ import server/jobs
 import server/saved_state
 import server/store
 import ./messages { Answer, Message, MessageId }
-import ./orders { Order }
+import ./orders { Order, Phase }
 import ./plans { Plan }
 import ./rejection { Rejection }
 import ./words { Details, Name, Note }
+
+const page_size = 1_000
 
 data OrderIndexes {
   // The services that have a message waiting, with the order's number so that the oldest is first.
   offers: store.Index<(Name, Int)>,
   deadlines: store.Due,
+  phases: store.Index<Text>,
 }
 
 OrderIndexes is store.Indexes<Name, Order> {
   fn add_keys(edit self, _id: Name, order: Order) {
+    @phases.add(order.phase().name)
     @deadlines.add(order.next_deadline())
     for at, step in order.steps {
       if order.offer(at) is not none { @offers.add((step.definition.service, order.number)) }
@@ -56,6 +60,12 @@ pub fn State.place_order(edit self, id: Name, plan_name: Name, details: Details)
 pub fn State.cancel(edit self, id: Name) { @edit_order(id, order => order.cancel()) }
 
 pub fn State.order(self, id: Name) -> Order { @orders.get(id) else fail Rejection.unknown_order }
+
+// Returns one page of ids, in ascending order.
+pub fn State.orders_in(self, phase: Phase, after: Name?) -> List<Name> {
+  ids = @orders.all_with_key(it => it.phases, phase.name)
+  (if after is some(id) { ids.after(id) } else { ids }).limit(page_size).keys()
+}
 
 // ## Services
 
