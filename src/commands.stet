@@ -1,17 +1,24 @@
 // Carries out requests. One that changes something returns only once that's on disk.
+import server/listener
 import server/rules
 import ./access { Accounts, Caller }
 import ./protocol { Request, ServiceRequest, StaffRequest }
 import ./rejection { Rejection }
 import ./report
-import ./state { database }
+import ./state { database, State }
+import ./waiting
 import ./words { Name }
 
 // Returns the reply.
-pub fn run(accounts: Accounts, caller: Caller, request: Request) -> Text {
+pub fn run(
+  edit connection: listener.Connection,
+  accounts: Accounts,
+  caller: Caller,
+  request: Request,
+) -> Text {
   match (caller, request) {
     (:staff, :staff(command)) => run_for_staff(accounts, command)
-    (:service(service), :service(command)) => run_for_service(service, command)
+    (:service(service), :service(command)) => run_for_service(edit connection, service, command)
     (:staff, :service(_)) | (:service(_), :staff(_)) => fail Rejection.denied
   }
 }
@@ -26,33 +33,31 @@ fn run_for_staff(accounts: Accounts, request: StaffRequest) -> Text {
       database.change(rules.no_caller(), (state, _) => state.define_plan(name, plan))
       "OK"
     }
-    :place_order(id, plan, details) => {
-      database.change(rules.no_caller(), (state, _) => state.place_order(id, plan, details))
-      "OK"
-    }
-    :cancel(id) => {
-      database.change(rules.no_caller(), (state, _) => state.cancel(id))
-      "OK"
-    }
+    :place_order(id, plan, details) =>
+      change_order(id, state => state.place_order(id, plan, details))
+    :cancel(id) => change_order(id, state => state.cancel(id))
     :status(id) => report.status(database.state().order(id))
     :list(phase, after) => report.listing(database.state().orders_in(phase, after))
   }
 }
 
-fn run_for_service(service: Name, request: ServiceRequest) -> Text {
+fn run_for_service(
+  edit connection: listener.Connection,
+  service: Name,
+  request: ServiceRequest,
+) -> Text {
   match request {
-    // The hand-out is saved before it's sent, so a crash can't hide a step that may have happened.
-    :next => {
-      message =
-        database.change(rules.no_caller(), (state, tx) => state.take_message(service, tx.now))
+    :next(wait) => {
+      message = waiting.next_message(edit connection, service, Duration.from_seconds(wait))
       message?.line() else "NONE"
     }
-    :answer(id, answer, note) => {
-      database.change(
-        rules.no_caller(),
-        (state, _) => state.record_answer(service, id, answer, note),
-      )
-      "OK"
-    }
+    :answer(id, answer, note) =>
+      change_order(id.order, state => state.record_answer(service, id, answer, note))
   }
+}
+
+fn change_order(id: Name, apply: pure fn(edit State) fails Rejection uses nothing) -> Text {
+  database.change(rules.no_caller(), (state, _) => apply(edit state))
+  waiting.wake_workers(id)
+  "OK"
 }

@@ -10,6 +10,7 @@ import server/saved_state
 import ./access { Accounts }
 import ./state { database, enforce_deadlines }
 import ./talk
+import ./waiting { Waiting }
 
 data Options is cli.Cli {
   listen: net.Address,  // where staff and services connect
@@ -36,7 +37,7 @@ fn main() {
   options = cli.read<Options>("undo-queue")
   accounts = Accounts.from_env()
   folder: Path = options.data?.path() else "data"
-  with saved_state.Store = database.open_in(folder) {
+  with saved_state.Store = database.open_in(folder), Waiting = waiting.new() {
     database.upkeep().run(() => serve(options.listen, accounts))
   }
 }

@@ -1,6 +1,8 @@
 // These tests run the real main on a simulated network, disk and clock.
 import tasks
-import server/scenarios { checkpoint, kill, set_disk_fault, start, wait, write_bytes }
+import server/scenarios {
+  checkpoint, close, kill, send_sigterm, set_disk_fault, start, wait, write_bytes,
+}
 
 with scenarios
 
@@ -239,6 +241,70 @@ test "when two workers of a service call in at once, only one gets the message" 
     sign_in("other", "printer")
     replies = simulate(only: [], () => tasks.map(["printer", "other"], name => send(name, "NEXT")))
     expect replies.sorted() == ["DO 7 book 1 For Sam", "NONE"]
+  })
+}
+
+// ## Waiting for a message
+
+// Returns what arrives on the connection in the next fifth of a second.
+fn listen(connection: Str, after_sending: Str = "") -> Text {
+  write_bytes(connection, after_sending, 200ms).bytes().utf8_lossy().trim_end()
+}
+
+fn begin_waiting(connection: Str) { expect listen(connection, "NEXT 100\n") == "" }
+
+test "a worker that waits gets a message as soon as an order, an answer or a cancellation makes one" {
+  with_order(() => {
+    receive("printer", "DO 7 book 1")
+    begin_waiting("engraver")
+    expect send("printer", "CONFIRM DO 7 book 1") == "OK"
+    expect listen("engraver") == "DO 7 engrave 1 For Sam"
+
+    expect send("engraver", "CONFIRM DO 7 engrave 1") == "OK"
+    begin_waiting("engraver")
+    expect send("staff", "CANCEL 7") == "OK"
+    expect listen("engraver") == "UNDO 7 engrave 1 For Sam"
+
+    begin_waiting("keys")
+    expect send("staff", "ORDER 8 deluxe") == "OK"
+    expect listen("keys") == "DO 8 code 1"
+  })
+}
+
+test "a worker that waits gets a message whose deadline has passed, or else NONE" {
+  with_order(() => {
+    receive("printer", "DO 7 book 1")
+    for service in ["printer", "engraver"] { begin_waiting(service) }
+    wait(62s)
+    expect listen("printer") == "DO 7 book 2 For Sam"
+    expect listen("engraver") == ""
+    wait(40s)
+    expect listen("engraver") == "NONE"
+    expect send("engraver", "NEXT 3601") == "ERR malformed"
+  })
+}
+
+test "workers are served in the order that they called in, and one that has left is passed over" {
+  with_server(() => {
+    expect send("staff", deluxe) == "OK"
+    for worker in ["gone", "first", "second"] {
+      sign_in(worker, "printer")
+      begin_waiting(worker)
+    }
+
+    close("gone")
+    expect send("staff", "ORDER 7 deluxe") == "OK"
+    expect listen("first") == "DO 7 book 1" and listen("second") == ""
+  })
+}
+
+test "a shutdown doesn't wait for a worker that's waiting" {
+  with_server(() => {
+    begin_waiting("printer")
+    since = checkpoint()
+    send_sigterm()
+    expect since.exit_codes() == [0] and checkpoint().at - since.at < 2_000
+    expect listen("printer") == "NONE"
   })
 }
 

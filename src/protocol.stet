@@ -5,6 +5,8 @@ import ./plans { AttemptLimit, Definition, Plan, TimeoutSeconds }
 import ./rejection { Rejection }
 import ./words { Details, Name, Note }
 
+pub type WaitSeconds = Int where 0 <= it <= 3_600
+
 pub type Request = staff(StaffRequest) | service(ServiceRequest)
 
 pub type StaffRequest =
@@ -14,7 +16,9 @@ pub type StaffRequest =
   | status(id: Name)
   | list(phase: Phase, after: Name?)
 
-pub type ServiceRequest = next | answer(id: MessageId, answer: Answer, note: Note)
+pub type ServiceRequest =
+  | next(wait: WaitSeconds)
+  | answer(id: MessageId, answer: Answer, note: Note)
 
 pub fn parse(line: [u8]) -> Request {
   var words = Words { rest: line.utf8() else fail Rejection.malformed }
@@ -24,7 +28,7 @@ pub fn parse(line: [u8]) -> Request {
     "CANCEL" => :staff(:cancel(words.name()))
     "STATUS" => :staff(:status(words.name()))
     "ORDERS" => :staff(:list(words.phase(), if words.is_empty() { none } else { words.name() }))
-    "NEXT" => :service(:next)
+    "NEXT" => :service(:next(if words.is_empty() { 0 } else { words.wait() }))
     "CONFIRM" => :service(:answer(words.message_id(), :confirmed, words.note()))
     "REFUSE" => :service(:answer(words.message_id(), :refused, words.note()))
     else => fail Rejection.unknown_command
@@ -85,6 +89,8 @@ fn Words.details(edit self) -> Details { Details.of(@take_rest()) else fail Reje
 fn Words.note(edit self) -> Note { Note.of(@take_rest()) else fail Rejection.malformed }
 
 fn Words.number(edit self) -> Int { @next().parse_digits(10) else fail Rejection.malformed }
+
+fn Words.wait(edit self) -> WaitSeconds { WaitSeconds.of(@number()) else fail Rejection.malformed }
 
 fn Words.phase(edit self) -> Phase { Phase.from_name(@next()) else fail Rejection.malformed }
 

@@ -13,6 +13,7 @@ const page_size = 1_000
 data OrderIndexes {
   // The services that have a message waiting, with the order's number so that the oldest is first.
   offers: store.Index<(Name, Int)>,
+  offered_to: store.Index<Name>,  // The same services, for counting.
   deadlines: store.Due,
   phases: store.Index<Text>,
 }
@@ -22,7 +23,9 @@ OrderIndexes is store.Indexes<Name, Order> {
     @phases.add(order.phase().name)
     @deadlines.add(order.next_deadline())
     for at, step in order.steps {
-      if order.offer(at) is not none { @offers.add((step.definition.service, order.number)) }
+      if order.offer(at) is none { continue }
+      @offers.add((step.definition.service, order.number))
+      @offered_to.add(step.definition.service)
     }
   }
 }
@@ -68,6 +71,11 @@ pub fn State.orders_in(self, phase: Phase, after: Name?) -> List<Name> {
 }
 
 // ## Services
+
+// How many orders have a message waiting for the service.
+pub fn State.count_orders_for(self, service: Name) -> Size {
+  @orders.count_by(it => it.offered_to, service)
+}
 
 // Hands out the service's next message, from the oldest order that has one.
 pub fn State.take_message(edit self, service: Name, now: Moment) -> Message? {

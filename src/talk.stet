@@ -28,11 +28,12 @@ pub fn handle_connection(edit connection: listener.Connection, accounts: Account
   loop {
     connection.mark_idle()
     line = connection.read_line(max_line_size)
-    reply = commands.run(accounts, caller, protocol.parse(line)) catch e {
+    reply = commands.run(edit connection, accounts, caller, protocol.parse(line)) catch e {
       match e {
         // The client may be speaking another protocol, so its later lines mustn't run as commands.
         Rejection(:unknown_command) => return connection.send("ERR unknown_command\n")
         Rejection(reason) => "ERR {reason.name}"
+        listener.EndReason(reason) => fail reason
         error.Error(failure) => {
           Log.line("can't save a change: {failure}")
           if failure.had_no_effect() { "ERR try_later" } else { "ERR maybe_saved" }
