@@ -33,8 +33,11 @@ fn run_for_staff(accounts: Accounts, request: StaffRequest) -> Text {
       database.change(rules.no_caller(), (state, _) => state.define_plan(name, plan))
       "OK"
     }
-    :place_order(id, plan, details) =>
-      change_order(id, state => state.place_order(id, plan, details))
+    :place_order(id, plan, details) => {
+      database.change(rules.no_caller(), (state, _) => state.place_order(id, plan, details))
+      waiting.wake_workers(id)
+      "OK"
+    }
     :cancel(id) => change_order(id, state => state.cancel(id))
     :status(id) => report.status(database.state().order(id))
     :list(phase, after) => report.listing(database.state().orders_in(phase, after))
@@ -56,8 +59,13 @@ fn run_for_service(
   }
 }
 
+// A server that has no room for new orders still lets the ones that it has finish or unwind.
 fn change_order(id: Name, apply: pure fn(edit State) fails Rejection uses nothing) -> Text {
-  database.change(rules.no_caller(), (state, _) => apply(edit state))
+  database.change(rules.no_caller(), (state, tx) => {
+    tx.allow_when_full()
+    apply(edit state)
+  })
+
   waiting.wake_workers(id)
   "OK"
 }

@@ -1,7 +1,7 @@
 // These tests run the real main on a simulated network, disk and clock.
 import tasks
 import server/scenarios {
-  checkpoint, close, kill, send_sigterm, set_disk_fault, start, wait, write_bytes,
+  checkpoint, close, kill, power_loss, send_sigterm, set_disk_fault, start, wait, write_bytes,
 }
 
 with scenarios
@@ -555,5 +555,98 @@ test "staff can find the orders that are in a phase" {
     expect send("staff", "ORDERS running a") == "OK 2\nb\nc"
     expect send("staff", "ORDERS unwinding") == "OK 0"
     expect send("staff", "ORDERS lost") == "ERR malformed"
+  })
+}
+
+// ## Crashes
+
+test "after a power failure, a step that was out is still possibly done, and its deadline runs" {
+  with_order(() => {
+    receive("printer", "DO 7 book 1")
+    expect send("staff", "CANCEL 7") == "OK"
+    power_loss()
+    start([])
+    close("staff")
+    for service in services { close(service) }
+    sign_everyone_in()
+    expect_no_messages()
+
+    wait(61s)
+    receive("printer", "UNDO 7 book 1")
+    expect send("staff", "ORDER 8 deluxe") == "OK"
+  })
+}
+
+test "while the disk takes no writes, nothing changes, and afterward an order goes on" {
+  with_order(() => {
+    confirm("printer", "DO 7 book 1")
+    set_disk_fault(:full)
+    expect send("staff", "ORDER 8 deluxe") == "ERR try_later"
+    expect send("staff", "CANCEL 7") == "ERR try_later"
+    expect send("engraver", "NEXT") == "ERR try_later"
+    expect send("staff", "ORDERS running") == "OK 1\n7"
+
+    set_disk_fault(:ok)
+    receive("engraver", "DO 7 engrave 1")
+  })
+}
+
+test "a message isn't sent if its hand-out can't be saved" {
+  with_order(() => {
+    set_disk_fault(:error)
+    expect send("printer", "NEXT") == "ERR maybe_saved"
+  })
+}
+
+// Opens a new connection, since a fault may have ended the usual one.
+fn send_afresh(name: Str, request: Str) -> Text {
+  sign_in("{name}-again", name)
+  reply = send("{name}-again", request)
+  close("{name}-again")
+  reply
+}
+
+// `simulate` runs this many times, with a crash, a power loss or a bad disk at each write in turn.
+test "whatever fails, an order is never both shipped and canceled" {
+  with_order(() => {
+    confirm_all_but_shipping()
+    (message, canceled) = simulate(() => {
+      tasks.all(() => send("warehouse", "NEXT"), () => send("staff", "CANCEL 7"))
+    })
+
+    was_shipped = message == "DO 7 ship 1 For Sam"
+    expect not (was_shipped and canceled == "OK")
+    if was_shipped {
+      expect send_afresh("staff", "CANCEL 7") == "ERR irreversible"
+    }
+
+    if canceled == "OK" { expect send_afresh("warehouse", "NEXT") == "NONE" }
+  })
+}
+
+test "whatever fails, a refusal that's sent again leads to the undo" {
+  with_order(() => {
+    confirm("printer", "DO 7 book 1")
+    receive("engraver", "DO 7 engrave 1")
+    reply = simulate(() => send("engraver", "REFUSE DO 7 engrave 1"))
+
+    if reply != "OK" {
+      expect send_afresh("engraver", "REFUSE DO 7 engrave 1") == "OK"
+    }
+
+    expect send_afresh("printer", "NEXT") == "UNDO 7 book 1 For Sam"
+  })
+}
+
+test "whatever fails as a deadline passes, the step is undone" {
+  with_server(() => {
+    for request in ["PLAN quick code by keys timeout 2 attempts 1", "ORDER 7 quick For Sam"] {
+      expect send("staff", request) == "OK"
+    }
+
+    receive("keys", "DO 7 code 1")
+    simulate(() => wait(3s))
+    wait(2m)
+    expect send_afresh("keys", "NEXT") == "UNDO 7 code 1 For Sam"
   })
 }

@@ -41,7 +41,24 @@ pub State is store.Tables
 pub const database = saved_state.Database<State>.new()
 
 pub State is saved_state.Stored {
-  fn rules(_before: State, _after: State, edit _tx: saved_state.Tx) {}
+  // This runs after every change, and nothing is saved if the rule is broken.
+  fn rules(before: State, after: State, edit tx: saved_state.Tx) {
+    keeps_history = after.orders.all_changes(before.orders, (_, earlier, later) => {
+      was = earlier else return true
+      later is some(now) and remembers(now, was)
+    })
+
+    tx.guard_rule("an order never forgets a hand-out, or that it has stopped", keeps_history)
+  }
+}
+
+fn remembers(now: Order, was: Order) -> Bool {
+  (was.stop is none or now.stop == was.stop)
+    and now.steps.size == was.steps.size
+    and every at, step in was.steps {
+      now.steps[at].attempts.size >= step.attempts.size
+        and now.steps[at].undo_attempts >= step.undo_attempts
+    }
 }
 
 // ## Staff
@@ -105,6 +122,7 @@ pub fn enforce_deadlines() {
 }
 
 fn expire_order(edit state: State, edit tx: saved_state.Tx, id: Name) {
+  tx.allow_when_full()
   if not state.orders.update(id, order => order.expire(tx.now)) {
     panic("a row that's due is there")
   }

@@ -54,10 +54,10 @@ pub fn next_message(
 
 // The hand-out is saved before it's sent, so a crash can't hide a step that may have happened.
 fn take_message(service: Name) -> Taken? {
-  message = database.change(
-    rules.no_caller(),
-    (state, tx) => state.take_message(service, tx.now),
-  ) catch failure {
+  message = database.change(rules.no_caller(), (state, tx) => {
+    tx.allow_when_full()
+    state.take_message(service, tx.now)
+  }) catch failure {
     return :failure(failure)
   }
 
