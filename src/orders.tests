@@ -148,15 +148,19 @@ fn World.check_phase(self) {
 test "whatever the services do, the rules hold, and the order settles once they behave" (
   first: Shape,
   more: List<Shape>,
+  head_start: Slot,
   events: List<Event>,
 ) {
   var world = World([first] + more.first_items(4))
+  for at in 0..min(head_start, world.order.steps.size) { world.finish(at) }
   for event in events { world.run(event) }
 
   // Each round finishes a step or fails the order, so this is enough to go forward and then back.
   for _ in 0..=2 * world.order.steps.size {
     world.pass(60s)
-    for at in 0..world.order.steps.size { world.finish(at) }
+    already_unread = world.unread.size
+    for at in 0..world.order.steps.size { _ = world.call_in(at) }
+    while world.unread.size > already_unread { world.work(already_unread, :confirmed, false) }
   }
 
   world.check_phase()
