@@ -17,6 +17,48 @@ pub type Order {
   pub readonly steps: List<Step>,
   pub readonly stop: Stop? = none,
 }
+  claim every at, step in @steps {
+    every need in step.needs { need < at }
+  }
+
+  // A step is handed out only after the steps that it relies on are confirmed.
+  claim every step in @steps {
+    if step.was_handed_out() {
+      every need in step.needs { @steps[need].is_confirmed() }
+    }
+  }
+
+  // Nothing is undone while the order goes forward, or if it can't be, or if it surely didn't
+  // happen.
+  claim every step in @steps {
+    if step.undo_attempts > 0 {
+      @stop is not none and not step.definition.is_irreversible and step.may_have_happened()
+    } else {
+      step.undo_answer is none
+    }
+  }
+
+  // A step is undone only after the steps that relied on it are undone.
+  claim every step in @steps {
+    if step.may_be_in_effect() {
+      every need in step.needs { @steps[need].undo_attempts == 0 }
+    }
+  }
+
+  // No order is both canceled and shipped, whichever was asked for first.
+  claim if @stop is some(:canceled) {
+    every step in @steps {
+      not (step.definition.is_irreversible and step.was_handed_out())
+    }
+  }
+
+  // An order that has stopped stays stopped, and no more DOs are handed out.
+  claim every method {
+    if old @stop is not none {
+      @stop == old @stop
+        and every at, step in old @steps { @steps[at].attempts.size == step.attempts.size }
+    }
+  }
 
 pub Order is store.Row
 
@@ -57,6 +99,14 @@ pub fn Order.first_offer_to(self, service: Name) -> Size? {
 
 // Records that a step's message has been handed out, and returns its action and its attempt.
 pub fn Order.hand_out(edit self, at: Size, now: Moment) -> (Action, Int) {
+  claim result.0 == (old self).offer(at)
+
+  // A DO counts as having no answer from the moment that it's handed out.
+  claim match result.0 {
+    :perform => @steps[at].attempts == old @steps[at].attempts + [none]
+    :undo => @steps[at].undo_attempts == old @steps[at].undo_attempts + 1
+  }
+
   action = @offer(at) else panic("only a message that's on offer is handed out")
   edit step = @steps[at]
   step.deadline = now + Duration.from_seconds(step.definition.timeout)
@@ -143,6 +193,10 @@ pub fn Order.expire(edit self, now: Moment) {
 
 // An order that has already stopped keeps its first reason.
 pub fn Order.cancel(edit self) {
+  claim fails
+    == any step in old @steps { step.definition.is_irreversible and step.attempts.size > 0 }
+  claim if succeeds { @stop is not none } else { identical(self, old self) }
+
   if @steps.any(step => step.definition.is_irreversible and step.was_handed_out()) {
     fail Rejection.irreversible
   }
@@ -160,6 +214,13 @@ pub type Phase =
   | partly_unwound  // All that's left is irreversible steps, and the steps that they relied on.
 
 pub fn Order.phase(self) -> Phase {
+  // A step with an unknown outcome is treated as possibly done.
+  claim (result is :unwound)
+    == (@stop is not none and every step in @steps {
+      step.undo_answer is some(:confirmed)
+        or every answer in step.attempts { answer is some(:refused) }
+    })
+
   if @stop is none {
     return if @steps.all(step => step.is_confirmed()) { :completed } else { :running }
   }

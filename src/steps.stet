@@ -19,6 +19,8 @@ pub fn Step.is_confirmed(self) -> Bool { @attempts.any(answer => answer is some(
 
 // An attempt that has no answer may have been carried out.
 pub fn Step.may_have_happened(self) -> Bool {
+  claim result == (@attempts.has(none) or @attempts.has(:confirmed))
+
   @attempts.any(answer => answer is not some(:refused))
 }
 
