@@ -1,4 +1,6 @@
 // One order, and the rules for changing it. Other modules can't write its fields.
+part guarantees
+
 import server/store
 import ./messages { Action, Answer, MessageId }
 import ./plans { Plan }
@@ -52,6 +54,13 @@ pub type Order {
     }
   }
 
+  // Only a service can say what became of a step. Time passing or a cancellation clears none.
+  claim every method except [record_answer, answer_perform, answer_undo] {
+    every at, step in old @steps {
+      @steps[at].undo_answer == step.undo_answer and @steps[at].attempts.starts_with(step.attempts)
+    }
+  }
+
   // An order that has stopped stays stopped, and no more DOs are handed out.
   claim every method {
     if old @stop is not none {
@@ -71,6 +80,9 @@ pub fn Order.new(number: Int, plan_name: Name, plan: Plan, details: Details) -> 
 
 // Returns the message that's waiting for the step at this position, if there is one.
 pub fn Order.offer(self, at: Size) -> Action? {
+  claim (result is not none) == is_due(self, at)
+  claim if result is some(action) { (action is :undo) == (@stop is not none) }
+
   if @steps[at].deadline is not none { return none }
   if @stop is none and @is_ready_to_perform(at) { return :perform }
   if @stop is not none and @is_ready_to_undo(at) { return :undo }
@@ -90,6 +102,14 @@ fn Order.is_ready_to_undo(self, at: Size) -> Bool {
 }
 
 pub fn Order.first_offer_to(self, service: Name) -> Size? {
+  claim if result is some(at) {
+    @steps[at].definition.service == service and @offer(at) is not none
+  }
+
+  claim if result is none {
+    every at, step in @steps { step.definition.service != service or @offer(at) is none }
+  }
+
   for at, step in @steps {
     if step.definition.service == service and @offer(at) is not none { return at }
   }
@@ -126,6 +146,13 @@ pub fn Order.hand_out(edit self, at: Size, now: Moment) -> (Action, Int) {
 
 // Sending the same answer again does nothing, so it's safe to retry after a lost reply.
 pub fn Order.record_answer(edit self, service: Name, id: MessageId, answer: Answer, note: Note) {
+  claim if fails { identical(self, old self) }
+
+  // An answer only changes the step that it names, and only if that's the service's own.
+  claim every at, step in old @steps {
+    if step.definition.service != service or step.definition.name != id.step { @steps[at] == step }
+  }
+
   at = @steps.find_where(step => step.definition.name == id.step) else fail Rejection.unknown_step
   if @steps[at].definition.service != service { fail Rejection.denied }
   match id.action {
@@ -214,6 +241,10 @@ pub type Phase =
   | partly_unwound  // All that's left is irreversible steps, and the steps that they relied on.
 
 pub fn Order.phase(self) -> Phase {
+  claim (result is :completed) == (@stop is none and every step in @steps { step.is_confirmed() })
+  claim if result is :partly_unwound { @stop is not none and is_idle(self) }
+  claim if result is :unwinding { not is_idle(self) }
+
   // A step with an unknown outcome is treated as possibly done.
   claim (result is :unwound)
     == (@stop is not none and every step in @steps {
@@ -231,6 +262,8 @@ pub fn Order.phase(self) -> Phase {
 
 // Whether a message is on offer or a deadline is running.
 fn Order.is_active(self) -> Bool {
+  claim result == not is_idle(self)
+
   for at, step in @steps {
     if step.deadline is not none or @offer(at) is not none { return true }
   }
