@@ -15,7 +15,11 @@ pub data Step {
 
 pub fn Step.was_handed_out(self) -> Bool { not @attempts.is_empty() }
 
-pub fn Step.is_confirmed(self) -> Bool { @attempts.any(answer => answer is some(:confirmed)) }
+pub fn Step.is_confirmed(self) -> Bool {
+  claim result == @attempts.has(:confirmed)
+
+  @attempts.any(answer => answer is some(:confirmed))
+}
 
 // An attempt that has no answer may have been carried out.
 pub fn Step.may_have_happened(self) -> Bool {
