@@ -27,3 +27,19 @@ The spec is silent on these. Each has the answer that the program gives today.
    deadline is running.
 6. A crash loses nothing that the server has acknowledged or handed out.
 7. Only staff define, place and cancel orders, and a service takes and answers only its own messages.
+
+## Other rules that a user would notice
+- A service gets the oldest order's messages first, and its waiting workers are served in turn.
+- A step's UNDO waits until its latest DO is answered or has timed out.
+- A late answer to a DO counts until the step's UNDO is handed out. After that it gets `too_late`.
+- A refusal doesn't fail the order if a later attempt has been handed out, or another was confirmed.
+- An order that has stopped never goes forward again, even if the missing confirmation arrives, and
+  it keeps its first reason.
+- Cancellation is refused even if the irreversible step's service has since refused it.
+- Deadlines go by the machine's clock, and keep running while the server is down.
+- An order's id is never free again. Sending the same order again gets `OK` and changes nothing.
+- A server that's short of memory refuses new plans and orders, and lets the others finish or unwind.
+- A plan can only name services that have a token.
+- Details and notes can't hold control characters or marks that change the direction of text.
+- The server closes a connection after a failed sign-in, an unknown command, a line that's too long,
+  or five minutes of silence between requests.

@@ -1,4 +1,122 @@
 # Collector Edition Undo Queue
 
 A TCP server that sends the steps of an order to different services and, after a failure or a
-cancellation, sends them undo messages in reverse order.
+cancellation, sends them undo messages in reverse order. Staff define the steps, and services call
+in for their messages and confirm or refuse them. Everything is on disk before it's acknowledged.
+
+## Running it
+`stet build` writes the program to tmp/main. Each token is `name:token`. Use long random ones.
+
+    export STAFF_TOKENS=ann:staff-0123456789abcdef
+    export SERVICE_TOKENS=printer:printer-0123456789abcdef,keys:keys-0123456789abcdef,engraver:engraver-0123456789abcdef,warehouse:warehouse-0123456789abcdef
+    tmp/main --listen 127.0.0.1:7000 --data data
+
+There's no TLS, so keep it on a private network. Orders are kept for good, in memory as well as on
+disk. 100,000 like the one below took about 40 MB.
+
+## An order that fails
+Each name is a connection of its own, and the server's replies are indented.
+
+    staff>     AUTH STAFF staff-0123456789abcdef
+                 OK
+    staff>     PLAN deluxe book by printer; code by keys; engrave by engraver after book; ship by warehouse after engrave,code irreversible
+                 OK
+    staff>     ORDER 1001 deluxe For Sam
+                 OK
+    printer>   AUTH SERVICE printer-0123456789abcdef
+                 OK
+    printer>   NEXT 30
+                 DO 1001 book 1 For Sam
+    printer>   CONFIRM DO 1001 book 1 copy 17 of 500
+                 OK
+    keys>      AUTH SERVICE keys-0123456789abcdef
+                 OK
+    keys>      NEXT 30
+                 DO 1001 code 1 For Sam
+    keys>      REFUSE DO 1001 code 1 out of codes
+                 OK
+    printer>   NEXT 30
+                 UNDO 1001 book 1 For Sam
+    staff>     STATUS 1001
+                 OK 4 unwinding refused:code undone=0 left=1 kept=0
+                 book printer done undo_sent copy 17 of 500
+                 code keys refused - out of codes
+                 engrave engraver not_sent -
+                 ship warehouse not_sent -
+    printer>   CONFIRM UNDO 1001 book 1
+                 OK
+    staff>     ORDERS unwound
+                 OK 1
+                 1001
+
+## The protocol
+A request is one line of UTF-8, of up to 16 KB. The first is `AUTH STAFF token` or
+`AUTH SERVICE token`. A name has 1 to 64 letters, digits, `-`, `_` or `.`.
+
+| Staff send | To |
+|-|-|
+| `PLAN name step; step; …` | Define a plan of up to 64 steps, or replace it for later orders |
+| `ORDER id plan [details]` | Place an order. Each of its messages carries the details, of up to 4,096 bytes |
+| `CANCEL id` | Unwind an order, unless an irreversible step has been handed out |
+| `STATUS id` | Get `OK n phase`, and a line for each of the n steps |
+| `ORDERS phase [id]` | Get `OK n`, and the first n ids in that phase (after `id`), at most 1,000 |
+
+A step is `name by service`, and then any of these:
+- `after a,b`: it relies on those steps, which come earlier in the plan. Steps that don't rely on
+  each other run side by side.
+- `irreversible`: it can't be undone.
+- `timeout 60`: the seconds that its service has to answer, up to a year. 60 is the default.
+- `attempts 3`: how many DOs may go unanswered before the order fails, up to 100. 3 is the default.
+
+| A service sends | To |
+|-|-|
+| `NEXT [seconds]` | Get `DO order step attempt details`, the same with `UNDO`, or `NONE`. It waits for as long as you say, up to an hour |
+| `CONFIRM DO order step attempt [note]` | Say that it's done, by repeating the message's first four words. The note is for staff, and has up to 256 bytes |
+| `REFUSE DO order step attempt [note]` | Say that this attempt did nothing. That fails the order |
+| `CONFIRM UNDO …`, `REFUSE UNDO …` | Answer an UNDO. It's offered again after each timeout, until it's confirmed |
+
+**What a service has to do.** A message can come more than once, so act once for each order and
+step. An UNDO can come for a step that you never saw, so confirm that too. Remember each UNDO, and
+don't carry out a DO for that step afterward, since a slow worker may still be holding one.
+
+**Reading a status.** The phase is `running`, `completed`, `unwinding`, `unwound` or
+`partly_unwound`, which means that an irreversible step may have happened and all that can be undone
+has been. The last three are followed by the reason (`canceled`, `refused:step` or
+`unanswered:step`) and the counts. A step's line has its name, its service, its outcome (`not_sent`,
+`sent`, `unknown`, `done` or `refused`), its undo (`-`, `to_undo`, `undo_sent`, `undo_refused`,
+`undone` or `kept`) and its latest note.
+
+**Errors.** `ERR word` means that nothing changed, and src/rejection.stet explains each word. There
+are four more. `try_later` also means that the server has no room or can't write, `busy` that it has
+too many connections, and `too_long` that the line was. After `maybe_saved`, or no reply, the
+request may have taken effect. Every request is safe to send again.
+
+## What's proved
+These hold for every plan, and for any sequence of hand-outs, answers, timeouts and cancellations.
+They're about one order, in src/orders.stet and src/guarantees.stet.
+- A step is handed out only after the steps that it relies on are confirmed, and never after the
+  order has failed or been canceled.
+- No UNDO is offered for a step while a step that relied on it, through any chain, may be in effect.
+  None is offered for an irreversible step, or for one that surely didn't happen.
+- An order is `unwound` exactly when it has stopped and each step is either confirmed as undone or
+  had all of its attempts refused. So an unknown outcome counts as possibly done, and only an answer
+  from the step's own service can clear it.
+- Cancellation is refused exactly when an irreversible step has been handed out, and no order is
+  both canceled and shipped.
+- An order has a message on offer or a deadline running until it's completed, or until all that's
+  left of it is irreversible or is relied on by what's left. Of a canceled order, nothing is left.
+
+One rule is checked on every change: a saved order is never removed, and never forgets a hand-out or
+that it has stopped.
+
+The rest is only tested. That includes reading a plan and finding the steps that it names, recording
+an answer or a timeout correctly, getting an offer to a worker, the text of a status, who may do
+what, and that nothing acknowledged or handed out is lost in a crash. The tests run random plans
+against unreliable services, race clients against each other, and cut the power at each write.
+
+## How it's built
+- **orders.stet** has the rules for one order, over **steps.stet** and **plans.stet**.
+- **state.stet** has the saved tables and their indexes, and enforces deadlines.
+- **talk.stet** handles a connection, with **access.stet** to sign in, **protocol.stet** to parse,
+  **commands.stet** to act and **report.stet** to write a status.
+- **waiting.stet** keeps the workers that are waiting in line.
