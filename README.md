@@ -86,10 +86,11 @@ has been. The last three are followed by the reason (`canceled`, `refused:step` 
 `sent`, `unknown`, `done` or `refused`), its undo (`-`, `to_undo`, `undo_sent`, `undo_refused`,
 `undone` or `kept`) and its latest note.
 
-**Errors.** `ERR word` means that nothing changed, and src/rejection.stet explains each word. There
-are four more. `try_later` also means that the server has no room or can't write, `busy` that it has
-too many connections, and `too_long` that the line was. After `maybe_saved`, or no reply, the
-request may have taken effect. Every request is safe to send again.
+**Errors.** An error is `ERR word`, and src/rejection.stet explains most of the words. `try_later`
+can also mean that the server has no room or can't write, `busy` that it has too many connections,
+and `too_long` that the line was. None of those changes anything. After `ERR maybe_saved`, or no
+reply, the request may have taken effect, and it's safe to send it again. A message that was lost on
+its way to a worker counts as an unanswered attempt.
 
 ## What's proved
 These hold for every plan, and for any sequence of hand-outs, answers, timeouts and cancellations.
@@ -98,11 +99,11 @@ They're about one order, in src/orders.stet and src/guarantees.stet.
   order has failed or been canceled.
 - No UNDO is offered for a step while a step that relied on it, through any chain, may be in effect.
   None is offered for an irreversible step, or for one that surely didn't happen.
-- An order is `unwound` exactly when it has stopped and each step is either confirmed as undone or
-  had all of its attempts refused. So an unknown outcome counts as possibly done, and only an answer
-  from the step's own service can clear it.
-- Cancellation is refused exactly when an irreversible step has been handed out, and no order is
-  both canceled and shipped.
+- An order is `unwound` exactly when it has stopped and each step was never handed out, had all of
+  its attempts refused or is confirmed as undone. So an unknown outcome counts as possibly done, and
+  only an answer from the step's own service can clear it.
+- Cancellation is refused exactly when an irreversible step has been handed out, and none is ever
+  handed out for a canceled order.
 - An order has a message on offer or a deadline running until it's completed, or until all that's
   left of it is irreversible or is relied on by what's left. Of a canceled order, nothing is left.
 
