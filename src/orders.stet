@@ -23,6 +23,29 @@ pub type Order {
     every need in step.needs { need < at }
   }
 
+  // A step needs exactly the steps that staff named.
+  claim every step in @steps {
+    step.needs.size == step.definition.after.size
+      and every i, need in step.needs { @steps[need].definition.name == step.definition.after[i] }
+  }
+
+  // A name stands for one step.
+  // allow(slow-guard): a plan has at most 64 steps.
+  claim every at, step in @steps {
+    every earlier in 0..at { @steps[earlier].definition.name != step.definition.name }
+  }
+
+  // What was ordered stays the same for the life of the order.
+  claim every method {
+    @number == old @number
+      and @plan == old @plan
+      and @details == old @details
+      and @steps.size == old @steps.size
+      and every at, step in old @steps {
+        @steps[at].definition == step.definition and @steps[at].needs == step.needs
+      }
+  }
+
   // A step is handed out only after the steps that it relies on are confirmed.
   claim every step in @steps {
     if step.was_handed_out() {
@@ -72,6 +95,14 @@ pub type Order {
 pub Order is store.Row
 
 pub fn Order.new(number: Int, plan_name: Name, plan: Plan, details: Details) -> Order {
+  claim result.number == number and result.plan == plan_name and result.details == details
+  claim result.stop is none and result.steps.size == plan.entries.size
+  claim every at, step in result.steps {
+    step.definition == plan.entries[at].definition
+      and not step.was_handed_out()
+      and step.deadline is none
+  }
+
   steps = plan.entries.map(entry => Step { definition: entry.definition, needs: entry.needs })
   Order { number, plan: plan_name, details, steps }
 }

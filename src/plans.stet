@@ -27,9 +27,28 @@ pub type Plan { pub readonly entries: List<Entry> }
     every need in entry.needs { need < at }
   }
 
+  // A step needs exactly the steps that staff named.
+  claim every entry in @entries {
+    entry.needs.size == entry.definition.after.size and every i, need in entry.needs {
+      @entries[need].definition.name == entry.definition.after[i]
+    }
+  }
+
+  // A name stands for one step.
+  // allow(slow-guard): a plan has at most 64 steps.
+  claim every at, entry in @entries {
+    every earlier in 0..at { @entries[earlier].definition.name != entry.definition.name }
+  }
+
 pub Plan is store.Row
 
 pub fn Plan.new(definitions: [Definition]) -> Plan {
+  claim succeeds == is_well_formed(definitions)
+  claim if succeeds {
+    result.entries.size == definitions.size
+      and every at, entry in result.entries { entry.definition == definitions[at] }
+  }
+
   if definitions.is_empty() { fail Rejection.malformed }
   if definitions.size > max_steps { fail Rejection.too_many_steps }
 
@@ -43,6 +62,18 @@ pub fn Plan.new(definitions: [Definition]) -> Plan {
   }
 
   Plan { entries }
+}
+
+// There are 1 to 64 steps, each has a name of its own, and each comes after the ones that it names.
+pub spec fn is_well_formed(definitions: [Definition]) -> Bool {
+  1 <= definitions.size <= 64 and every at, definition in definitions {
+    not is_named_before(definitions, at, definition.name)
+      and every name in definition.after { is_named_before(definitions, at, name) }
+  }
+}
+
+spec fn is_named_before(definitions: [Definition], at: Int, name: Name) -> Bool {
+  any earlier, definition in definitions { earlier < at and definition.name == name }
 }
 
 fn position_of(name: Name, definitions: [Definition]) -> Size? {

@@ -1,7 +1,55 @@
+import random
+
 test "a step's options come in any order" {
   expected = Definition { name: "c", service: "s", after: ["a", "b"], is_irreversible: true }
   expect parse_definition("c by s after a,b irreversible") == expected
   expect parse_definition("  c  by s irreversible after a,b ") == expected
+}
+
+// A step as staff might write it. `after` is counted round the steps that come earlier.
+data Draft {
+  service: Name,
+  after: List<u8>,
+  is_irreversible: Bool,
+  timeout: TimeoutSeconds?,
+  attempts: AttemptLimit?,
+}
+
+fn Draft.needs(self, at: Size) -> List<Size> {
+  if at == 0 { [] } else { @after.map(slot => Int(slot) % at) }
+}
+
+fn Draft.text(self, at: Size, edit rng: random.Rng) -> Text {
+  after = @needs(at).map(need => "s{need}")
+  var options = List<Text>()
+  if not after.is_empty() { options.push("after {after.join(",")}") }
+  if @is_irreversible { options.push("irreversible") }
+  if @timeout is some(seconds) { options.push("timeout {seconds}") }
+  if @attempts is some(count) { options.push("attempts {count}") }
+  rng.shuffle(edit options)
+  "s{at} by {@service} {options.join(" ")}"
+}
+
+test "an order's steps are what staff wrote in the plan" (
+  first: Draft,
+  more: List<Draft>,
+  seed: u64,
+) {
+  drafts = [first] + more.first_items(63)
+  var rng = random.new(seed), written = List<Text>()
+  for at, draft in drafts { written.push(draft.text(at, edit rng)) }
+
+  :staff(:define_plan(name, plan)) = parse("PLAN p {written.join(";")}") else panic("it's a plan")
+  steps = orders.Order(1, name, plan, "").steps
+  expect name == "p" and steps.size == drafts.size
+  for at, draft in drafts {
+    definition = steps[at].definition
+    expect (definition.name, definition.service) == ("s{at}", draft.service)
+    expect steps[at].needs == draft.needs(at)
+    expect definition.is_irreversible == draft.is_irreversible
+    expect definition.timeout == (draft.timeout else 60)
+    expect definition.max_attempts == (draft.attempts else 3)
+  }
 }
 
 test "a plan that's misspelled is rejected" {

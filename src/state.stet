@@ -63,10 +63,29 @@ fn remembers(now: Order, was: Order) -> Bool {
 
 // ## Staff
 
-pub fn State.define_plan(edit self, name: Name, take plan: Plan) { @plans.put(name, plan) }
+pub fn State.define_plan(edit self, name: Name, take plan: Plan) {
+  claim @plans.row(name) == plan and @plans.differs_only_at(old @plans, name)
+
+  @plans.put(name, plan)
+}
 
 // Placing the same order again does nothing, so it's safe to retry after a lost reply.
 pub fn State.place_order(edit self, id: Name, plan_name: Name, details: Details) {
+  claim succeeds == match old @orders.row(id) {
+    some(existing) => existing.plan == plan_name and existing.details == details
+    none => @plans.row(plan_name) is not none
+  }
+
+  // A new order gets the steps that its plan has at that moment.
+  claim if succeeds and old @orders.row(id) is none {
+    @plans.row(plan_name) is some(plan)
+      and @orders.row(id) == Order(old @orders_placed + 1, plan_name, plan, details)
+  } else {
+    @orders.row(id) == old @orders.row(id)
+  }
+
+  claim @orders.differs_only_at(old @orders, id)
+
   if @orders.get(id) is some(existing) {
     if existing.plan != plan_name or existing.details != details { fail Rejection.order_exists }
     return
