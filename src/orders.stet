@@ -84,6 +84,22 @@ pub type Order {
     }
   }
 
+  // Only a hand-out adds an attempt.
+  claim every method except [hand_out] {
+    every at, step in old @steps {
+      @steps[at].attempts.size == step.attempts.size
+        and @steps[at].undo_attempts == step.undo_attempts
+    }
+  }
+
+  // The answer to a DO never changes once it's recorded, and a step that's undone stays undone.
+  claim every method {
+    every at, step in old @steps {
+      (@steps[at].undo_answer is some(:confirmed) or step.undo_answer is not some(:confirmed))
+        and every i, answer in step.attempts { answer is none or @steps[at].attempts[i] == answer }
+    }
+  }
+
   // An order that has stopped stays stopped, and no more DOs are handed out.
   claim every method {
     if old @stop is not none {
@@ -153,10 +169,17 @@ pub fn Order.hand_out(edit self, at: Size, now: Moment) -> (Action, Int) {
   claim result.0 == (old self).offer(at)
 
   // A DO counts as having no answer from the moment that it's handed out.
+  spec before = old @steps[at]
   claim match result.0 {
-    :perform => @steps[at].attempts == old @steps[at].attempts + [none]
-    :undo => @steps[at].undo_attempts == old @steps[at].undo_attempts + 1
+    :perform => @steps[at].attempts == before.attempts + [none]
+      and @steps[at].undo_attempts == before.undo_attempts
+      and result.1 == @steps[at].attempts.size
+    :undo => @steps[at].undo_attempts == before.undo_attempts + 1
+      and @steps[at].attempts == before.attempts
+      and result.1 == @steps[at].undo_attempts
   }
+
+  claim every other, step in old @steps { other == at or @steps[other] == step }
 
   action = @offer(at) else panic("only a message that's on offer is handed out")
   edit step = @steps[at]
@@ -184,12 +207,48 @@ pub fn Order.record_answer(edit self, service: Name, id: MessageId, answer: Answ
     if step.definition.service != service or step.definition.name != id.step { @steps[at] == step }
   }
 
+  claim succeeds == any step in old @steps {
+    step.definition.name == id.step
+      and step.definition.service == service
+      and can_answer(step, id, answer)
+  }
+
+  claim if succeeds {
+    every at, step in old @steps {
+      if step.definition.name == id.step { records(step, @steps[at], id, answer) }
+    }
+  }
+
   at = @steps.find_where(step => step.definition.name == id.step) else fail Rejection.unknown_step
   if @steps[at].definition.service != service { fail Rejection.denied }
   match id.action {
     :perform => @answer_perform(at, id.attempt, answer, note)
     :undo => @answer_undo(at, id.attempt, answer, note)
   }
+}
+
+// The message has been handed out, and the answer repeats an earlier one or can still count.
+pub spec fn can_answer(step: Step, id: MessageId, answer: Answer) -> Bool {
+  match id.action {
+    :perform => match step.attempts.get(id.attempt - 1) {
+      some(some(earlier)) => earlier == answer
+      some(none) => step.undo_attempts == 0
+      none => false
+    }
+    :undo => 1 <= id.attempt <= step.undo_attempts
+      and (answer is :confirmed or step.undo_answer is not some(:confirmed))
+  }
+}
+
+// The message that was named now has the answer that was given, and no other's answer has changed.
+// A step's UNDOs share one answer.
+pub spec fn records(before: Step, after: Step, id: MessageId, answer: Answer) -> Bool {
+  after.undo_answer == (if id.action is :undo { some(answer) } else { before.undo_answer })
+    and after.attempts.size == before.attempts.size
+    and every i, earlier in before.attempts {
+      is_named = id.action is :perform and id.attempt == i + 1
+      after.attempts[i] == if is_named { some(answer) } else { earlier }
+    }
 }
 
 fn Order.answer_perform(edit self, at: Size, attempt: Int, answer: Answer, note: Note) {

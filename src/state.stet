@@ -6,6 +6,7 @@ import ./messages { Answer, Message, MessageId }
 import ./orders { Order, Phase }
 import ./plans { Plan }
 import ./rejection { Rejection }
+import ./steps { Step }
 import ./words { Details, Name, Note }
 
 const page_size = 1_000
@@ -48,17 +49,28 @@ pub State is saved_state.Stored {
       later is some(now) and remembers(now, was)
     })
 
-    tx.guard_rule("an order never forgets a hand-out, or that it has stopped", keeps_history)
+    kept_history =
+      tx.keeps_rule("an order never forgets its steps or what became of them", keeps_history)
+    proved require kept_history
   }
 }
 
 fn remembers(now: Order, was: Order) -> Bool {
   (was.stop is none or now.stop == was.stop)
+    and now.number == was.number
+    and now.plan == was.plan
+    and now.details == was.details
     and now.steps.size == was.steps.size
-    and every at, step in was.steps {
-      now.steps[at].attempts.size >= step.attempts.size
-        and now.steps[at].undo_attempts >= step.undo_attempts
-    }
+    and every at, step in was.steps { remembers_step(now.steps[at], step) }
+}
+
+fn remembers_step(now: Step, was: Step) -> Bool {
+  now.definition == was.definition
+    and now.needs == was.needs
+    and now.undo_attempts >= was.undo_attempts
+    and (now.is_undone() or not was.is_undone())
+    and now.attempts.size >= was.attempts.size
+    and every at, answer in was.attempts { answer is none or now.attempts[at] == answer }
 }
 
 // ## Staff
@@ -126,6 +138,26 @@ pub fn State.take_message(edit self, service: Name, now: Moment) -> Message? {
 }
 
 pub fn State.record_answer(edit self, service: Name, id: MessageId, answer: Answer, note: Note) {
+  claim @orders.differs_only_at(old @orders, id.order)
+  claim succeeds
+    == (old @orders.row(id.order) is some(order) and any step in order.steps {
+      step.definition.name == id.step
+        and step.definition.service == service
+        and orders.can_answer(step, id, answer)
+    })
+
+  claim if succeeds {
+    old @orders.row(id.order) is some(before)
+      and @orders.row(id.order) is some(after)
+      and every at, step in before.steps {
+        if step.definition.name == id.step {
+          orders.records(step, after.steps[at], id, answer)
+        } else {
+          after.steps[at] == step
+        }
+      }
+  }
+
   @edit_order(id.order, order => order.record_answer(service, id, answer, note))
 }
 

@@ -20,7 +20,10 @@ fn is_allowed(make_edit: fn(edit State) fails Rejection) -> Bool {
   for id in ["begun", "canceled", "fresh"] { before.place_order(id, "basic", "") }
   _ = before.take_message("keys", Moment.epoch())
   before.cancel("canceled")
+  passes_rules(before, make_edit)
+}
 
+fn passes_rules(before: State, make_edit: fn(edit State) fails Rejection) -> Bool {
   var after = copy before, tx = saved_state.fake_tx("", Moment.epoch())
   make_edit(edit after)
   saved_state.run_rules(before, after, edit tx)
@@ -32,4 +35,53 @@ test "an order can't be removed or started over" {
   expect is_allowed(state => state.cancel(id))
   expect not is_allowed(state => state.orders.remove(id))
   expect not is_allowed(state => state.orders.put(id, state.order("fresh")))
+}
+
+// A change can only break the rule by saving another version of an order, so this makes two.
+test "a saved answer, undo, step or detail can't be swapped for another" {
+  (saved, swapped) = each(
+    (History { answer: :confirmed }, History { answer: :refused }),
+    (History { answer: :refused }, History { answer: :confirmed }),
+    (History { answer: :confirmed }, History {}),
+    (History { undo: :confirmed }, History { undo: :refused }),
+    (History { undo: :refused }, History {}),
+    (History {}, History { timeout: 5 }),
+    (History {}, History { details: "For Kim" }),
+  )
+  expect not can_replace(saved, swapped)
+}
+
+test "an attempt can get its answer, and an undo that was refused can be confirmed" {
+  expect can_replace(History {}, History { answer: each(Answer.all) })
+  expect can_replace(History { undo: :refused }, History { undo: :confirmed })
+}
+
+// An order whose only step was handed out before it was canceled.
+data History {
+  details: Details = "For Sam",
+  timeout: plans.TimeoutSeconds = 60,
+  answer: Answer? = none,
+  undo: Answer? = none,
+}
+
+fn History.order(self) -> Order {
+  plan = Plan([plans.Definition { name: "code", service: "keys", timeout: @timeout }])
+  id = MessageId { action: :perform, order: "7", step: "code", attempt: 1 }
+  var order = Order(1, "basic", plan, @details)
+  _ = order.hand_out(0, Moment.epoch())
+  order.cancel()
+  if @answer is some(answer) { order.record_answer("keys", id, answer, "") }
+  if @undo is some(answer) {
+    order.expire(Moment.epoch() + 1h)
+    _ = order.hand_out(0, Moment.epoch() + 1h)
+    order.record_answer("keys", MessageId { ..id, action: :undo }, answer, "")
+  }
+
+  order
+}
+
+fn can_replace(saved: History, replacement: History) -> Bool {
+  var before = State {}
+  before.orders.put("7", saved.order())
+  passes_rules(before, state => state.orders.put("7", replacement.order()))
 }
