@@ -77,6 +77,40 @@ pub type Order {
     }
   }
 
+  // No step gets more DOs than staff allowed. An order that's going forward has one left for each
+  // step that it would offer.
+  claim every step in @steps {
+    step.attempts.size <= step.definition.max_attempts
+      and if @stop is none and step.deadline is none and not step.is_confirmed() {
+        step.attempts.size < step.definition.max_attempts
+      }
+  }
+
+  // A deadline only runs for a DO that has no answer, or for an UNDO that isn't confirmed.
+  claim every step in @steps {
+    if step.deadline is not none {
+      if step.undo_attempts == 0 {
+        step.attempts.last() is some(none)
+      } else {
+        not step.is_undone()
+      }
+    }
+  }
+
+  // A deadline is never put off, and only a hand-out starts one.
+  claim every method except [hand_out] {
+    every at, step in old @steps {
+      @steps[at].deadline is none or @steps[at].deadline == step.deadline
+    }
+  }
+
+  // An order only stops for a good reason, and gives that reason.
+  claim every method {
+    if old @stop is none and @stop is some(stop) { is_reason_to_stop(self, stop) }
+  }
+
+  claim every method except [cancel] { @stop == old @stop or @stop is not some(:canceled) }
+
   // Only a service can say what became of a step. Time passing or a cancellation clears none.
   claim every method except [record_answer, answer_perform, answer_undo] {
     every at, step in old @steps {
@@ -109,6 +143,26 @@ pub type Order {
   }
 
 pub Order is store.Row
+
+// The step that's blamed isn't confirmed. Its latest DO was refused, or was the last that staff
+// allowed and is no longer awaited.
+spec fn is_reason_to_stop(order: Order, stop: Stop) -> Bool {
+  match stop {
+    :canceled => true
+    :refused(name) => any step in order.steps {
+      step.definition.name == name
+        and not step.is_confirmed()
+        and step.attempts.last() is some(some(:refused))
+    }
+    :unanswered(name) => any step in order.steps {
+      step.definition.name == name
+        and not step.is_confirmed()
+        and step.attempts.size == step.definition.max_attempts
+        and step.attempts.last() is some(none)
+        and step.deadline is none
+    }
+  }
+}
 
 pub fn Order.new(number: Int, plan_name: Name, plan: Plan, details: Details) -> Order {
   claim result.number == number and result.plan == plan_name and result.details == details
@@ -179,7 +233,9 @@ pub fn Order.hand_out(edit self, at: Size, now: Moment) -> (Action, Int) {
       and result.1 == @steps[at].undo_attempts
   }
 
-  claim every other, step in old @steps { other == at or @steps[other] == step }
+  claim @steps[at].deadline == now + Duration.from_seconds(before.definition.timeout)
+  claim @stop == old @stop
+    and every other, step in old @steps { other == at or @steps[other] == step }
 
   action = @offer(at) else panic("only a message that's on offer is handed out")
   edit step = @steps[at]
@@ -219,6 +275,24 @@ pub fn Order.record_answer(edit self, service: Name, id: MessageId, answer: Answ
     }
   }
 
+  // The wait ends with the answer to the latest DO, or with a confirmed UNDO. If that DO is refused
+  // and no other was confirmed, the order stops.
+  claim if succeeds {
+    every at, step in old @steps {
+      if step.definition.name == id.step {
+        @steps[at].deadline == (if ends_wait(step, id, answer) { none } else { step.deadline })
+          and @stop
+            == if old @stop is none
+                and ends_wait(step, id, answer)
+                and not @steps[at].is_confirmed() {
+                  some(Stop.refused(id.step))
+                } else {
+                  old @stop
+                }
+      }
+    }
+  }
+
   at = @steps.find_where(step => step.definition.name == id.step) else fail Rejection.unknown_step
   if @steps[at].definition.service != service { fail Rejection.denied }
   match id.action {
@@ -249,6 +323,13 @@ pub spec fn records(before: Step, after: Step, id: MessageId, answer: Answer) ->
       is_named = id.action is :perform and id.attempt == i + 1
       after.attempts[i] == if is_named { some(answer) } else { earlier }
     }
+}
+
+spec fn ends_wait(step: Step, id: MessageId, answer: Answer) -> Bool {
+  match id.action {
+    :perform => id.attempt == step.attempts.size and step.attempts.last() is some(none)
+    :undo => answer is :confirmed
+  }
 }
 
 fn Order.answer_perform(edit self, at: Size, attempt: Int, answer: Answer, note: Note) {
@@ -289,11 +370,30 @@ fn Order.answer_undo(edit self, at: Size, attempt: Int, answer: Answer, note: No
 
 // ## Deadlines
 
-pub fn Order.next_deadline(self) -> Moment? { @steps.filter_map(step => step.deadline).min() }
+pub fn Order.next_deadline(self) -> Moment? {
+  claim every step in @steps {
+    if step.deadline is some(deadline) { result is some(first) and first <= deadline }
+  }
+
+  claim result is none or any step in @steps { step.deadline == result }
+
+  @steps.filter_map(step => step.deadline).min()
+}
 
 // Stops waiting for the answers that are overdue, which puts their steps back on offer. If a step
 // is out of attempts, the order fails.
 pub fn Order.expire(edit self, now: Moment) {
+  claim every at, step in old @steps {
+    @steps[at] == if is_overdue(step, now) { Step { ..step, deadline: none } } else { step }
+  }
+
+  claim (@stop is not none)
+    == (old @stop is not none or any step in old @steps {
+      is_overdue(step, now)
+        and not step.is_confirmed()
+        and step.attempts.size == step.definition.max_attempts
+    })
+
   for edit step in @steps {
     deadline = step.deadline else continue
     if now < deadline { continue }
@@ -306,6 +406,10 @@ pub fn Order.expire(edit self, now: Moment) {
   }
 }
 
+pub spec fn is_overdue(step: Step, now: Moment) -> Bool {
+  step.deadline is some(deadline) and deadline <= now
+}
+
 // ## Canceling
 
 // An order that has already stopped keeps its first reason.
@@ -313,6 +417,8 @@ pub fn Order.cancel(edit self) {
   claim fails
     == any step in old @steps { step.definition.is_irreversible and step.attempts.size > 0 }
   claim if succeeds { @stop is not none } else { identical(self, old self) }
+  claim @steps == old @steps
+  claim @stop == if succeeds and old @stop is none { some(Stop.canceled) } else { old @stop }
 
   if @steps.any(step => step.definition.is_irreversible and step.was_handed_out()) {
     fail Rejection.irreversible

@@ -108,7 +108,17 @@ pub fn State.place_order(edit self, id: Name, plan_name: Name, details: Details)
   @orders.insert(id, Order(@orders_placed, plan_name, plan, details))
 }
 
-pub fn State.cancel(edit self, id: Name) { @edit_order(id, order => order.cancel()) }
+pub fn State.cancel(edit self, id: Name) {
+  claim @orders.differs_only_at(old @orders, id)
+  claim succeeds
+    == (old @orders.row(id) is some(order) and every step in order.steps {
+      not (step.definition.is_irreversible and step.attempts.size > 0)
+    })
+
+  claim if succeeds { @orders.row(id) is some(order) and order.stop is not none }
+
+  @edit_order(id, order => order.cancel())
+}
 
 pub fn State.order(self, id: Name) -> Order { @orders.get(id) else fail Rejection.unknown_order }
 
@@ -172,7 +182,11 @@ pub fn enforce_deadlines() {
   jobs.when_due(database, state => state.orders.times(it => it.deadlines), expire_order)
 }
 
+// Afterward, none of the order's deadlines is overdue.
 fn expire_order(edit state: State, edit tx: saved_state.Tx, id: Name) {
+  claim state.orders.row(id) is some(order)
+    and every step in order.steps { not orders.is_overdue(step, tx.now) }
+
   tx.allow_when_full()
   if not state.orders.update(id, order => order.expire(tx.now)) {
     panic("a row that's due is there")
