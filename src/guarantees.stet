@@ -74,3 +74,108 @@ pub proof fn canceled_unwinds_fully(order: Order, first: Size) {
 
   if first < order.steps.size { canceled_unwinds_fully(order, first + 1) }
 }
+
+// An irreversible step that may have happened.
+pub spec fn is_pin(step: Step) -> Bool {
+  step.definition.is_irreversible and step.may_be_in_effect()
+}
+
+// Whether the step at this position is a pin, or is needed by a step that has to stay.
+pub spec fn has_to_stay(steps: [Step], at: Int) -> Bool {
+  decreases max(steps.size - at, 0)
+
+  if not 0 <= at < steps.size { return false }
+  is_pin(steps[at])
+    or any later in at + 1..steps.size { steps[later].needs.has(at) and has_to_stay(steps, later) }
+}
+
+// The steps that have to stay are exactly the pins, and all that they rely on through any chain.
+pub proof fn stays_for_a_pin(order: Order, at: Size) {
+  require at < order.steps.size
+  claim has_to_stay(order.steps, at) == any pin, step in order.steps {
+    is_pin(step) and (pin == at or relies_on(order.steps, pin, at))
+  }
+
+  if has_to_stay(order.steps, at) { has_a_pin(order, at) }
+  prove every pin, step in order.steps {
+    if is_pin(step) and relies_on(order.steps, pin, at) { has_to_stay(order.steps, at) }
+  } by {
+    needs_stay(order, pin, at)
+  }
+}
+
+proof fn has_a_pin(order: Order, at: Size) {
+  require has_to_stay(order.steps, at)
+  claim any pin, step in order.steps {
+    is_pin(step) and (pin == at or relies_on(order.steps, pin, at))
+  }
+
+  decreases order.steps.size - at
+
+  prove every later in at + 1..order.steps.size {
+    if order.steps[later].needs.has(at) and has_to_stay(order.steps, later) {
+      any pin, step in order.steps { is_pin(step) and relies_on(order.steps, pin, at) }
+    }
+  } by {
+    has_a_pin(order, later)
+    prove relies_on(order.steps, later, at)
+    prove every pin in 0..order.steps.size {
+      if relies_on(order.steps, pin, later) { relies_on(order.steps, pin, at) }
+    } by {
+      chain_grows(order, pin, later, at)
+    }
+  }
+}
+
+proof fn chain_grows(order: Order, later: Size, middle: Size, earlier: Size) {
+  require relies_on(order.steps, later, middle)
+  require middle < order.steps.size and order.steps[middle].needs.has(earlier)
+  claim relies_on(order.steps, later, earlier)
+  decreases later
+
+  prove relies_on(order.steps, middle, earlier)
+  prove every need in order.steps[later].needs {
+    if relies_on(order.steps, need, middle) { relies_on(order.steps, need, earlier) }
+  } by {
+    chain_grows(order, need, middle, earlier)
+  }
+}
+
+proof fn needs_stay(order: Order, later: Size, earlier: Size) {
+  require has_to_stay(order.steps, later) and relies_on(order.steps, later, earlier)
+  claim has_to_stay(order.steps, earlier)
+  decreases later
+
+  prove every need in order.steps[later].needs { has_to_stay(order.steps, need) }
+  prove every need in order.steps[later].needs {
+    if relies_on(order.steps, need, earlier) { has_to_stay(order.steps, earlier) }
+  } by {
+    needs_stay(order, need, earlier)
+  }
+}
+
+// What has to stay is in effect, and no UNDO for it has been handed out or is on offer.
+pub proof fn kept_is_never_undone(order: Order, at: Size) {
+  require has_to_stay(order.steps, at)
+  claim order.steps[at].may_be_in_effect() and order.steps[at].undo_attempts == 0
+  claim order.offer(at) is not some(:undo)
+  decreases order.steps.size - at
+
+  prove every later in at + 1..order.steps.size {
+    if has_to_stay(order.steps, later) { order.steps[later].may_be_in_effect() }
+  } by {
+    kept_is_never_undone(order, later)
+  }
+}
+
+// Once an order that has stopped is idle, all that's left of it has to stay.
+pub proof fn idle_leaves_only_kept(order: Order, first: Size) {
+  require order.stop is not none and is_idle(order) and first <= order.steps.size
+  claim every at in first..order.steps.size {
+    order.steps[at].may_be_in_effect() == has_to_stay(order.steps, at)
+  }
+
+  decreases order.steps.size - first
+
+  if first < order.steps.size { idle_leaves_only_kept(order, first + 1) }
+}

@@ -470,10 +470,28 @@ fn Order.is_active(self) -> Bool {
 // Says of each step whether it has to stay in effect, because it's irreversible or because a step
 // that has to stay relied on it.
 pub fn Order.kept_steps(self) -> List<Bool> {
+  claim result.size == @steps.size
+  claim every at in 0..@steps.size { result[at] == has_to_stay(@steps, at) }
+
   var is_kept = @steps.map(step => step.definition.is_irreversible and step.may_be_in_effect())
   for at, step in reverse @steps {
+    invariant is_kept.size == @steps.size
+    invariant every i in 0..@steps.size {
+      is_kept[i]
+        == (is_pin(@steps[i]) or any later in at..@steps.size {
+          @steps[later].needs.has(i) and has_to_stay(@steps, later)
+        })
+    }
+
+    prove is_kept[at] == has_to_stay(@steps, at)
     if not is_kept[at] { continue }
-    for need in step.needs { is_kept[need] = true }
+    spec before = is_kept
+    for done, need in step.needs {
+      invariant is_kept.size == before.size
+      invariant every i in 0..before.size { is_kept[i] == (before[i] or step.needs[..done].has(i)) }
+
+      is_kept[need] = true
+    }
   }
 
   is_kept

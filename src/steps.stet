@@ -13,7 +13,11 @@ pub data Step {
   note: Note = "",               // The latest that its service sent.
 }
 
-pub fn Step.was_handed_out(self) -> Bool { not @attempts.is_empty() }
+pub fn Step.was_handed_out(self) -> Bool {
+  claim result == (@attempts.size > 0)
+
+  not @attempts.is_empty()
+}
 
 pub fn Step.is_confirmed(self) -> Bool {
   claim result == @attempts.has(:confirmed)
@@ -30,4 +34,10 @@ pub fn Step.may_have_happened(self) -> Bool {
 
 pub fn Step.is_undone(self) -> Bool { @undo_answer is some(:confirmed) }
 
-pub fn Step.may_be_in_effect(self) -> Bool { @may_have_happened() and not @is_undone() }
+pub fn Step.may_be_in_effect(self) -> Bool {
+  claim result
+    == (@undo_answer is not some(:confirmed)
+      and any answer in @attempts { answer is not some(:refused) })
+
+  @may_have_happened() and not @is_undone()
+}
