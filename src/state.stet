@@ -21,13 +21,48 @@ data OrderIndexes {
 
 OrderIndexes is store.Indexes<Name, Order> {
   fn add_keys(edit self, _id: Name, order: Order) {
+    claim every service: Name {
+      @offered_to.has(service) == (old @offered_to.has(service) or has_offer_for(order, service))
+    }
+
+    claim every service: Name, number: Int {
+      @offers.has((service, number))
+        == (old @offers.has((service, number))
+          or (number == order.number and has_offer_for(order, service)))
+    }
+
+    claim if order.next_deadline() is some(deadline) { @deadlines.index.has(deadline) }
+
     @phases.add(order.phase().name)
     @deadlines.add(order.next_deadline())
     for at, step in order.steps {
+      invariant every service: Name {
+        @offered_to.has(service)
+          == (old @offered_to.has(service) or has_offer_before(order, at, service))
+      }
+
+      invariant every service: Name, number: Int {
+        @offers.has((service, number))
+          == (old @offers.has((service, number))
+            or (number == order.number and has_offer_before(order, at, service)))
+      }
+
+      invariant if order.next_deadline() is some(deadline) { @deadlines.index.has(deadline) }
+
       if order.offer(at) is none { continue }
       @offers.add((step.definition.service, order.number))
       @offered_to.add(step.definition.service)
     }
+  }
+}
+
+pub spec fn has_offer_for(order: Order, service: Name) -> Bool {
+  has_offer_before(order, order.steps.size, service)
+}
+
+spec fn has_offer_before(order: Order, end: Int, service: Name) -> Bool {
+  any at, step in order.steps {
+    at < end and step.definition.service == service and orders.is_due(order, at)
   }
 }
 
@@ -132,12 +167,26 @@ pub fn State.orders_in(self, phase: Phase, after: Name?) -> List<Name> {
 
 // How many orders have a message waiting for the service.
 pub fn State.count_orders_for(self, service: Name) -> Size {
+  claim (result > 0) == any _, order in @orders.contents() { has_offer_for(order, service) }
+
   @orders.count_by(it => it.offered_to, service)
 }
 
 // Hands out the service's next message, from the oldest order that has one.
 pub fn State.take_message(edit self, service: Name, now: Moment) -> Message? {
-  id = try @orders.all_by(it => it.offers).under(service).limit(1).keys().first()
+  claim (result is none)
+    == every _, order in old @orders.contents() { not has_offer_for(order, service) }
+  claim if result is none { identical(self, old self) }
+  claim if result is some(message) {
+    @orders.differs_only_at(old @orders, message.id.order)
+      and old @orders.row(message.id.order) is some(before)
+      and @orders.row(message.id.order) is some(after)
+      and is_handed_out(message, service, before, after)
+  }
+
+  if @count_orders_for(service) == 0 { return none }
+  oldest = @orders.all_by(it => it.offers).under(service).limit(1).keys()
+  id = oldest.first() else panic("both indexes have the same services")
   var order = @orders.get(id) else panic("the index only has orders that exist")
   at = order.first_offer_to(service) else panic("the index says that there's an offer")
   (action, attempt) = order.hand_out(at, now)
@@ -145,6 +194,24 @@ pub fn State.take_message(edit self, service: Name, now: Moment) -> Message? {
   message = Message { id: MessageId { action, order: id, step, attempt }, details: order.details }
   @orders.put(id, order)
   message
+}
+
+// The message is one of the service's own that was on offer, and the order now counts it.
+pub spec fn is_handed_out(message: Message, service: Name, before: Order, after: Order) -> Bool {
+  message.details == before.details and any at, step in before.steps {
+    step.definition.name == message.id.step
+      and step.definition.service == service
+      and orders.is_due(before, at)
+      and (message.id.action is :undo) == (before.stop is not none)
+      and after.steps.get(at) is some(sent)
+      and sent.deadline is not none
+      and match message.id.action {
+        :perform =>
+          sent.attempts == step.attempts + [none] and message.id.attempt == sent.attempts.size
+        :undo =>
+          sent.undo_attempts == step.undo_attempts + 1 and message.id.attempt == sent.undo_attempts
+      }
+  }
 }
 
 pub fn State.record_answer(edit self, service: Name, id: MessageId, answer: Answer, note: Note) {
