@@ -28,6 +28,16 @@ pub fn Accounts.has_service(self, name: Name) -> Bool { @services.has(name) }
 
 // `line` is the first that the client sent.
 pub fn Accounts.sign_in(self, socket: net.Conn, line: [u8]) -> Caller {
+  // A client only gets the role, and the name, that its token was found under.
+  claim if succeeds {
+    any auth_throttle.verify_token_text(_, _, tokens) returned outcome {
+      outcome is :valid(owner) and match result {
+        :staff => identical(tokens, @staff)
+        :service(name) => identical(tokens, @services) and name == owner
+      }
+    }
+  }
+
   match line.utf8_lossy().words().list() {
     ["AUTH", "STAFF", token] => {
       _ = owner_of(token, socket, @staff)

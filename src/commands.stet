@@ -1,6 +1,7 @@
 // Carries out requests. One that changes something returns only once that's on disk.
 import server/listener
 import server/rules
+import server/saved_state
 import ./access { Accounts, Caller }
 import ./protocol { Request, ServiceRequest, StaffRequest }
 import ./rejection { Rejection }
@@ -16,6 +17,19 @@ pub fn run(
   caller: Caller,
   request: Request,
 ) -> Text {
+  // Only staff define, place, cancel and look at orders.
+  claim if caller is not :staff {
+    State.define_plan never called
+      and State.place_order never called
+      and State.cancel never called
+      and report.status never called
+      and report.listing never called
+  }
+
+  // A service takes and answers messages only under its own name.
+  claim before State.take_message(_, service, _) { caller == :service(service) }
+  claim before State.record_answer(_, service, _, _, _) { caller == :service(service) }
+
   match (caller, request) {
     (:staff, :staff(command)) => run_for_staff(accounts, command)
     (:service(service), :service(command)) => run_for_service(edit connection, service, command)
@@ -24,6 +38,11 @@ pub fn run(
 }
 
 fn run_for_staff(accounts: Accounts, request: StaffRequest) -> Text {
+  // A change is only acknowledged once the store has said that it's saved.
+  claim if succeeds and request is :define_plan(_, _) | :place_order(_, _, _) | :cancel(_) {
+    saved_state.Database.change returned _
+  }
+
   match request {
     :define_plan(name, plan) => {
       if not plan.entries.all(entry => accounts.has_service(entry.definition.service)) {
@@ -49,6 +68,8 @@ fn run_for_service(
   service: Name,
   request: ServiceRequest,
 ) -> Text {
+  claim if succeeds and request is :answer(_, _, _) { saved_state.Database.change returned _ }
+
   match request {
     :next(wait) => {
       message = waiting.next_message(edit connection, service, Duration.from_seconds(wait))

@@ -8,9 +8,14 @@ import tasks
 import server/listener
 import server/saved_state
 import ./access { Accounts }
+import ./commands
 import ./state { database, enforce_deadlines }
 import ./talk
 import ./waiting { Waiting }
+
+// Nothing changes the store but a signed-in client's request, or a deadline.
+claim never uses saved_state.Database.change except [commands.run, enforce_deadlines]
+claim never uses commands.run except [talk.handle_connection]
 
 data Options is cli.Cli {
   listen: net.Address,  // where staff and services connect

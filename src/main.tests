@@ -1,7 +1,8 @@
 // These tests run the real main on a simulated network, disk and clock.
 import tasks
 import server/scenarios {
-  checkpoint, close, kill, power_loss, send_sigterm, set_disk_fault, start, wait, write_bytes,
+  checkpoint, close, count_writes_containing, kill, power_loss, send_sigterm, set_disk_fault, start,
+  wait, write_bytes,
 }
 
 with scenarios
@@ -101,12 +102,32 @@ test "a client that doesn't begin with a token for its role is turned away" {
     deluxe[..],
     "AUTH STAFF",
     "AUTH STAFF guess",
+    "AUTH STAFF staff-0123456789abcde",
+    "AUTH STAFF staff-0123456789abcdef0",
+    "AUTH STAFF STAFF-0123456789ABCDEF",
+    "AUTH STAFF ann",
+    "AUTH SERVICE printer",
     "AUTH STAFF printer-0123456789abcdef",
     "AUTH SERVICE staff-0123456789abcdef",
   )
   with_server(() => {
     reply = write_bytes("stranger", "{first_line}\n{deluxe}\n", 1s)
     expect reply.bytes() == "ERR denied\n" and reply.is_closed()
+  })
+}
+
+test "a token is never logged, saved or sent back, even if it's used in the wrong place" {
+  with_server(() => {
+    since = checkpoint()
+    sign_in("second", "printer")
+    expect send("stranger", "AUTH STAFF {token_of("printer")}") == "ERR denied"
+    expect send("second", "AUTH STAFF {token_of("staff")}") == "ERR unknown_command"
+    for request in [deluxe[..], "ORDER 7 deluxe For Sam"] { expect send("staff", request) == "OK" }
+    confirm("printer", "DO 7 book 1")
+
+    secret = token_of("")
+    expect not since.was_logged(secret) and not since.output().contains(secret)
+    expect count_writes_containing(secret) == 0 and count_writes_containing("For Sam") > 0
   })
 }
 

@@ -18,6 +18,11 @@ pub const options: listener.Options = listener.Options {
 }
 
 pub fn handle_connection(edit connection: listener.Connection, accounts: Accounts) {
+  // Every request is run as the client that signed in on this connection.
+  claim before commands.run(_, _, caller, _) {
+    last Accounts.sign_in returned signed_in and signed_in == caller
+  }
+
   connection.mark_idle()
   first_line = connection.read_line(max_line_size)
   caller = accounts.sign_in(connection.socket, first_line) catch reason {

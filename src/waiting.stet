@@ -2,9 +2,10 @@
 import error
 import server/listener
 import server/rules
+import server/saved_state
 import server/waiters
 import ./messages { Message }
-import ./state { database }
+import ./state { database, State }
 import ./words { Name }
 
 pub shared port Waiting = Lines { wake, answer }
@@ -54,6 +55,10 @@ pub fn next_message(
 
 // The hand-out is saved before it's sent, so a crash can't hide a step that may have happened.
 fn take_message(service: Name) -> Taken? {
+  claim if result is some(:message(message)) {
+    any saved_state.Database<State>.change<Message?>(_, _) returned saved { saved == message }
+  }
+
   message = database.change(rules.no_caller(), (state, tx) => {
     tx.allow_when_full()
     state.take_message(service, tx.now)
