@@ -1,16 +1,18 @@
 // These tests run the real main on a simulated network, disk and clock.
 import tasks
 import server/scenarios {
-  checkpoint, close, count_writes_containing, kill, power_loss, send_sigterm, set_disk_fault, start,
-  wait, write_bytes,
+  checkpoint, close, count_writes_containing, kill, move_clock, power_loss, send_sigterm,
+  set_disk_fault, start, wait, write_bytes,
 }
+import ./model { Model }
 
 with scenarios
 
 const deluxe = "PLAN deluxe book by printer; code by keys; engrave by engraver after book; "
   + "ship by warehouse after engrave,code irreversible"
 
-const services: List<Text> = ["printer", "keys", "engraver", "warehouse"]
+// "print" begins another service's name, so an index that matched by prefix would mix them up.
+const services: List<Text> = ["printer", "print", "keys", "engraver", "warehouse"]
 
 fn token_of(name: Str) -> Text { "{name}-0123456789abcdef" }
 
@@ -669,5 +671,207 @@ test "whatever fails as a deadline passes, the step is undone" {
     simulate(() => wait(3s))
     wait(2m)
     expect send_afresh("keys", "NEXT") == "UNDO 7 code 1 For Sam"
+  })
+}
+
+// ## Random runs, compared with model.tests
+
+// The ids aren't in the order that they're likely to be placed in.
+const order_ids: List<Text> = ["b", "ab", "a"]
+
+// A run's own requests take far less than this, so only `:pass_a_turn` reaches a deadline.
+const turn_seconds = 10_000
+
+type OneOfThree = Int where 0 <= it < 3
+type OneOrTwo = Int where 1 <= it <= 2
+
+// `after` is counted round the steps that come earlier.
+data Shape {
+  service: OneOfThree,
+  after: List<OneOfThree>,
+  is_irreversible: Bool,
+  timeout: OneOrTwo,
+  attempts: OneOrTwo,
+}
+
+type Shapes = List<Shape> where 1 <= it.size <= 4
+type Verb = confirm | refuse
+type Ending = kill | power_loss | shutdown
+
+// `back` counts back from the latest message that was handed out.
+type Event =
+  | define(plan: OneOrTwo, steps: Shapes)
+  | place(order: OneOfThree, plan: OneOrTwo)
+  | cancel(order: OneOfThree)
+  | call_in(service: OneOfThree)
+  | finish(service: OneOfThree)  // Calls in and confirms at once, so that runs get deep.
+  | answer(back: u8, verb: Verb)
+  | answer_as(service: OneOfThree, back: u8, verb: Verb)
+  | wait_in_line(service: OneOfThree)
+  | pass_a_turn
+  | restart(ending: Ending, passes_a_turn: Bool)
+
+type Events = List<Event> where it.size <= 40
+
+data Run {
+  model: Model = Model {},
+  handed_out: List<model.Message> = [],
+  waiting_for: Text? = none,  // The service that the connection "waiter" is in line for.
+  answers_sent: Int = 0,
+}
+
+fn Run.define(edit self, plan: Text, shapes: Shapes) {
+  var steps = List<model.Step>(), written = List<Text>()
+  for at, shape in shapes {
+    needs = if at == 0 { [] } else { shape.after.map(slot => steps[slot % at]) }
+    var relies_on = Set.of(needs.map(need => need.name))
+    for need in needs { relies_on.add_all(need.relies_on) }
+
+    (name, service) = ("s{at}", services[shape.service])
+    var text =
+      "{name} by {service} timeout {shape.timeout * turn_seconds} attempts {shape.attempts}"
+    if not needs.is_empty() { text.add(" after {needs.map(need => need.name).join(",")}") }
+    if shape.is_irreversible { text.add(" irreversible") }
+    written.push(text)
+    steps.push(model.Step {
+      name,
+      service,
+      relies_on,
+      is_irreversible: shape.is_irreversible,
+      timeout: shape.timeout,
+      max_attempts: shape.attempts,
+    })
+  }
+
+  expect send("staff", "PLAN {plan} {written.join("; ")}") == "OK"
+  @model.plans[plan] = steps
+}
+
+fn Run.place(edit self, id: Str, plan: Str) {
+  expect send("staff", "ORDER {id} {plan} For {id}") == @model.place(id, plan)
+}
+
+// Returns the line that the service should be sent next, if it has a message on offer.
+fn Run.take_message(edit self, service: Str) -> Text? {
+  message = try @model.next(service)
+  @handed_out.push(message)
+  "{message.id()} For {message.order}"
+}
+
+// Returns whether there was a message.
+fn Run.call_in(edit self, service: Str) -> Bool {
+  expected = @take_message(service)
+  expect send(service, "NEXT") == (expected else "NONE")
+  expected is not none
+}
+
+fn Run.finish(edit self, service: Str) -> Bool {
+  has_message = @call_in(service)
+  if has_message { @answer(0, :confirm) }
+  has_message
+}
+
+// The answer comes from the message's own service, unless `sender` is given.
+fn Run.answer(edit self, back: Int, verb: Verb, sender: Text? = none) {
+  if @handed_out.is_empty() { return }
+  message = @handed_out.reversed()[back % @handed_out.size]
+  @answers_sent += 1
+  (service, word, note) = (sender else message.service, verb.name.upper_ascii(), "n{@answers_sent}")
+  expect send(service, "{word} {message.id()} {note}")
+    == @model.answer(service, message, word, note)
+}
+
+fn Run.wait_in_line(edit self, service: Text) {
+  @leave_the_line()
+  sign_in("waiter", service)
+  @waiting_for = service
+  @check_waiter("NEXT 3600\n")
+}
+
+fn Run.check_waiter(edit self, after_sending: Str = "") {
+  service = @waiting_for else return
+  expected = @take_message(service)
+  expect listen("waiter", after_sending) == (expected else "")
+  if expected is not none { @leave_the_line() }
+}
+
+fn Run.leave_the_line(edit self) {
+  if @waiting_for.take() is not none { close("waiter") }
+}
+
+// Orders expire one by one, so a worker that stayed in line could rightly get any one's message.
+fn Run.pass_a_turn(edit self) {
+  @leave_the_line()
+  move_clock(Duration.from_seconds(turn_seconds))
+  wait(3s)
+  @model.pass_a_turn()
+}
+
+fn Run.restart(edit self, ending: Ending, passes_a_turn: Bool) {
+  @leave_the_line()
+  match ending {
+    :kill => kill()
+    :power_loss => power_loss()
+    :shutdown => send_sigterm()
+  }
+
+  if passes_a_turn { @pass_a_turn() }
+  start([])
+  for name in ["staff"] + services { close(name) }
+  sign_everyone_in()
+}
+
+fn Run.apply(edit self, event: Event) {
+  match event {
+    :define(plan, shapes) => @define("p{plan}", shapes)
+    :place(order, plan) => @place(order_ids[order], "p{plan}")
+    :cancel(order) =>
+      expect send("staff", "CANCEL {order_ids[order]}") == @model.cancel(order_ids[order])
+    :call_in(service) => _ = @call_in(services[service])
+    :finish(service) => _ = @finish(services[service])
+    :answer(back, verb) => @answer(back, verb)
+    :answer_as(service, back, verb) => @answer(back, verb, services[service])
+    :wait_in_line(service) => @wait_in_line(services[service])
+    :pass_a_turn => @pass_a_turn()
+    :restart(ending, passes_a_turn) => @restart(ending, passes_a_turn)
+  }
+
+  @check_waiter()
+  @check_statuses()
+}
+
+fn Run.check_statuses(self) {
+  for order in @model.orders { expect send("staff", "STATUS {order.id}") == order.status() }
+}
+
+fn Run.check_listings(self) {
+  for phase in ["running", "completed", "unwinding", "unwound", "partly_unwound"] {
+    expect send("staff", "ORDERS {phase}") == @model.listing(phase)
+  }
+}
+
+// Lets every deadline pass, and has the services confirm all that they're offered.
+fn Run.settle(edit self) {
+  for _ in 0..2 { @pass_a_turn() }
+  while services[..3].any(service => @finish(service)) { @check_statuses() }
+}
+
+test "several orders and services get the model's replies, through deadlines and restarts" (
+  plan: Shapes,
+  head_start: List<OneOfThree>,
+  events: Events,
+) {
+  with_server(() => {
+    var run = Run {}
+    run.define("p1", plan)
+    for id in order_ids[..2] { run.place(id, "p1") }
+    for service in head_start.first_items(6) { _ = run.finish(services[service]) }
+    for event in events { run.apply(event) }
+    run.check_listings()
+
+    run.settle()
+    run.check_statuses()
+    run.check_listings()
+    for phase in ["running", "unwinding"] { expect send("staff", "ORDERS {phase}") == "OK 0" }
   })
 }

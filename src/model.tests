@@ -1,0 +1,186 @@
+// A slow, plain version of the server, which main.tests compares with the real one. It follows
+// README.md and NOTES.md, and imports none of the server's code, so that one slip can't change
+// both. Time passes in whole turns.
+
+pub data Step {
+  name: Text,
+  service: Text,
+  relies_on: Set<Text>,  // Directly or through other steps.
+  is_irreversible: Bool,
+  timeout: Int,
+  max_attempts: Int,
+  answers: List<Text> = [],  // "CONFIRM", "REFUSE" or "" for each DO.
+  undos: Int = 0,
+  undo_answer: Text = "",
+  turns_left: Int = 0,  // How much longer the latest message is awaited.
+  note: Text = "",
+}
+
+pub data Order { id: Text, plan: Text, steps: List<Step>, reason: Text? = none }
+
+pub data Message { action: Text, order: Text, step: Text, attempt: Int, service: Text }
+
+pub data Model { plans: Map<Text, List<Step>> = Map(), orders: List<Order> = [] }
+
+pub fn Message.id(self) -> Text { "{@action} {@order} {@step} {@attempt}" }
+
+fn Step.is_done(self) -> Bool { @answers.has("CONFIRM") }
+
+fn Step.is_possibly_done(self) -> Bool { @is_done() or @answers.has("") }
+
+fn Step.is_standing(self) -> Bool { @is_possibly_done() and @undo_answer != "CONFIRM" }
+
+// ## Requests, each of which returns the reply that the server should give
+
+pub fn Model.place(edit self, id: Str, plan: Str) -> Text {
+  if @orders.first_where(order => order.id == id) is some(order) {
+    return if order.plan == plan { "OK" } else { "ERR order_exists" }
+  }
+
+  steps = @plans.get(plan) else return "ERR unknown_plan"
+  @orders.push(Order { id, plan, steps })
+  "OK"
+}
+
+pub fn Model.cancel(edit self, id: Str) -> Text {
+  edit order = @orders.first_where(order => order.id == id) else return "ERR unknown_order"
+  if order.steps.any(step => step.is_irreversible and step.answers.size > 0) {
+    return "ERR irreversible"
+  }
+
+  order.stop("canceled")
+  "OK"
+}
+
+pub fn Model.next(edit self, service: Str) -> Message? {
+  for edit order in @orders {
+    at = order.steps.find_where(step => step.service == service and order.is_on_offer(step))
+      else continue
+    edit step = order.steps[at]
+    step.turns_left = step.timeout
+    if order.reason is none { step.answers.push("") } else { step.undos += 1 }
+
+    (action, attempt) = if order.reason is none {
+      ("DO", step.answers.size)
+    } else {
+      ("UNDO", step.undos)
+    }
+
+    return Message { action, order: order.id, step: step.name, attempt, service }
+  }
+
+  none
+}
+
+// `message` is one that `next` returned.
+pub fn Model.answer(edit self, service: Str, message: Message, answer: Str, note: Str) -> Text {
+  if service != message.service { return "ERR denied" }
+  edit order = @orders.first_where(order => order.id == message.order) else panic("it was sent")
+  edit step = order.steps.first_where(step => step.name == message.step) else panic("it was sent")
+  if message.action == "UNDO" {
+    if step.undo_answer == "CONFIRM" {
+      return if answer == "CONFIRM" { "OK" } else { "ERR already_answered" }
+    }
+
+    step.undo_answer = answer
+    step.note = note
+    if answer == "CONFIRM" { step.turns_left = 0 }
+    return "OK"
+  }
+
+  earlier = step.answers[message.attempt - 1]
+  if earlier != "" {
+    return if earlier == answer { "OK" } else { "ERR already_answered" }
+  }
+
+  if step.undos > 0 { return "ERR too_late" }
+
+  step.answers[message.attempt - 1] = answer
+  step.note = note
+  if message.attempt == step.answers.size {
+    step.turns_left = 0
+    if not step.is_done() { order.stop("refused:{message.step}") }
+  }
+
+  "OK"
+}
+
+pub fn Model.pass_a_turn(edit self) {
+  for edit order in @orders {
+    for edit step in order.steps { step.turns_left = max(step.turns_left - 1, 0) }
+    given_up = order.steps.first_where(step => {
+      step.turns_left == 0 and step.answers.size == step.max_attempts and not step.is_done()
+    })
+
+    if given_up is some(step) { order.stop("unanswered:{step.name}") }
+  }
+}
+
+fn Order.stop(edit self, reason: Text) {
+  if @reason is none { @reason = reason }
+}
+
+fn Order.is_on_offer(self, step: Step) -> Bool {
+  if step.turns_left > 0 { return false }
+  if @reason is none {
+    return not step.is_done()
+      and @steps.all(other => other.is_done() or not step.relies_on.has(other.name))
+  }
+
+  step.is_standing()
+    and not step.is_irreversible
+    and not @steps.any(other => other.is_standing() and other.relies_on.has(step.name))
+}
+
+// ## Reports
+
+pub fn Model.listing(self, phase: Str) -> Text {
+  ids = @orders.filter(order => order.phase() == phase).map(order => order.id).sorted()
+  (["OK {ids.size}"] + ids).join("\n")
+}
+
+pub fn Order.status(self) -> Text {
+  var head = "OK {@steps.size} {@phase()}"
+  if @reason is some(reason) {
+    head.add(" {reason} undone={@count("undone")} left={@count_left()} kept={@count("kept")}")
+  }
+
+  lines = @steps.map(step => {
+    Text("{step.name} {step.service} {step.outcome()} {@undo_word(step)} {step.note}".trim_end())
+  })
+
+  ([head] + lines).join("\n")
+}
+
+pub fn Order.phase(self) -> Text {
+  if @reason is none {
+    return if @steps.all(step => step.is_done()) { "completed" } else { "running" }
+  }
+
+  if @count_left() > 0 or @steps.any(step => step.turns_left > 0) { return "unwinding" }
+  if @count("kept") > 0 { "partly_unwound" } else { "unwound" }
+}
+
+fn Order.count(self, word: Str) -> Int { @steps.count(step => @undo_word(step) == word) }
+
+fn Order.count_left(self) -> Int {
+  @count("to_undo") + @count("undo_sent") + @count("undo_refused")
+}
+
+fn Step.outcome(self) -> Text {
+  if @answers.is_empty() { return "not_sent" }
+  if @is_done() { return "done" }
+  if not @answers.has("") { return "refused" }
+  if @turns_left > 0 and @undos == 0 { "sent" } else { "unknown" }
+}
+
+fn Order.undo_word(self, step: Step) -> Text {
+  if @reason is none or not step.is_possibly_done() { return "-" }
+  pins = @steps.filter(other => other.is_irreversible and other.is_possibly_done())
+  if pins.any(pin => pin.name == step.name or pin.relies_on.has(step.name)) { return "kept" }
+  match step.undo_answer {
+    "CONFIRM" => "undone"
+    "REFUSE" => "undo_refused"
+    else => if step.undos > 0 { "undo_sent" } else { "to_undo" }
+  }
+}
