@@ -97,6 +97,16 @@ test "a line that's too long closes the connection" {
   })
 }
 
+test "a connection is closed after five minutes of silence" {
+  with_server(() => {
+    wait(290s)
+    expect send("staff", "ORDERS running") == "OK 0"
+    wait(20s)
+    expect write_bytes("printer", "", 1s).is_closed()
+    expect send("staff", "ORDERS running") == "OK 0"
+  })
+}
+
 // ## Access
 
 test "a client that doesn't begin with a token for its role is turned away" {
@@ -423,6 +433,21 @@ test "a refusal doesn't clear an earlier attempt that got no answer" {
   })
 }
 
+test "a refusal doesn't fail the order if a later attempt is out, or another was confirmed" {
+  (first, second) = each(("REFUSE", "CONFIRM"), ("CONFIRM", "REFUSE"))
+  with_order(() => {
+    receive("printer", "DO 7 book 1")
+    wait(61s)
+    receive("printer", "DO 7 book 2")
+    for answer in ["{first} DO 7 book 1", "{second} DO 7 book 2"] {
+      expect send("printer", answer) == "OK"
+      expect summary() == "OK 4 running" and send("printer", "NEXT") == "NONE"
+    }
+
+    receive("engraver", "DO 7 engrave 1")
+  })
+}
+
 test "a late confirmation counts, but an undo still waits for the attempt that's out" {
   with_order(() => {
     receive("printer", "DO 7 book 1")
@@ -452,6 +477,26 @@ test "an undo that gets no answer is offered again, past the step's limit on att
 
     expect send("keys", "CONFIRM UNDO 7 code 1") == "OK"
     expect summary() == "OK 1 unwound unanswered:code undone=1 left=0 kept=0"
+  })
+}
+
+test "when a confirmation races with the last deadline, the step is done either way" {
+  with_server(() => {
+    for request in ["PLAN quick code by keys timeout 2 attempts 1", "ORDER 7 quick For Sam"] {
+      expect send("staff", request) == "OK"
+    }
+
+    receive("keys", "DO 7 code 1")
+    wait(each(1_800ms, 1_900ms, 2_000ms))
+    expect simulate(only: [], () => send("keys", "CONFIRM DO 7 code 1")) == "OK"
+    wait(5s)
+    outcome = (send("staff", "STATUS 7"), send("keys", "NEXT"))
+    expect outcome == ("OK 1 completed\ncode keys done -", "NONE")
+      or outcome
+        == (
+          "OK 1 unwinding unanswered:code undone=0 left=1 kept=0\ncode keys done to_undo",
+          "UNDO 7 code 1 For Sam",
+        )
   })
 }
 
@@ -658,6 +703,46 @@ test "whatever fails, a refusal that's sent again leads to the undo" {
     }
 
     expect send_afresh("printer", "NEXT") == "UNDO 7 book 1 For Sam"
+  })
+}
+
+test "whatever fails, a plan, an order or a confirmation that was acknowledged is kept" {
+  with_order(() => {
+    receive("printer", "DO 7 book 1")
+    (defined, placed, confirmed) = simulate(() => {
+      (
+        send("staff", "PLAN basic code by keys"),
+        send("staff", "ORDER 8 deluxe"),
+        send("printer", "CONFIRM DO 7 book 1"),
+      )
+    })
+
+    power_loss()
+    start([])
+    if defined == "OK" { expect send_afresh("staff", "ORDER 9 basic") == "OK" }
+    if placed == "OK" {
+      expect send_afresh("staff", "STATUS 8").starts_with("OK 4 running")
+    }
+
+    if confirmed == "OK" {
+      expect send_afresh("engraver", "NEXT") == "DO 7 engrave 1 For Sam"
+    }
+  })
+}
+
+test "whatever fails, a step that a service was sent is undone if the order is canceled" {
+  with_order(() => {
+    message = simulate(() => send("printer", "NEXT"))
+    power_loss()
+    start([])
+    expect send_afresh("staff", "CANCEL 7") == "OK"
+    move_clock(2m)
+    wait(3s)
+
+    // A hand-out may be saved and its message lost, so an UNDO can come without a DO.
+    if message == "DO 7 book 1 For Sam" {
+      expect send_afresh("printer", "NEXT") == "UNDO 7 book 1 For Sam"
+    }
   })
 }
 

@@ -85,6 +85,11 @@ test "details have at most 4,096 bytes, and can't hold a line of their own" {
   expect parse("ORDER 7 deluxe a\rUNDO 8 book 1") fails :malformed
 }
 
+test "details and notes can't hold control characters, or marks that change the direction of text" {
+  unsafe = each("\u{0}", "\u{1b}", "\u{85}", "\u{202e}", "\u{2066}")
+  expect parse("{each("ORDER 7 deluxe", "CONFIRM DO 7 book 1")} a{unsafe}b") fails :malformed
+}
+
 test "an answer names its message in full, and has a note of at most 256 bytes" {
   id = MessageId { action: :perform, order: "7", step: "book", attempt: 1 }
   note = Note.of("a".repeat(256)) else panic("it fits")
