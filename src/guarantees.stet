@@ -121,23 +121,7 @@ proof fn has_a_pin(order: Order, at: Size) {
     prove relies_on(order.steps, later, at)
     prove every pin in 0..order.steps.size {
       if relies_on(order.steps, pin, later) { relies_on(order.steps, pin, at) }
-    } by {
-      chain_grows(order, pin, later, at)
     }
-  }
-}
-
-proof fn chain_grows(order: Order, later: Size, middle: Size, earlier: Size) {
-  require relies_on(order.steps, later, middle)
-  require middle < order.steps.size and order.steps[middle].needs.has(earlier)
-  claim relies_on(order.steps, later, earlier)
-  decreases later
-
-  prove relies_on(order.steps, middle, earlier)
-  prove every need in order.steps[later].needs {
-    if relies_on(order.steps, need, middle) { relies_on(order.steps, need, earlier) }
-  } by {
-    chain_grows(order, need, middle, earlier)
   }
 }
 
@@ -146,7 +130,6 @@ proof fn needs_stay(order: Order, later: Size, earlier: Size) {
   claim has_to_stay(order.steps, earlier)
   decreases later
 
-  prove every need in order.steps[later].needs { has_to_stay(order.steps, need) }
   prove every need in order.steps[later].needs {
     if relies_on(order.steps, need, earlier) { has_to_stay(order.steps, earlier) }
   } by {

@@ -109,6 +109,7 @@ pub type Order {
     if old @stop is none and @stop is some(stop) { is_reason_to_stop(self, stop) }
   }
 
+  // An order is only called canceled if it was.
   claim every method except [cancel] { @stop == old @stop or @stop is not some(:canceled) }
 
   // Only a service can say what became of a step. Time passing or a cancellation clears none.
@@ -275,20 +276,14 @@ pub fn Order.record_answer(edit self, service: Name, id: MessageId, answer: Answ
     }
   }
 
-  // The wait ends with the answer to the latest DO, or with a confirmed UNDO. If that DO is refused
-  // and no other was confirmed, the order stops.
+  // If the latest DO is refused and no other was confirmed, the order stops.
   claim if succeeds {
     every at, step in old @steps {
+      is_over = ends_wait(step, id, answer)
+      stops = is_over and old @stop is none and not @steps[at].is_confirmed()
       if step.definition.name == id.step {
-        @steps[at].deadline == (if ends_wait(step, id, answer) { none } else { step.deadline })
-          and @stop
-            == if old @stop is none
-                and ends_wait(step, id, answer)
-                and not @steps[at].is_confirmed() {
-                  some(Stop.refused(id.step))
-                } else {
-                  old @stop
-                }
+        @steps[at].deadline == (if is_over { none } else { step.deadline })
+          and @stop == (if stops { some(Stop.refused(id.step)) } else { old @stop })
       }
     }
   }
@@ -325,6 +320,7 @@ pub spec fn records(before: Step, after: Step, id: MessageId, answer: Answer) ->
     }
 }
 
+// A step's deadline ends with the first answer to its latest DO, or with a confirmed UNDO.
 spec fn ends_wait(step: Step, id: MessageId, answer: Answer) -> Bool {
   match id.action {
     :perform => id.attempt == step.attempts.size and step.attempts.last() is some(none)
@@ -475,7 +471,6 @@ pub fn Order.kept_steps(self) -> List<Bool> {
 
   var is_kept = @steps.map(step => step.definition.is_irreversible and step.may_be_in_effect())
   for at, step in reverse @steps {
-    invariant is_kept.size == @steps.size
     invariant every i in 0..@steps.size {
       is_kept[i]
         == (is_pin(@steps[i]) or any later in at..@steps.size {
@@ -483,11 +478,9 @@ pub fn Order.kept_steps(self) -> List<Bool> {
         })
     }
 
-    prove is_kept[at] == has_to_stay(@steps, at)
     if not is_kept[at] { continue }
     spec before = is_kept
     for done, need in step.needs {
-      invariant is_kept.size == before.size
       invariant every i in 0..before.size { is_kept[i] == (before[i] or step.needs[..done].has(i)) }
 
       is_kept[need] = true

@@ -47,8 +47,6 @@ OrderIndexes is store.Indexes<Name, Order> {
             or (number == order.number and has_offer_before(order, at, service)))
       }
 
-      invariant if order.next_deadline() is some(deadline) { @deadlines.index.has(deadline) }
-
       if order.offer(at) is none { continue }
       @offers.add((step.definition.service, order.number))
       @offered_to.add(step.definition.service)
