@@ -3,6 +3,7 @@ import server/listener
 import server/rules
 import server/saved_state
 import ./access { Accounts, Caller }
+import ./orders { Order }
 import ./protocol { Request, ServiceRequest, StaffRequest }
 import ./rejection { Rejection }
 import ./report
@@ -22,6 +23,7 @@ pub fn run(
     State.define_plan never called
       and State.place_order never called
       and State.cancel never called
+      and Order.cancel never called
       and report.status never called
       and report.listing never called
   }
@@ -29,6 +31,7 @@ pub fn run(
   // A service takes and answers messages only under its own name.
   claim before State.take_message(_, service, _) { caller == :service(service) }
   claim before State.record_answer(_, service, _, _, _) { caller == :service(service) }
+  claim before Order.record_answer(_, service, _, _, _) { caller == :service(service) }
 
   match (caller, request) {
     (:staff, :staff(command)) => run_for_staff(accounts, command)

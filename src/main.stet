@@ -9,6 +9,7 @@ import server/listener
 import server/saved_state
 import ./access { Accounts }
 import ./commands
+import ./orders { Order }
 import ./state { database, enforce_deadlines }
 import ./talk
 import ./waiting { Waiting }
@@ -16,6 +17,11 @@ import ./waiting { Waiting }
 // Nothing changes the store but a signed-in client's request, or a deadline.
 claim never uses saved_state.Database.change except [commands.run, enforce_deadlines]
 claim never uses commands.run except [talk.handle_connection]
+
+// A deadline doesn't cancel an order, hand out a message or answer for a service.
+claim never uses Order.cancel except [commands.run]
+claim never uses Order.hand_out except [commands.run]
+claim never uses Order.record_answer except [commands.run]
 
 data Options is cli.Cli {
   listen: net.Address,  // where staff and services connect
