@@ -27,12 +27,18 @@ The spec is silent on these. Each has the answer that the program gives today.
    deadline is running.
 6. A crash loses nothing that the server has acknowledged or handed out.
 7. Only staff define, place and cancel orders, and a service takes and answers only its own messages.
+8. An order keeps the steps that its plan had when it was placed. The answer to a DO never changes,
+   and a step that's undone stays undone.
+9. An order stops only for a cancellation, a refusal or a step's last unanswered attempt.
 
 ## Other rules that a user would notice
 - A service gets the oldest order's messages first, and its waiting workers are served in turn.
 - A step's UNDO waits until its latest DO is answered or has timed out.
 - A late answer to a DO counts until the step's UNDO is handed out. After that it gets `too_late`.
 - A refusal doesn't fail the order if a later attempt has been handed out, or another was confirmed.
+- A step's UNDOs share one answer. Confirming any of them undoes it, even one that was refused.
+- An irreversible step shows as `kept` while its DO is still out. If that's refused, the steps that
+  it relied on are undone after all.
 - An order that has stopped never goes forward again, even if the missing confirmation arrives, and
   it keeps its first reason.
 - Cancellation is refused even if the irreversible step's service has since refused it.
@@ -41,5 +47,6 @@ The spec is silent on these. Each has the answer that the program gives today.
 - A server that's short of memory refuses new plans and orders, and lets the others finish or unwind.
 - A plan can only name services that have a token.
 - Details and notes can't hold control characters or marks that change the direction of text.
+- Wrong tokens are only slowed down from a public address, and not on a private network.
 - The server closes a connection after a failed sign-in, an unknown command, a line that's too long,
   or five minutes of silence between requests.

@@ -66,7 +66,8 @@ A step is `name by service`, and then any of these:
   each other run side by side.
 - `irreversible`: it can't be undone.
 - `timeout 60`: the seconds that its service has to answer, up to a year. 60 is the default.
-- `attempts 3`: how many DOs may go unanswered before the order fails, up to 100. 3 is the default.
+- `attempts 3`: how many DOs it can get, up to 100. The order fails if the last times out and none
+  was confirmed. 3 is the default.
 
 | A service sends | To |
 |-|-|
@@ -94,26 +95,86 @@ its way to a worker counts as an unanswered attempt.
 
 ## What's proved
 These hold for every plan, and for any sequence of hand-outs, answers, timeouts and cancellations.
-They're about one order, in src/orders.stet and src/guarantees.stet.
+They're about calls that return, so they don't rule out a panic. They assume that the store works as
+its authors say.
+
+**Plans** (plans.stet, orders.stet, state.stet)
+- A plan is accepted exactly when it has 1 to 64 steps, each with its own name and after the steps
+  that it names. A new order gets that plan's steps and options, and each step relies on just the
+  ones that it names. None of that changes for the life of the order.
+- *The proof starts from the parsed steps.* Reading the line, and checking that each service has a
+  token, are only tested.
+
+**Doing and undoing** (orders.stet, guarantees.stet)
 - A step is handed out only after the steps that it relies on are confirmed, and never after the
   order has failed or been canceled.
 - No UNDO is offered for a step while a step that relied on it, through any chain, may be in effect.
   None is offered for an irreversible step, or for one that surely didn't happen.
-- An order is `unwound` exactly when it has stopped and each step was never handed out, had all of
-  its attempts refused or is confirmed as undone. So an unknown outcome counts as possibly done, and
-  only an answer from the step's own service can clear it.
 - Cancellation is refused exactly when an irreversible step has been handed out, and none is ever
   handed out for a canceled order.
+
+**Answers** (orders.stet, state.stet)
+- An answer is accepted exactly when it's from the step's own service, is to a message that was
+  handed out, doesn't contradict a final answer and isn't too late. It's recorded as given, for that
+  message, and changes no other step. A step's UNDOs share one answer.
+- A DO's answer is final, and so is a confirmed UNDO. A DO counts as possibly done from the moment
+  that it's handed out, and only its own service's answers can clear it.
+- *Only tested:* which word a refusal has, and the notes.
+
+**Deadlines and failures** (orders.stet, guarantees.stet, state.stet)
 - An order has a message on offer or a deadline running until it's completed, or until all that's
-  left of it is irreversible or is relied on by what's left. Of a canceled order, nothing is left.
+  left of it has to be kept. Of a canceled order, nothing is left.
+- A hand-out starts a deadline of the step's timeout, which is never put off. An order's earliest
+  deadline is in the index, and expiring the order ends just the ones that are overdue.
+- No step gets more DOs than its `attempts`. An order stops exactly when it's canceled, or when a
+  step that isn't confirmed has its latest DO refused or its last one expire. Its reason names such
+  a step.
+- *Only tested:* that the background job runs when a deadline is due, and which time it and a
+  hand-out are given. No proof says that an order ends, since a service may never call in.
 
-One rule is checked on every change: a saved order is never removed, and never forgets a hand-out or
-that it has stopped.
+**Messages** (state.stet)
+- A service is only handed one of its own messages that's on offer, with that order's details and
+  the right attempt, and the order counts it. Looking for a message finds none only if no order has
+  one for that service.
+- *Checked on every call:* that the index finds the order that it has counted.
+- *Only tested:* that the oldest order comes first, waking the workers that wait, and the line that's
+  sent.
 
-The rest is only tested. That includes reading a plan and finding the steps that it names, recording
-an answer or a timeout correctly, getting an offer to a worker, the text of a status, who may do
-what, and that nothing acknowledged or handed out is lost in a crash. The tests run random plans
-against unreliable services, race clients against each other, and cut the power at each write.
+**Status** (orders.stet, guarantees.stet, report.stet)
+- An order is `unwound` exactly when it has stopped and each step was never handed out, had all of
+  its attempts refused or is confirmed as undone. One that's `partly_unwound` has nothing left to
+  undo, and something kept.
+- The `kept` steps are exactly the irreversible ones that may have happened, and all that they rely
+  on. `undone`, `kept` and `left` count the steps that are undone, kept, and otherwise possibly in
+  effect. Each step's outcome and undo agree with its record.
+- *Only tested:* putting those values into text, and `ORDERS`.
+
+**Access** (main.stet, talk.stet, access.stet, commands.stet)
+- A request runs as the client that signed in on its connection, with the role and the name that a
+  token was found under. Only staff define, place, cancel, list or get the status of orders, and a
+  service takes and answers messages only under its own name. Nothing else changes the store,
+  except for deadlines.
+- *Only tested:* that the token that's checked is the one that was sent, that a valid request is
+  carried out with its own arguments, and that no token is logged, saved or sent back.
+
+**Saving** (state.stet, commands.stet, waiting.stet)
+- No change removes a saved order, alters what was ordered or a final answer, or forgets a hand-out
+  or that the order has stopped. That's also checked on every change.
+- A request that changes something only succeeds after the store has saved a change, and a message
+  is only taken for a worker if the store has saved its hand-out.
+- *Only tested:* that what was saved is there after a crash or a power failure.
+
+## What's tested
+- **src/main.tests** runs the real server on a simulated network, disk and clock. It races clients
+  against each other and against a deadline, and cuts the power at each write. Its random runs have
+  up to three orders and three services, with restarts, and compare each reply and status with
+  the plain version in **src/model.tests**.
+- **src/orders.tests** runs one order against unreliable services, and judges it by what they
+  really did.
+- **test/run.py** runs the built server with the largest order, many workers and little memory.
+
+Three things aren't tested: `ERR busy`, slowing down a public address that guesses tokens, and
+unwinding on a disk that's nearly full.
 
 ## How it's built
 - **orders.stet** has the rules for one order, over **steps.stet** and **plans.stet**.
