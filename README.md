@@ -119,7 +119,7 @@ its authors say.
   message, and changes no other step. A step's UNDOs share one answer.
 - A DO's answer is final, and so is a confirmed UNDO. A DO counts as possibly done from the moment
   that it's handed out, and only its own service's answers can clear it.
-- *Only tested:* which word a refusal has, and the notes.
+- *Only tested:* which error a rejected answer gets, and the notes.
 
 **Deadlines and failures** (orders.stet, guarantees.stet, state.stet)
 - An order has a message on offer or a deadline running until it's completed, or until all that's
@@ -173,7 +173,7 @@ its authors say.
   really did.
 - **test/run.py** runs the built server with the largest order, many workers and little memory.
 
-Three things aren't tested: `ERR busy`, slowing down a public address that guesses tokens, and
+No test covers `ERR busy`, slowing down a public address that guesses tokens, or
 unwinding on a disk that's nearly full.
 
 ## How it's built

@@ -32,7 +32,12 @@ pub fn Step.may_have_happened(self) -> Bool {
   @attempts.any(answer => answer is not some(:refused))
 }
 
-pub fn Step.is_undone(self) -> Bool { @undo_answer is some(:confirmed) }
+pub fn Step.is_undone(self) -> Bool {
+  // An UNDO that was only handed out, or was refused, doesn't count.
+  claim result == (@undo_answer == some(Answer.confirmed))
+
+  @undo_answer is some(:confirmed)
+}
 
 pub fn Step.may_be_in_effect(self) -> Bool {
   claim result
