@@ -45,6 +45,10 @@ class Client:
         head = self.ask(request)
         return head, [self.lines.readline().rstrip("\n") for _ in range(int(head.split()[1]))]
 
+    def ask_all(self, requests):
+        self.socket.sendall("".join(f"{request}\n" for request in requests).encode())
+        return [self.lines.readline().rstrip("\n") for _ in requests]
+
     def expect(self, request, expected):
         reply = self.ask(request)
         assert reply == expected, f"{request[:80]} gave {reply[:80]}"
@@ -127,6 +131,53 @@ def check_unwinding_when_memory_is_short():
         assert staff.ask_for_lines("ORDERS unwound") == ("OK 1", ["0"])
 
 
+def side_by_side(task, count=16):
+    with ThreadPoolExecutor(count) as pool:
+        return list(pool.map(task, range(count)))
+
+
+def fill_with_orders(plan):
+    """Staff place orders side by side until each is refused. Returns the ids that were accepted."""
+    def place(clerk):
+        staff, placed = Client("staff"), []
+        while (reply := staff.ask(f"ORDER {clerk}-{len(placed)} {plan}")) == "OK":
+            placed.append(f"{clerk}-{len(placed)}")
+        assert reply == "ERR try_later", reply
+        return placed
+
+    return [order for placed in side_by_side(place) for order in placed]
+
+
+def confirm_everything(note):
+    """Workers confirm each message, until a whole round of them finds none."""
+    def work(number):
+        client, count = Client(SERVICES[number % len(SERVICES)]), 0
+        while messages := [reply for reply in client.ask_all(["NEXT"] * 20) if reply != "NONE"]:
+            replies = client.ask_all([f"CONFIRM {message} {note}" for message in messages])
+            assert set(replies) == {"OK"}, f"{messages[0][:80]} gave {set(replies)}"
+            count += len(messages)
+        return count
+
+    while any(side_by_side(work)):
+        pass
+
+
+def list_orders(phase):
+    staff, orders = Client("staff"), []
+    while page := staff.ask_for_lines(f"ORDERS {phase} {orders[-1] if orders else ''}")[1]:
+        orders += page
+    return orders
+
+
+def check_finishing_a_backlog_that_filled_memory():
+    with running_server("backlog", STET_MEMORY="48M"):
+        Client("staff").expect(DELUXE, "OK")
+        orders = fill_with_orders("deluxe")
+        confirm_everything("copy 17 of 500")
+        assert len(orders) > 1_000 and list_orders("completed") == sorted(orders)
+
+
 check_largest_order_across_a_kill()
 check_many_workers()
 check_unwinding_when_memory_is_short()
+check_finishing_a_backlog_that_filled_memory()
