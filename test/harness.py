@@ -1,0 +1,50 @@
+"""Starts the built server and talks to it. The test runner sets PROGRAM and PORT."""
+import contextlib
+import os
+import socket
+import subprocess
+
+PORT = int(os.environ["PORT"])
+SERVICES = ["printer", "keys", "engraver", "warehouse"]
+DELUXE = ("PLAN deluxe book by printer; code by keys; engrave by engraver after book; "
+          "ship by warehouse after engrave,code irreversible")
+
+
+def token_of(name):
+    return f"{name}-0123456789abcdef"
+
+
+@contextlib.contextmanager
+def running_server(folder, **settings):
+    env = dict(os.environ, **settings, STAFF_TOKENS="ann:" + token_of("staff"),
+               SERVICE_TOKENS=",".join(f"{name}:{token_of(name)}" for name in SERVICES))
+    command = [os.environ["PROGRAM"], "--listen", f"127.0.0.1:{PORT}", "--data", folder]
+    with subprocess.Popen(command, env=env, stdout=subprocess.PIPE) as server:
+        try:
+            assert server.stdout.readline().startswith(b"listening on")
+            yield server
+        finally:
+            server.kill()
+
+
+class Client:
+    def __init__(self, name):
+        self.socket = socket.create_connection(("127.0.0.1", PORT), timeout=60)
+        self.lines = self.socket.makefile(encoding="utf-8")
+        self.expect(f"AUTH {'STAFF' if name == 'staff' else 'SERVICE'} {token_of(name)}", "OK")
+
+    def ask(self, request):
+        self.socket.sendall(request.encode() + b"\n")
+        return self.lines.readline().rstrip("\n")
+
+    def ask_for_lines(self, request):
+        head = self.ask(request)
+        return head, [self.lines.readline().rstrip("\n") for _ in range(int(head.split()[1]))]
+
+    def ask_all(self, requests):
+        self.socket.sendall("".join(f"{request}\n" for request in requests).encode())
+        return [self.lines.readline().rstrip("\n") for _ in requests]
+
+    def expect(self, request, expected):
+        reply = self.ask(request)
+        assert reply == expected, f"{request[:80]} gave {reply[:80]}"
