@@ -1,7 +1,9 @@
 #!/usr/bin/env python3
 """Checks what the built server does once its memory is full, which a simulation can't show."""
+import multiprocessing
 from concurrent.futures import ThreadPoolExecutor
 
+import harness
 from harness import DELUXE, SERVICES, Client, running_server
 
 
@@ -10,16 +12,22 @@ def side_by_side(task, count=16):
         return list(pool.map(task, range(count)))
 
 
-def fill_with_orders(plan):
-    """Staff place orders side by side until each is refused. Returns the ids that were accepted."""
-    def place(clerk):
-        staff, placed = Client("staff"), []
-        while (reply := staff.ask(f"ORDER {clerk}-{len(placed)} {plan}")) == "OK":
-            placed.append(f"{clerk}-{len(placed)}")
+def fill(command, prefix, rest):
+    """Staff add plans or orders side by side until each is refused. Returns the accepted names."""
+    def add(clerk):
+        staff, added = Client("staff"), []
+        while (reply := staff.ask(f"{command} {prefix}{clerk}-{len(added)} {rest}")) == "OK":
+            added.append(f"{prefix}{clerk}-{len(added)}")
         assert reply == "ERR try_later", reply
-        return placed
+        return added
 
-    return [order for placed in side_by_side(place) for order in placed]
+    return [name for added in side_by_side(add) for name in added]
+
+
+def cancel(orders):
+    staff = Client("staff")
+    for start in range(0, len(orders), 100):
+        assert set(staff.ask_all([f"CANCEL {order}" for order in orders[start:start + 100]])) == {"OK"}
 
 
 def confirm_everything(note):
@@ -27,6 +35,7 @@ def confirm_everything(note):
     def work(number):
         client, count = Client(SERVICES[number % len(SERVICES)]), 0
         while messages := [reply for reply in client.ask_all(["NEXT"] * 20) if reply != "NONE"]:
+            assert "ERR try_later" not in messages, "a message couldn't be handed out"
             replies = client.ask_all([f"CONFIRM {message} {note}" for message in messages])
             assert set(replies) == {"OK"}, f"{messages[0][:80]} gave {set(replies)}"
             count += len(messages)
@@ -62,10 +71,40 @@ def check_unwinding_when_memory_is_short():
 def check_finishing_a_backlog_that_filled_memory():
     with running_server("backlog", STET_MEMORY="48M"):
         Client("staff").expect(DELUXE, "OK")
-        orders = fill_with_orders("deluxe")
+        orders = fill("ORDER", "", "deluxe")
         confirm_everything("copy 17 of 500")
         assert len(orders) > 1_000 and list_orders("completed") == sorted(orders)
 
 
+def check_a_full_server_sees_its_orders_through(port, width, name_size, is_chain):
+    """However memory was filled, every order that was accepted can finish and then unwind. Orders
+    stay small until it's full, and only then get the longest notes."""
+    harness.PORT = port
+    names = [f"{i:0{name_size}}" for i in range(width)]
+    steps = ";".join(f"{name} by {SERVICES[i % len(SERVICES)]} timeout 3600"
+                     + (f" after {names[i - 1 if is_chain else 0]}" if i else "")
+                     for i, name in enumerate(names))
+    folder = f"full-{port}"
+    with running_server(folder, STET_MEMORY="48M"):
+        Client("staff").expect(f"PLAN p {steps}", "OK")
+        orders = fill("ORDER", "a" * min(name_size, 50), "p")
+        confirm_everything("")
+
+    with running_server(folder, STET_MEMORY="48M"):
+        orders += fill("ORDER", "b", "p")
+        fill("PLAN", "", steps)
+        confirm_everything("n" * 256)
+        assert len(orders) > 100 and list_orders("completed") == sorted(orders)
+        cancel(orders)
+        confirm_everything("n" * 256)
+        assert list_orders("unwound") == sorted(orders)
+
+
 check_unwinding_when_memory_is_short()
 check_finishing_a_backlog_that_filled_memory()
+
+# Each shape of plan gets a process and a server of its own.
+SHAPES = [(1, 1, False), (4, 64, False), (16, 1, True), (64, 64, False)]
+with multiprocessing.get_context("fork").Pool(len(SHAPES)) as processes:
+    processes.starmap(check_a_full_server_sees_its_orders_through,
+                      [(harness.PORT + i, *shape) for i, shape in enumerate(SHAPES)])
