@@ -45,6 +45,8 @@ The spec is silent on these. Each has the answer that the program gives today.
 - Deadlines go by the machine's clock, and keep running while the server is down.
 - An order's id is never free again. Sending the same order again gets `OK` and changes nothing.
 - A server that's short of memory refuses new plans and orders, and lets the others finish or unwind.
+  It sets memory aside for each order that can still change, which includes a completed one that
+  could be canceled.
 - A plan can only name services that have a token.
 - Details and notes can't hold control characters or marks that change the direction of text.
 - Wrong tokens are only slowed down from a public address, and not on a private network.

@@ -12,7 +12,9 @@ in for their messages and confirm or refuse them. Everything is on disk before i
     tmp/main --listen 127.0.0.1:7000 --data data
 
 There's no TLS, so keep it on a private network. Orders are kept for good, in memory as well as on
-disk. 100,000 like the one below took about 40 MB.
+disk. 100,000 like the one below took about 40 MB. While an order can still change, about 1 KB more
+is set aside for each of its steps. New plans and orders get `ERR try_later` once all of that comes
+to 70% of the memory limit. That's `STET_MEMORY` (as in `2G`), or else all that the machine has.
 
 ## An order that fails
 Each name is a connection of its own, and the server's replies are indented.
@@ -171,7 +173,8 @@ its authors say.
   the plain version in **src/model.tests**.
 - **src/orders.tests** runs one order against unreliable services, and judges it by what they
   really did.
-- **test/run.py** runs the built server with the largest order, many workers and little memory.
+- **test/run.py** runs the built server with the largest order and many workers.
+- **test/memory.py** fills the built server's memory, and has every order finish and unwind.
 
 No test covers `ERR busy`, slowing down a public address that guesses tokens, or
 unwinding on a disk that's nearly full.

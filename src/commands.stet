@@ -1,4 +1,6 @@
 // Carries out requests. One that changes something returns only once that's on disk.
+import error
+import server/config
 import server/listener
 import server/rules
 import server/saved_state
@@ -52,10 +54,12 @@ fn run_for_staff(accounts: Accounts, request: StaffRequest) -> Text {
         fail Rejection.unknown_service
       }
 
+      check_room()
       database.change(rules.no_caller(), (state, _) => state.define_plan(name, plan))
       "OK"
     }
     :place_order(id, plan, details) => {
+      if not database.state().has_order(id) { check_room() }
       database.change(rules.no_caller(), (state, _) => state.place_order(id, plan, details))
       waiting.wake_workers(id)
       "OK"
@@ -63,6 +67,14 @@ fn run_for_staff(accounts: Accounts, request: StaffRequest) -> Text {
     :cancel(id) => change_order(id, state => state.cancel(id))
     :status(id) => report.status(database.state().order(id))
     :list(phase, after) => report.listing(database.state().orders_in(phase, after))
+  }
+}
+
+// Orders grow as they're answered, by far more than the store's own reserve, so a new plan or order
+// mustn't take the memory that they'll need.
+fn check_room() {
+  if not config.has_memory_for_growth(database.state().reserved_bytes()) {
+    fail error.new(507, "the memory that's left is set aside for orders that can still change")
   }
 }
 

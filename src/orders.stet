@@ -143,6 +143,11 @@ pub type Order {
     }
   }
 
+  // Nothing changes an order that's final, so it needs no room to grow.
+  claim every method {
+    if (old self).is_final() { self == old self }
+  }
+
 pub Order is store.Row
 
 // The step that's blamed isn't confirmed. Its latest DO was refused, or was the last that staff
@@ -450,6 +455,17 @@ pub fn Order.phase(self) -> Phase {
 
   if not @steps.any(step => step.may_be_in_effect()) { return :unwound }
   if @is_active() { :unwinding } else { :partly_unwound }
+}
+
+// Whether nothing can change the order any more. A completed one may yet be canceled, or get a late
+// answer.
+pub fn Order.is_final(self) -> Bool {
+  match @phase() {
+    :unwound => true
+    :completed => @steps.any(step => step.definition.is_irreversible)
+      and not @steps.any(step => step.attempts.has(none))
+    :running | :unwinding | :partly_unwound => false
+  }
 }
 
 // Whether a message is on offer or a deadline is running.

@@ -7,20 +7,23 @@ import ./orders { Order, Phase }
 import ./plans { Plan }
 import ./rejection { Rejection }
 import ./steps { Step }
-import ./words { Details, Name, Note }
+import ./words { Details, max_note_size, Name, Note }
 
 const page_size = 1_000
+
+// Bytes for a step's deadline, its counts, its name as a reason to stop, and the store's own use.
+const step_overhead = 192
 
 data OrderIndexes {
   // The services that have a message waiting, with the order's number so that the oldest is first.
   offers: store.Index<(Name, Int)>,
   offered_to: store.Index<Name>,  // The same services, for counting.
   deadlines: store.Due,
-  phases: store.Index<Text>,
+  phases: store.Index<Text>,  // Each entry's amount is the order's room to grow.
 }
 
 OrderIndexes is store.Indexes<Name, Order> {
-  fn add_keys(edit self, _id: Name, order: Order) {
+  fn add_keys(edit self, id: Name, order: Order) {
     claim every service: Name {
       @offered_to.has(service) == (old @offered_to.has(service) or has_offer_for(order, service))
     }
@@ -33,7 +36,7 @@ OrderIndexes is store.Indexes<Name, Order> {
 
     claim if order.next_deadline() is some(deadline) { @deadlines.index.has(deadline) }
 
-    @phases.add(order.phase().name)
+    @phases.add_amount(order.phase().name, room_to_grow(id, order))
     @deadlines.add(order.next_deadline())
     for at, step in order.steps {
       invariant every service: Name {
@@ -52,6 +55,18 @@ OrderIndexes is store.Indexes<Name, Order> {
       @offered_to.add(step.definition.service)
     }
   }
+}
+
+// A generous estimate of the bytes that an order may still add, with its entries in the indexes.
+fn room_to_grow(id: Name, order: Order) -> Size {
+  if order.is_final() { return 0 }
+  growth = order.steps.sum(step => {
+    answers = max_note_size - step.note.size + 4 * step.definition.max_attempts
+    offers = 2 * (id.size + step.definition.service.size)
+    answers + offers + step_overhead
+  })
+
+  2 * growth  // A large row can take twice its size in memory.
 }
 
 pub spec fn has_offer_for(order: Order, service: Name) -> Bool {
@@ -154,6 +169,13 @@ pub fn State.cancel(edit self, id: Name) {
 }
 
 pub fn State.order(self, id: Name) -> Order { @orders.get(id) else fail Rejection.unknown_order }
+
+pub fn State.has_order(self, id: Name) -> Bool { @orders.has(id) }
+
+// The memory that has to stay free, so that every order can still finish and unwind.
+pub fn State.reserved_bytes(self) -> Int {
+  Phase.all.sum(phase => @orders.sum_by(it => it.phases, phase.name))
+}
 
 // Returns one page of ids, in ascending order.
 pub fn State.orders_in(self, phase: Phase, after: Name?) -> List<Name> {

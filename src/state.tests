@@ -13,6 +13,33 @@ test "a page has 1,000 orders, and the next begins after its last" {
   expect state.orders_in(:running, "0999") == ["1000"]
 }
 
+test "memory is set aside for an order until nothing can change it" {
+  (is_irreversible, attempts) = (each(true, false), each(1, 2))
+  var state = State {}
+  state.define_plan("p", Plan([
+    plans.Definition { name: "code", service: "keys", is_irreversible },
+  ]))
+  state.place_order("7", "p", "")
+  expect state.reserved_bytes() > 256
+
+  for attempt in 1..=attempts {
+    state.edit_order("7", order => order.expire(Moment.epoch() + 1h))
+    message = state.take_message("keys", Moment.epoch()) else panic("it's on offer")
+    if attempt == attempts { state.record_answer("keys", message.id, :confirmed, "") }
+  }
+
+  // It's completed, but it may be canceled, or its first attempt may be answered.
+  expect (state.reserved_bytes() > 256) == (not is_irreversible or attempts == 2)
+  if is_irreversible and attempts == 1 { expect state.reserved_bytes() == 0 }
+}
+
+test "no memory is set aside for an order that has unwound" {
+  var state = state_with_plan()
+  state.place_order("7", "basic", "")
+  state.cancel("7")
+  expect state.reserved_bytes() == 0
+}
+
 // Returns whether the rules allow this edit, when order "begun" has a step out and order "canceled"
 // has stopped.
 fn is_allowed(make_edit: fn(edit State) fails Rejection) -> Bool {

@@ -6,8 +6,10 @@ pub type Name = Text where is_name(it)
 // What the services need to know about an order, such as the words to engrave.
 pub type Details = Text where it.size <= 4_096 and is_one_line(it)
 
+pub const max_note_size = 256
+
 // What a service tells staff with an answer, such as the number of the book that it set aside.
-pub type Note = Text where it.size <= 256 and is_one_line(it)
+pub type Note = Text where it.size <= max_note_size and is_one_line(it)
 
 fn is_name(text: Str) -> Bool {
   1 <= text.size <= 64

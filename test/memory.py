@@ -72,6 +72,7 @@ def check_finishing_a_backlog_that_filled_memory():
     with running_server("backlog", STET_MEMORY="48M"):
         Client("staff").expect(DELUXE, "OK")
         orders = fill("ORDER", "", "deluxe")
+        Client("staff").expect(f"ORDER {orders[0]} deluxe", "OK")
         confirm_everything("copy 17 of 500")
         assert len(orders) > 1_000 and list_orders("completed") == sorted(orders)
 
