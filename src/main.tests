@@ -578,6 +578,27 @@ test "the report shows how far each step has unwound, and what holds it up" {
   })
 }
 
+test "an answer that has no note leaves the step's latest note for staff" {
+  with_order(() => {
+    receive("printer", "DO 7 book 1")
+    expect send("printer", "CONFIRM DO 7 book 1 copy 17 of 500") == "OK"
+    expect send("staff", "CANCEL 7") == "OK"
+    refuse("printer", "UNDO 7 book 1")
+    expect send("staff", "STATUS 7").lines()[1] == "book printer done undo_refused copy 17 of 500"
+  })
+}
+
+test "a note outlasts the confirmation of a second attempt that has none" {
+  with_order(() => {
+    receive("printer", "DO 7 book 1")
+    wait(61s)
+    receive("printer", "DO 7 book 2")
+    expect send("printer", "CONFIRM DO 7 book 1 copy 17 of 500") == "OK"
+    expect send("printer", "CONFIRM DO 7 book 2") == "OK"
+    expect send("staff", "STATUS 7").lines()[1] == "book printer done - copy 17 of 500"
+  })
+}
+
 // Leaves order 7 as far unwound as it can be, while nobody knows whether it was shipped.
 fn lose_the_shipment() {
   plan = "PLAN risky book by printer; code by keys; engrave by engraver after book; "
