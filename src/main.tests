@@ -882,7 +882,8 @@ fn Run.answer(edit self, back: Int, verb: Verb, sender: Text? = none) {
   if @handed_out.is_empty() { return }
   message = @handed_out.reversed()[back % @handed_out.size]
   @answers_sent += 1
-  (service, word, note) = (sender else message.service, verb.name.upper_ascii(), "n{@answers_sent}")
+  (service, word) = (sender else message.service, verb.name.upper_ascii())
+  note: Text = if @answers_sent % 3 == 0 { "" } else { "n{@answers_sent}" }
   expect send(service, "{word} {message.id()} {note}")
     == @model.answer(service, message, word, note)
 }

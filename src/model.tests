@@ -83,7 +83,7 @@ pub fn Model.answer(edit self, service: Str, message: Message, answer: Str, note
     }
 
     step.undo_answer = answer
-    step.note = note
+    if note != "" { step.note = note }
     if answer == "CONFIRM" { step.turns_left = 0 }
     return "OK"
   }
@@ -96,7 +96,7 @@ pub fn Model.answer(edit self, service: Str, message: Message, answer: Str, note
   if step.undos > 0 { return "ERR too_late" }
 
   step.answers[message.attempt - 1] = answer
-  step.note = note
+  if note != "" { step.note = note }
   if message.attempt == step.answers.size {
     step.turns_left = 0
     if not step.is_done() { order.stop("refused:{message.step}") }

@@ -135,6 +135,11 @@ pub type Order {
     }
   }
 
+  // A note is never erased, though a later one can take its place.
+  claim every method {
+    every at, step in old @steps { step.note.is_empty() or not @steps[at].note.is_empty() }
+  }
+
   // An order that has stopped stays stopped, and no more DOs are handed out.
   claim every method {
     if old @stop is not none {
