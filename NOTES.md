@@ -48,6 +48,8 @@ The spec is silent on these. Each has the answer that the program gives today.
   It sets memory aside for each order that can still change, which includes a completed one that
   could be canceled.
 - A plan can only name services that have a token.
+- A step shows one note. A later one takes its place, but an answer without a note leaves it, and
+  so does the repeat of a final answer.
 - Details and notes can't hold control characters or marks that change the direction of text.
 - Wrong tokens are only slowed down from a public address, and not on a private network.
 - The server closes a connection after a failed sign-in, an unknown command, a line that's too long,

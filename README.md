@@ -121,7 +121,8 @@ its authors say.
   message, and changes no other step. A step's UNDOs share one answer.
 - A DO's answer is final, and so is a confirmed UNDO. A DO counts as possibly done from the moment
   that it's handed out, and only its own service's answers can clear it.
-- *Only tested:* which error a rejected answer gets, and the notes.
+- A step that has a note is never left without one.
+- *Only tested:* which error a rejected answer gets, and that the note is the latest one.
 
 **Deadlines and failures** (orders.stet, guarantees.stet, state.stet)
 - An order has a message on offer or a deadline running until it's completed, or until all that's

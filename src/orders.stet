@@ -350,7 +350,7 @@ fn Order.answer_perform(edit self, at: Size, attempt: Int, answer: Answer, note:
   if step.undo_attempts > 0 { fail Rejection.too_late }
 
   step.attempts[attempt - 1] = answer
-  step.note = note
+  step.update_note(note)
 
   // A later attempt may still be under way, and an undo mustn't overtake it.
   if attempt < step.attempts.size { return }
@@ -368,7 +368,7 @@ fn Order.answer_undo(edit self, at: Size, attempt: Int, answer: Answer, note: No
   }
 
   step.undo_answer = answer
-  step.note = note
+  step.update_note(note)
 
   // After a refusal the deadline stays, so that there's a pause before the next attempt.
   if answer is :confirmed { step.deadline = none }

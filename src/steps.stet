@@ -46,3 +46,8 @@ pub fn Step.may_be_in_effect(self) -> Bool {
 
   @may_have_happened() and not @is_undone()
 }
+
+// `note` is empty if the answer had none.
+pub fn Step.update_note(edit self, note: Note) {
+  if not note.is_empty() { @note = note }
+}
