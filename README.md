@@ -127,13 +127,13 @@ its authors say.
 **Deadlines and failures** (orders.stet, guarantees.stet, state.stet)
 - An order has a message on offer or a deadline running until it's completed, or until all that's
   left of it has to be kept. Of a canceled order, nothing is left.
-- A hand-out starts a deadline of the step's timeout, which is never put off. An order's earliest
-  deadline is in the index, and expiring the order ends just the ones that are overdue.
+- A hand-out starts a deadline of the step's timeout, which is never put off. The background job
+  can find each order's earliest deadline, and ends just the ones that are overdue.
 - No step gets more DOs than its `attempts`. An order stops exactly when it's canceled, or when a
   step that isn't confirmed has its latest DO refused or its last one expire. Its reason names such
   a step.
-- *Only tested:* that the background job runs when a deadline is due, and which time it and a
-  hand-out are given. No proof says that an order ends, since a service may never call in.
+- *Only tested:* that the background job runs when a deadline is due, and that a hand-out is given
+  the current time. No proof says that an order ends, since a service may never call in.
 
 **Messages** (state.stet)
 - A service is only handed one of its own messages that's on offer, with that order's details and
@@ -144,6 +144,8 @@ its authors say.
   sent.
 
 **Status** (orders.stet, guarantees.stet, report.stet)
+- An order that hasn't stopped is `completed` if all of its steps are confirmed, and otherwise
+  `running`. One that has stopped is never either of those.
 - An order is `unwound` exactly when it has stopped and each step was never handed out, had all of
   its attempts refused or is confirmed as undone. One that's `partly_unwound` has nothing left to
   undo, and something kept.

@@ -444,6 +444,7 @@ pub type Phase =
 
 pub fn Order.phase(self) -> Phase {
   claim (result is :completed) == (@stop is none and every step in @steps { step.is_confirmed() })
+  claim (result is :running | :completed) == (@stop is none)
   claim if result is :partly_unwound { @stop is not none and is_idle(self) }
   claim if result is :unwinding { not is_idle(self) }
 

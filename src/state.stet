@@ -201,7 +201,7 @@ pub fn State.take_message(edit self, service: Name, now: Moment) -> Message? {
     @orders.differs_only_at(old @orders, message.id.order)
       and old @orders.row(message.id.order) is some(before)
       and @orders.row(message.id.order) is some(after)
-      and is_handed_out(message, service, before, after)
+      and is_handed_out(message, service, before, after, now)
   }
 
   if @count_orders_for(service) == 0 { return none }
@@ -216,15 +216,23 @@ pub fn State.take_message(edit self, service: Name, now: Moment) -> Message? {
   message
 }
 
-// The message is one of the service's own that was on offer, and the order now counts it.
-pub spec fn is_handed_out(message: Message, service: Name, before: Order, after: Order) -> Bool {
-  message.details == before.details and any at, step in before.steps {
+// The message is one of the service's own that was on offer, and the order now counts it. Its
+// service has the step's whole timeout to answer, and nothing else about the order has changed.
+pub spec fn is_handed_out(
+  message: Message,
+  service: Name,
+  before: Order,
+  after: Order,
+  now: Moment,
+) -> Bool {
+  message.details == before.details and after.stop == before.stop and any at, step in before.steps {
     step.definition.name == message.id.step
       and step.definition.service == service
       and orders.is_due(before, at)
       and (message.id.action is :undo) == (before.stop is not none)
       and after.steps.get(at) is some(sent)
-      and sent.deadline is not none
+      and sent.deadline == now + Duration.from_seconds(step.definition.timeout)
+      and (every other, was in before.steps { other == at or after.steps.get(other) == was })
       and match message.id.action {
         :perform =>
           sent.attempts == step.attempts + [none] and message.id.attempt == sent.attempts.size
@@ -269,10 +277,17 @@ pub fn enforce_deadlines() {
   jobs.when_due(database, state => state.orders.times(it => it.deadlines), expire_order)
 }
 
-// Afterward, none of the order's deadlines is overdue.
 fn expire_order(edit state: State, edit tx: saved_state.Tx, id: Name) {
+  // Afterward, none of the order's deadlines is overdue.
   claim state.orders.row(id) is some(order)
     and every step in order.steps { not orders.is_overdue(step, tx.now) }
+
+  // No service loses time that it still had to answer in.
+  claim old state.orders.row(id) is some(before)
+    and state.orders.row(id) is some(after)
+    and every at, step in before.steps {
+      orders.is_overdue(step, tx.now) or after.steps[at] == step
+    }
 
   tx.allow_when_full()
   if not state.orders.update(id, order => order.expire(tx.now)) {
