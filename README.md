@@ -176,11 +176,11 @@ its authors say.
   the plain version in **src/model.tests**.
 - **src/orders.tests** runs one order against unreliable services, and judges it by what they
   really did.
-- **test/run.py** runs the built server with the largest order and many workers.
+- **test/run.py** runs the built server with the largest order, many workers and too many
+  connections.
 - **test/memory.py** fills the built server's memory, and has every order finish and unwind.
 
-No test covers `ERR busy`, slowing down a public address that guesses tokens, or
-unwinding on a disk that's nearly full.
+No test covers slowing down a public address that guesses tokens.
 
 ## How it's built
 - **orders.stet** has the rules for one order, over **steps.stet** and **plans.stet**.

@@ -1,7 +1,7 @@
 // These tests run the real main on a simulated network, disk and clock.
 import tasks
 import server/scenarios {
-  checkpoint, close, count_writes_containing, kill, move_clock, power_loss, send_sigterm,
+  checkpoint, close, count_writes_containing, kill, main_host, move_clock, power_loss, send_sigterm,
   set_disk_fault, start, wait, write_bytes,
 }
 import ./model { Model }
@@ -677,6 +677,26 @@ test "while the disk takes no writes, nothing changes, and afterward an order go
 
     set_disk_fault(:ok)
     receive("engraver", "DO 7 engrave 1")
+  })
+}
+
+test "on a disk that's nearly full, new orders are refused first, and nothing is lost" {
+  with_order(() => {
+    confirm("printer", "DO 7 book 1")
+    main_host().edit_disk(disk => { disk.free_bytes = 100_000 })
+    var placed = 0
+    while send("staff", "ORDER big{placed} deluxe {"d".repeat(4_096)}") == "OK" { placed += 1 }
+    expect send("staff", "ORDER big{placed} deluxe {"d".repeat(4_096)}") == "ERR try_later"
+
+    expect send("staff", "CANCEL 7") == "OK"
+    confirm("printer", "UNDO 7 book 1")
+
+    power_loss()
+    main_host().edit_disk(disk => { disk.free_bytes = 100_000_000 })
+    start([])
+    expect send_afresh("staff", "STATUS 7").starts_with("OK 4 unwound")
+    expect send_afresh("staff", "ORDERS running").starts_with("OK {placed}\n")
+    expect send_afresh("staff", "ORDER 8 deluxe") == "OK"
   })
 }
 

@@ -15,10 +15,12 @@ def token_of(name):
 
 
 @contextlib.contextmanager
-def running_server(folder, **settings):
+def running_server(folder, max_files=None, **settings):
     env = dict(os.environ, **settings, STAFF_TOKENS="ann:" + token_of("staff"),
                SERVICE_TOKENS=",".join(f"{name}:{token_of(name)}" for name in SERVICES))
     command = [os.environ["PROGRAM"], "--listen", f"127.0.0.1:{PORT}", "--data", folder]
+    if max_files:
+        command = ["sh", "-c", f'ulimit -n {max_files} && exec "$@"', "sh", *command]
     with subprocess.Popen(command, env=env, stdout=subprocess.PIPE) as server:
         try:
             assert server.stdout.readline().startswith(b"listening on")
@@ -28,10 +30,11 @@ def running_server(folder, **settings):
 
 
 class Client:
-    def __init__(self, name):
+    def __init__(self, name=None):
         self.socket = socket.create_connection(("127.0.0.1", PORT), timeout=60)
         self.lines = self.socket.makefile(encoding="utf-8")
-        self.expect(f"AUTH {'STAFF' if name == 'staff' else 'SERVICE'} {token_of(name)}", "OK")
+        if name:
+            self.expect(f"AUTH {'STAFF' if name == 'staff' else 'SERVICE'} {token_of(name)}", "OK")
 
     def ask(self, request):
         self.socket.sendall(request.encode() + b"\n")

@@ -1,10 +1,10 @@
 #!/usr/bin/env python3
-"""Checks the built server for what a simulation can't show: real sockets, a real kill and the
-largest requests."""
+"""Checks the built server for what a simulation can't show: real sockets, a real kill, the largest
+requests and too many connections."""
 import time
 from concurrent.futures import ThreadPoolExecutor
 
-from harness import DELUXE, SERVICES, Client, running_server
+from harness import DELUXE, SERVICES, Client, running_server, token_of
 
 
 def check_largest_order_across_a_kill():
@@ -68,5 +68,21 @@ def check_many_workers(orders=500, workers_per_service=10):
         assert not undone or undone.index("UNDO engrave") < undone.index("UNDO book")
 
 
+def check_too_many_connections():
+    """A newcomer is told that the server is busy, and those who had signed in carry on."""
+    with running_server("crowded", max_files=128):
+        staff, workers = Client("staff"), []
+        while True:
+            workers.append(Client())
+            reply = workers[-1].ask(f"AUTH SERVICE {token_of('keys')}")
+            if reply != "OK":
+                break
+        assert reply == "ERR busy" and 10 < len(workers) < 128, (reply, len(workers))
+        staff.expect(DELUXE, "OK")
+        staff.expect("ORDER 7 deluxe", "OK")
+        workers[0].expect("NEXT", "DO 7 code 1")
+
+
 check_largest_order_across_a_kill()
 check_many_workers()
+check_too_many_connections()
