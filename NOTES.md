@@ -15,6 +15,21 @@ The spec is silent on these. Each has the answer that the program gives today.
 - **What if a service refuses an undo?** The undo is offered again, without end, and the steps that
   it relied on wait. Staff can see that, but can't skip it.
 - **Can a completed order be canceled?** Yes, if it has no irreversible step.
+- **Should the server's own outage count against a service?** It does. If the server is down, or
+  can't save, past a step's last deadline, the order fails even though the confirmation comes as
+  soon as it's back. A parcel can then ship while its download code is revoked. The alternative is
+  to give each step that was out a fresh timeout. Until then, keep timeouts longer than an outage.
+- **Should an undo that keeps failing go ahead of newer orders?** It does, since the oldest order
+  comes first. If a service takes longer than one timeout to refuse all of its stuck undos, its
+  newer orders get no message at all. The alternative is to send a retry to the back of the line.
+- **What if a service never calls in, or its token is removed?** Its messages wait without a
+  deadline, so the order stays `running` or `unwinding`. New orders on a plan that names it are
+  still accepted. The alternatives are to refuse those, or to fail an order that waits too long.
+- **Can old orders be removed?** No, so a server that runs for long enough stops taking new ones
+  until it has more memory. Removing them would free their ids, and a retry could then order again.
+- **Should guessing tokens be slowed down?** It hardly is. Only guesses of under 16 bytes from a
+  public address are, so long random tokens are the only defence. A short token just gets a warning
+  at startup, and could be refused instead.
 
 ## Rules that must always hold
 1. No service is asked to do a step before the steps that it relies on are confirmed, or after the
@@ -47,10 +62,12 @@ The spec is silent on these. Each has the answer that the program gives today.
 - A server that's short of memory refuses new plans and orders, and lets the others finish or unwind.
   It sets memory aside for each order that can still change, which includes a completed one that
   could be canceled.
-- A plan can only name services that have a token.
+- On a full disk, new plans and orders are refused first. Other changes use a small reserve, and then
+  get `try_later` too, until there's space.
+- A plan can only name services that have a token when it's defined.
+- Staff and services share one pool of connections, so either can leave the other with `busy`.
 - A step shows one note. A later one takes its place, but an answer without a note leaves it, and
   so does the repeat of a final answer.
 - Details and notes can't hold control characters or marks that change the direction of text.
-- Wrong tokens are only slowed down from a public address, and not on a private network.
 - The server closes a connection after a failed sign-in, an unknown command, a line that's too long,
   or five minutes of silence between requests.

@@ -100,6 +100,11 @@ These hold for every plan, and for any sequence of hand-outs, answers, timeouts 
 They're about calls that return, so they don't rule out a panic. They assume that the store works as
 its authors say.
 
+The proofs are about what the rules decide and what's saved. That a valid request reaches those
+rules with its own arguments, and that the client is sent the right reply, is only tested. So is
+leaving enough memory for orders to finish. Where a line below says that something is accepted, it
+can still get `ERR try_later` from a server that has no room.
+
 **Plans** (plans.stet, orders.stet, state.stet)
 - A plan is accepted exactly when it has 1 to 64 steps, each with its own name and after the steps
   that it names. A new order gets that plan's steps and options, and each step relies on just the
@@ -140,8 +145,8 @@ its authors say.
   the right attempt, and the order counts it. Looking for a message finds none only if no order has
   one for that service.
 - *Checked on every call:* that the index finds the order that it has counted.
-- *Only tested:* that the oldest order comes first, waking the workers that wait, and the line that's
-  sent.
+- *Only tested:* that the oldest order comes first, and that `NEXT` looks for a message whenever
+  there is one, which includes waking the workers that wait.
 
 **Status** (orders.stet, guarantees.stet, report.stet)
 - An order that hasn't stopped is `completed` if all of its steps are confirmed, and otherwise
@@ -159,8 +164,8 @@ its authors say.
   token was found under. Only staff define, place, cancel, list or get the status of orders, and a
   service takes and answers messages only under its own name. Nothing else changes the store,
   except for deadlines.
-- *Only tested:* that the token that's checked is the one that was sent, that a valid request is
-  carried out with its own arguments, and that no token is logged, saved or sent back.
+- *Only tested:* reading the tokens at startup, that the token that's checked is the one that was
+  sent, and that no token is logged, saved or sent back.
 
 **Saving** (state.stet, commands.stet, waiting.stet)
 - No change removes a saved order, alters what was ordered or a final answer, or forgets a hand-out
@@ -180,7 +185,7 @@ its authors say.
   connections.
 - **test/memory.py** fills the built server's memory, and has every order finish and unwind.
 
-No test covers slowing down a public address that guesses tokens.
+No test covers slowing down a public address that guesses short tokens.
 
 ## How it's built
 - **orders.stet** has the rules for one order, over **steps.stet** and **plans.stet**.

@@ -1,7 +1,7 @@
 // Why a request was rejected. The client gets "ERR" and the case's name, and nothing has changed.
 pub type Rejection =
   | denied            // The client hasn't signed in, or may not do that.
-  | try_later         // The client's address has sent too many wrong tokens.
+  | try_later         // The client's address has sent too many short, wrong tokens.
   | unknown_command   // There's no such command.
   | malformed         // An argument is missing, misspelled or out of range.
   | too_many_steps    // The plan is over the limit.
