@@ -3,18 +3,6 @@
 ## Open questions
 The spec is silent on these. Each has the answer that the program gives today.
 
-- **What happens when an order fails after an irreversible step may have happened?** That step is
-  never undone, so nor are the steps that it relied on. Every other step is undone, and the order
-  ends as `partly_unwound` for staff to sort out. To keep a step whenever shipping goes ahead, have
-  shipping rely on it.
-- **Does "in reverse order" apply to steps that ran side by side?** No. It's the reverse of the
-  order that the plan requires, so steps that don't rely on each other are undone side by side.
-- **When is an outcome unknown?** When a service took a message and didn't answer in time. The step
-  is offered again, and the order fails once it's out of attempts. A refusal only speaks for its
-  own attempt, so a step is possibly done unless every attempt was refused.
-- **What if a service refuses an undo?** The undo is offered again, without end, and the steps that
-  it relied on wait. Staff can see that, but can't skip it.
-- **Can a completed order be canceled?** Yes, if it has no irreversible step.
 - **Should the server's own outage count against a service?** It does. If the server is down, or
   can't save, past a step's last deadline, the order fails even though the confirmation comes as
   soon as it's back. A parcel can then ship while its download code is revoked. The alternative is
@@ -22,14 +10,8 @@ The spec is silent on these. Each has the answer that the program gives today.
 - **Should an undo that keeps failing go ahead of newer orders?** It does, since the oldest order
   comes first. If a service takes longer than one timeout to refuse all of its stuck undos, its
   newer orders get no message at all. The alternative is to send a retry to the back of the line.
-- **What if a service never calls in, or its token is removed?** Its messages wait without a
-  deadline, so the order stays `running` or `unwinding`. New orders on a plan that names it are
-  still accepted. The alternatives are to refuse those, or to fail an order that waits too long.
-- **Can old orders be removed?** No, so a server that runs for long enough stops taking new ones
-  until it has more memory. Removing them would free their ids, and a retry could then order again.
-- **Should guessing tokens be slowed down?** It hardly is. Only guesses of under 16 bytes from a
-  public address are, so long random tokens are the only defence. A short token just gets a warning
-  at startup, and could be refused instead.
+- **Should an order be accepted if one of its services has lost its token?** It is, and it then stays
+  `running`. The alternative is to refuse it.
 
 ## Rules that must always hold
 1. No service is asked to do a step before the steps that it relies on are confirmed, or after the
@@ -48,6 +30,20 @@ The spec is silent on these. Each has the answer that the program gives today.
 
 ## Other rules that a user would notice
 - A service gets the oldest order's messages first, and its waiting workers are served in turn.
+- A message waits without a deadline for its service to call in, even if the service's token has
+  been removed. Its order stays `running` or `unwinding` meanwhile.
+- An outcome is unknown when a service took a message and didn't answer in time. The step is offered
+  again, and the order fails once it's out of attempts. A refusal only speaks for its own attempt,
+  so a step is possibly done unless every attempt was refused.
+- "In reverse order" means the reverse of the order that the plan requires, so steps that don't rely
+  on each other are undone side by side.
+- If an order fails after an irreversible step may have happened, that step is never undone, so nor
+  are the steps that it relied on. Every other step is undone, and the order ends as
+  `partly_unwound` for staff to sort out. To keep a step whenever shipping goes ahead, have shipping
+  rely on it.
+- An undo that's refused is offered again, without end, and the steps that it relied on wait. Staff
+  can see that, but can't skip it.
+- A completed order can be canceled if it has no irreversible step.
 - A step's UNDO waits until its latest DO is answered or has timed out.
 - A late answer to a DO counts until the step's UNDO is handed out. After that it gets `too_late`.
 - A refusal doesn't fail the order if a later attempt has been handed out, or another was confirmed.
@@ -58,6 +54,8 @@ The spec is silent on these. Each has the answer that the program gives today.
   it keeps its first reason.
 - Cancellation is refused even if the irreversible step's service has since refused it.
 - Deadlines go by the machine's clock, and keep running while the server is down.
+- Orders are kept for good, so a server that runs for long enough stops taking new ones until it has
+  more memory.
 - An order's id is never free again. Sending the same order again gets `OK` and changes nothing.
 - A server that's short of memory refuses new plans and orders, and lets the others finish or unwind.
   It sets memory aside for each order that can still change, which includes a completed one that
@@ -65,6 +63,8 @@ The spec is silent on these. Each has the answer that the program gives today.
 - On a full disk, new plans and orders are refused first. Other changes use a small reserve, and then
   get `try_later` too, until there's space.
 - A plan can only name services that have a token when it's defined.
+- A token of under 16 bytes only gets a warning at startup. Only guesses that short, from a public
+  address, are slowed down, so long random tokens are the only defence.
 - Staff and services share one pool of connections, so either can leave the other with `busy`.
 - A step shows one note. A later one takes its place, but an answer without a note leaves it, and
   so does the repeat of a final answer.
