@@ -44,6 +44,13 @@ fn sign_everyone_in() {
   for service in services { sign_in(service, service) }
 }
 
+// Starts a server that has stopped, and gives everyone a new connection.
+fn start_again() {
+  start([])
+  for name in ["staff"] + services { close(name) }
+  sign_everyone_in()
+}
+
 fn sign_in(connection: Str, name: Str) {
   role = if name == "staff" { "STAFF" } else { "SERVICE" }
   expect send(connection, "AUTH {role} {token_of(name)}") == "OK"
@@ -654,10 +661,7 @@ test "after a power failure, a step that was out is still possibly done, and its
     receive("printer", "DO 7 book 1")
     expect send("staff", "CANCEL 7") == "OK"
     power_loss()
-    start([])
-    close("staff")
-    for service in services { close(service) }
-    sign_everyone_in()
+    start_again()
     expect_no_messages()
 
     wait(61s)
@@ -797,6 +801,118 @@ test "whatever fails as a deadline passes, the step is undone" {
     simulate(() => wait(3s))
     wait(2m)
     expect send_afresh("keys", "NEXT") == "UNDO 7 code 1 For Sam"
+  })
+}
+
+// ## The grace after a start
+
+fn place_order_of(steps: Str) {
+  expect send("staff", "PLAN p {steps}") == "OK"
+  expect send("staff", "ORDER 7 p For Sam") == "OK"
+}
+
+fn server_time() -> Moment { Moment.from_ms(checkpoint().at) }
+
+fn wait_until(time: Moment) { wait(time - server_time()) }
+
+// The server is down when the deadline of the only attempt at shipping passes. Returns when it
+// started again.
+fn miss_the_shipping_deadline() -> Moment {
+  place_order_of("code by keys; ship by warehouse irreversible timeout 3 attempts 1")
+  confirm("keys", "DO 7 code 1")
+  receive("warehouse", "DO 7 ship 1")
+  kill()
+  wait(4s)
+  started_at = server_time()
+  start_again()
+  started_at
+}
+
+test "a parcel that shipped while the server was down can be confirmed once it's back" {
+  with_server(() => {
+    wait_until(miss_the_shipping_deadline() + 1s)
+    expect send("staff", "STATUS 7") == "OK 2 running\ncode keys done -\nship warehouse sent -"
+    expect send("staff", "CANCEL 7") == "ERR irreversible"
+    expect send("warehouse", "CONFIRM DO 7 ship 1") == "OK"
+    expect summary() == "OK 2 completed"
+    expect_no_messages()
+  })
+}
+
+test "a service that stays silent through its grace times out, and a restart doesn't take that back" {
+  with_server(() => {
+    started_at = miss_the_shipping_deadline()
+    wait_until(started_at + 2s)
+    expect summary() == "OK 2 running"
+
+    failed = """
+      OK 2 unwinding unanswered:ship undone=0 left=1 kept=1
+      code keys done to_undo
+      ship warehouse unknown kept
+      """
+    wait_until(started_at + 4s)
+    expect send("staff", "STATUS 7") == failed
+    kill()
+    start_again()
+    expect send("staff", "STATUS 7") == failed
+  })
+}
+
+// Lets time pass quickly, by skipping all but the last few seconds.
+fn skip_until(time: Moment) {
+  move_clock(max(time - server_time() - 3s, 0s))
+  wait_until(time)
+}
+
+test "a grace lasts five minutes at most, so it doesn't move a distant deadline" {
+  (back_after, fails_after) = each((20m, 60m), (58m, 63m), (180m, 185m))
+  with_server(() => {
+    place_order_of("code by keys timeout 3600 attempts 1")
+    noon = server_time()
+    receive("keys", "DO 7 code 1")
+    skip_until(noon + 10m)
+    kill()
+    skip_until(noon + back_after)
+    start_again()
+
+    skip_until(noon + fails_after - 1s)
+    expect summary() == "OK 1 running"
+    wait(2s)
+    expect summary() == "OK 1 unwinding unanswered:code undone=0 left=1 kept=0"
+  })
+}
+
+test "an undo that was out, even one that was refused, isn't offered again during its grace" {
+  is_refused = each(false, true)
+  with_server(() => {
+    place_order_of("code by keys timeout 3")
+    confirm("keys", "DO 7 code 1")
+    expect send("staff", "CANCEL 7") == "OK"
+    if is_refused { refuse("keys", "UNDO 7 code 1") } else { receive("keys", "UNDO 7 code 1") }
+    kill()
+    wait(4s)
+    started_at = server_time()
+    start_again()
+
+    wait_until(started_at + 1s)
+    expect send("keys", "NEXT") == "NONE"
+    wait_until(started_at + 4s)
+    receive("keys", "UNDO 7 code 2")
+  })
+}
+
+test "a deadline that passes while a slow client holds up a shutdown doesn't fail the order" {
+  with_server(() => {
+    place_order_of("code by keys timeout 2 attempts 1")
+    receive("keys", "DO 7 code 1")
+    expect listen("staff", "STAT") == ""
+    stopped_at = server_time()
+    send_sigterm()
+    expect server_time() - stopped_at > 2s
+
+    start_again()
+    expect send("keys", "CONFIRM DO 7 code 1") == "OK"
+    expect summary() == "OK 1 completed"
   })
 }
 
@@ -943,9 +1059,7 @@ fn Run.restart(edit self, ending: Ending, passes_a_turn: Bool) {
   }
 
   if passes_a_turn { @pass_a_turn() }
-  start([])
-  for name in ["staff"] + services { close(name) }
-  sign_everyone_in()
+  start_again()
 }
 
 fn Run.apply(edit self, event: Event) {
