@@ -916,13 +916,63 @@ test "a deadline that passes while a slow client holds up a shutdown doesn't fai
   })
 }
 
+type Ending = kill | power_loss | shutdown
+
+fn stop_by(ending: Ending) {
+  match ending {
+    :kill => kill()
+    :power_loss => power_loss()
+    :shutdown => send_sigterm()
+  }
+}
+
+// These fall on both sides of the five minutes that a grace can last.
+type Seconds = Int where 1 <= it <= 900
+type Percent = Int where 0 <= it <= 100
+
+// It begins when `after` percent of the time that was left to answer has gone.
+data Outage { after: Percent, ending: Ending, lasts: Seconds }
+type Outages = List<Outage> where it.size <= 3
+
+test "through any outages, a service has its whole timeout and its whole grace, and no longer" (
+  timeout: Seconds,
+  is_undo: Bool,
+  outages: Outages,
+) {
+  with_server(() => {
+    place_order_of("code by keys timeout {timeout}")
+    if is_undo {
+      confirm("keys", "DO 7 code 1")
+      expect send("staff", "CANCEL 7") == "OK"
+    }
+
+    action = if is_undo { "UNDO" } else { "DO" }
+    var due = server_time() + Duration.from_seconds(timeout)
+    receive("keys", "{action} 7 code 1")
+    status = send("staff", "STATUS 7")
+    for outage in outages {
+      skip_until(server_time() + (due - 100ms - server_time()) * outage.after / 100)
+      stop_by(outage.ending)
+      move_clock(Duration.from_seconds(outage.lasts))
+      due = max(due, server_time() + Duration.from_seconds(min(timeout, 300)))
+      start_again()
+    }
+
+    skip_until(due - 200ms)
+    expect send("staff", "STATUS 7") == status and send("keys", "NEXT") == "NONE"
+    wait_until(due + 200ms)
+    receive("keys", "{action} 7 code 2")
+  })
+}
+
 // ## Random runs, compared with model.tests
 
 // The ids aren't in the order that they're likely to be placed in.
 const order_ids: List<Text> = ["b", "ab", "a"]
 
-// A run's own requests take far less than this, so only `:pass_a_turn` reaches a deadline.
-const turn_seconds = 10_000
+// A run's requests take far less than a grace, and all of its graces far less than a turn. So each
+// only ends when an event says so.
+const turn_seconds = 100_000
 
 type OneOfThree = Int where 0 <= it < 3
 type OneOrTwo = Int where 1 <= it <= 2
@@ -938,7 +988,6 @@ data Shape {
 
 type Shapes = List<Shape> where 1 <= it.size <= 4
 type Verb = confirm | refuse
-type Ending = kill | power_loss | shutdown
 
 // `back` counts back from the latest message that was handed out.
 type Event =
@@ -951,6 +1000,7 @@ type Event =
   | answer_as(service: OneOfThree, back: u8, verb: Verb)
   | wait_in_line(service: OneOfThree)
   | pass_a_turn
+  | pass_the_grace
   | restart(ending: Ending, passes_a_turn: Bool)
 
 type Events = List<Event> where it.size <= 40
@@ -1043,23 +1093,20 @@ fn Run.leave_the_line(edit self) {
 }
 
 // Orders expire one by one, so a worker that stayed in line could rightly get any one's message.
-fn Run.pass_a_turn(edit self) {
+fn Run.pass(edit self, turns: Int) {
   @leave_the_line()
-  move_clock(Duration.from_seconds(turn_seconds))
+  move_clock(max(Duration.from_seconds(turns * turn_seconds), 5m))
   wait(3s)
-  @model.pass_a_turn()
+  @model.pass(turns)
 }
 
 fn Run.restart(edit self, ending: Ending, passes_a_turn: Bool) {
   @leave_the_line()
-  match ending {
-    :kill => kill()
-    :power_loss => power_loss()
-    :shutdown => send_sigterm()
-  }
-
-  if passes_a_turn { @pass_a_turn() }
+  stop_by(ending)
+  turns_down = if passes_a_turn { 1 } else { 0 }
+  move_clock(Duration.from_seconds(turns_down * turn_seconds))
   start_again()
+  @model.restart(turns_down)
 }
 
 fn Run.apply(edit self, event: Event) {
@@ -1073,7 +1120,8 @@ fn Run.apply(edit self, event: Event) {
     :answer(back, verb) => @answer(back, verb)
     :answer_as(service, back, verb) => @answer(back, verb, services[service])
     :wait_in_line(service) => @wait_in_line(services[service])
-    :pass_a_turn => @pass_a_turn()
+    :pass_a_turn => @pass(turns: 1)
+    :pass_the_grace => @pass(turns: 0)
     :restart(ending, passes_a_turn) => @restart(ending, passes_a_turn)
   }
 
@@ -1093,7 +1141,7 @@ fn Run.check_listings(self) {
 
 // Lets every deadline pass, and has the services confirm all that they're offered.
 fn Run.settle(edit self) {
-  for _ in 0..2 { @pass_a_turn() }
+  for _ in 0..2 { @pass(turns: 1) }
   while services[..3].any(service => @finish(service)) { @check_statuses() }
 }
 

@@ -1,6 +1,6 @@
 // A slow, plain version of the server, which main.tests compares with the real one. It follows
 // README.md and NOTES.md, and imports none of the server's code, so that one slip can't change
-// both. Time passes in whole turns.
+// both. Time passes in whole turns, and the grace after a start is much shorter than one.
 
 pub data Step {
   name: Text,
@@ -12,7 +12,8 @@ pub data Step {
   answers: List<Text> = [],  // "CONFIRM", "REFUSE" or "" for each DO.
   undos: Int = 0,
   undo_answer: Text = "",
-  turns_left: Int = 0,  // How much longer the latest message is awaited.
+  turns_left: Int = 0,  // Until the latest message's own deadline.
+  has_grace: Bool = false,
   note: Text = "",
 }
 
@@ -29,6 +30,13 @@ fn Step.is_done(self) -> Bool { @answers.has("CONFIRM") }
 fn Step.is_possibly_done(self) -> Bool { @is_done() or @answers.has("") }
 
 fn Step.is_standing(self) -> Bool { @is_possibly_done() and @undo_answer != "CONFIRM" }
+
+fn Step.is_awaited(self) -> Bool { @turns_left > 0 or @has_grace }
+
+fn Step.stop_waiting(edit self) {
+  @turns_left = 0
+  @has_grace = false
+}
 
 // ## Requests, each of which returns the reply that the server should give
 
@@ -84,7 +92,7 @@ pub fn Model.answer(edit self, service: Str, message: Message, answer: Str, note
 
     step.undo_answer = answer
     if note != "" { step.note = note }
-    if answer == "CONFIRM" { step.turns_left = 0 }
+    if answer == "CONFIRM" { step.stop_waiting() }
     return "OK"
   }
 
@@ -98,22 +106,11 @@ pub fn Model.answer(edit self, service: Str, message: Message, answer: Str, note
   step.answers[message.attempt - 1] = answer
   if note != "" { step.note = note }
   if message.attempt == step.answers.size {
-    step.turns_left = 0
+    step.stop_waiting()
     if not step.is_done() { order.stop("refused:{message.step}") }
   }
 
   "OK"
-}
-
-pub fn Model.pass_a_turn(edit self) {
-  for edit order in @orders {
-    for edit step in order.steps { step.turns_left = max(step.turns_left - 1, 0) }
-    given_up = order.steps.first_where(step => {
-      step.turns_left == 0 and step.answers.size == step.max_attempts and not step.is_done()
-    })
-
-    if given_up is some(step) { order.stop("unanswered:{step.name}") }
-  }
 }
 
 fn Order.stop(edit self, reason: Text) {
@@ -121,7 +118,7 @@ fn Order.stop(edit self, reason: Text) {
 }
 
 fn Order.is_on_offer(self, step: Step) -> Bool {
-  if step.turns_left > 0 { return false }
+  if step.is_awaited() { return false }
   if @reason is none {
     return not step.is_done()
       and @steps.all(other => other.is_done() or not step.relies_on.has(other.name))
@@ -130,6 +127,33 @@ fn Order.is_on_offer(self, step: Step) -> Bool {
   step.is_standing()
     and not step.is_irreversible
     and not @steps.any(other => other.is_standing() and other.relies_on.has(step.name))
+}
+
+// ## Time
+
+pub fn Model.restart(edit self, turns_down: Int) {
+  for edit order in @orders {
+    for edit step in order.steps {
+      step.has_grace = step.is_awaited()
+      step.turns_left = max(step.turns_left - turns_down, 0)
+    }
+  }
+}
+
+// The server stays up for this many turns, and at least until the grace is over.
+pub fn Model.pass(edit self, turns: Int) {
+  for edit order in @orders {
+    for edit step in order.steps {
+      step.has_grace = false
+      step.turns_left = max(step.turns_left - turns, 0)
+    }
+
+    given_up = order.steps.first_where(step => {
+      not step.is_awaited() and step.answers.size == step.max_attempts and not step.is_done()
+    })
+
+    if given_up is some(step) { order.stop("unanswered:{step.name}") }
+  }
 }
 
 // ## Reports
@@ -157,7 +181,7 @@ pub fn Order.phase(self) -> Text {
     return if @steps.all(step => step.is_done()) { "completed" } else { "running" }
   }
 
-  if @count_left() > 0 or @steps.any(step => step.turns_left > 0) { return "unwinding" }
+  if @count_left() > 0 or @steps.any(step => step.is_awaited()) { return "unwinding" }
   if @count("kept") > 0 { "partly_unwound" } else { "unwound" }
 }
 
@@ -171,7 +195,7 @@ fn Step.outcome(self) -> Text {
   if @answers.is_empty() { return "not_sent" }
   if @is_done() { return "done" }
   if not @answers.has("") { return "refused" }
-  if @turns_left > 0 and @undos == 0 { "sent" } else { "unknown" }
+  if @is_awaited() and @undos == 0 { "sent" } else { "unknown" }
 }
 
 fn Order.undo_word(self, step: Step) -> Text {
