@@ -3,10 +3,6 @@
 ## Open questions
 The spec is silent on these. Each has the answer that the program gives today.
 
-- **Should the server's own outage count against a service?** It does. If the server is down, or
-  can't save, past a step's last deadline, the order fails even though the confirmation comes as
-  soon as it's back. A parcel can then ship while its download code is revoked. The alternative is
-  to give each step that was out a fresh timeout. Until then, keep timeouts longer than an outage.
 - **Should an undo that keeps failing go ahead of newer orders?** It does, since the oldest order
   comes first. If a service takes longer than one timeout to refuse all of its stuck undos, its
   newer orders get no message at all. The alternative is to send a retry to the back of the line.
@@ -27,6 +23,8 @@ The spec is silent on these. Each has the answer that the program gives today.
 8. An order keeps the steps that its plan had when it was placed. The answer to a DO never changes,
    and a step that's undone stays undone.
 9. An order stops only for a cancellation, a refusal or a step's last unanswered attempt.
+10. After a start, a service has its whole grace to answer a message that was out, and one that
+    stays silent still times out. Nothing else puts off a deadline.
 
 ## Other rules that a user would notice
 - A service gets the oldest order's messages first, and its waiting workers are served in turn.
@@ -53,7 +51,11 @@ The spec is silent on these. Each has the answer that the program gives today.
 - An order that has stopped never goes forward again, even if the missing confirmation arrives, and
   it keeps its first reason.
 - Cancellation is refused even if the irreversible step's service has since refused it.
-- Deadlines go by the machine's clock, and keep running while the server is down.
+- Deadlines and graces go by the machine's clock.
+- Each start gives a new grace, so a message doesn't time out while the server keeps restarting
+  within it.
+- A refused UNDO's deadline is still running, so it gets a grace too. So does a deadline that passed
+  before the stop, if the server hadn't yet saved the timeout.
 - Orders are kept for good, so a server that runs for long enough stops taking new ones until it has
   more memory.
 - An order's id is never free again. Sending the same order again gets `OK` and changes nothing.

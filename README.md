@@ -82,6 +82,15 @@ A step is `name by service`, and then any of these:
 step. An UNDO can come for a step that you never saw, so confirm that too. Remember each UNDO, and
 don't carry out a DO for that step afterward, since a slow worker may still be holding one.
 
+**Restarts.** Each start gives a grace to every DO and UNDO whose deadline was still running when
+the server stopped. It's five minutes from when the server begins to listen, or the step's timeout
+if that's shorter. The message times out at its own deadline or at the end of its grace, whichever
+is later. Until then it's out as usual, so it isn't offered again, and no attempt is added or given
+back. A timeout that took effect before the stop stands.
+
+**A server that's up but can't save gives no grace.** Its deadlines keep running while it turns
+answers away, so a disk that stays full past a step's last deadline can fail a good order.
+
 **Reading a status.** The phase is `running`, `completed`, `unwinding`, `unwound` or
 `partly_unwound`, which means that an irreversible step may have happened and all that can be undone
 has been. The last three are followed by the reason (`canceled`, `refused:step` or
@@ -96,9 +105,9 @@ reply, the request may have taken effect, and it's safe to send it again. A mess
 its way to a worker counts as an unanswered attempt.
 
 ## What's proved
-These hold for every plan, and for any sequence of hand-outs, answers, timeouts and cancellations.
-They're about calls that return, so they don't rule out a panic. They assume that the store works as
-its authors say.
+These hold for every plan, and for any sequence of hand-outs, answers, timeouts, graces and
+cancellations. They're about calls that return, so they don't rule out a panic. They assume that the
+store works as its authors say.
 
 The proofs are about what the rules decide and what's saved. That a valid request reaches those
 rules with its own arguments, and that the client is sent the right reply, is only tested. So is
@@ -132,13 +141,15 @@ can still get `ERR try_later` from a server that has no room.
 **Deadlines and failures** (orders.stet, guarantees.stet, state.stet)
 - An order has a message on offer or a deadline running until it's completed, or until all that's
   left of it has to be kept. Of a canceled order, nothing is left.
-- A hand-out starts a deadline of the step's timeout, which is never put off. The background job
-  can find each order's earliest deadline, and ends just the ones that are overdue.
+- A hand-out starts a deadline of the step's timeout. Only a grace puts that off, and it changes
+  nothing else. The background job can find each order's earliest deadline, and times out just the
+  messages whose deadline and grace have both ended.
 - No step gets more DOs than its `attempts`. An order stops exactly when it's canceled, or when a
   step that isn't confirmed has its latest DO refused or its last one expire. Its reason names such
   a step.
-- *Only tested:* that the background job runs when a deadline is due, and that a hand-out is given
-  the current time. No proof says that an order ends, since a service may never call in.
+- *Only tested:* that the background job runs when a deadline is due and is given the time of the
+  start, and that a hand-out is given the current time. No proof says that an order ends, since a
+  service may never call in.
 
 **Messages** (state.stet)
 - A service is only handed one of its own messages that's on offer, with that order's details and
@@ -176,9 +187,9 @@ can still get `ERR try_later` from a server that has no room.
 
 ## What's tested
 - **src/main.tests** runs the real server on a simulated network, disk and clock. It races clients
-  against each other and against a deadline, and cuts the power at each write. Its random runs have
-  up to three orders and three services, with restarts, and compare each reply and status with
-  the plain version in **src/model.tests**.
+  against each other and against a deadline, cuts the power at each write, and times the grace after
+  random outages. Its random runs have up to three orders and three services, with restarts, and
+  compare each reply and status with the plain version in **src/model.tests**.
 - **src/orders.tests** runs one order against unreliable services, and judges it by what they
   really did.
 - **test/run.py** runs the built server with the largest order, many workers and too many

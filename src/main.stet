@@ -23,6 +23,10 @@ claim never uses Order.cancel except [commands.run]
 claim never uses Order.hand_out except [commands.run]
 claim never uses Order.record_answer except [commands.run]
 
+// No request puts off a deadline, or times a message out without its grace.
+claim never uses Order.give_grace except [enforce_deadlines]
+claim never uses Order.expire except [enforce_deadlines]
+
 data Options is cli.Cli {
   listen: net.Address,  // where staff and services connect
   data: cli.File?,      // the folder that holds the plans and orders (data by default)

@@ -44,9 +44,12 @@ fn sign_everyone_in() {
   for service in services { sign_in(service, service) }
 }
 
-// Starts a server that has stopped, and gives everyone a new connection.
 fn start_again() {
   start([])
+  reconnect_everyone()
+}
+
+fn reconnect_everyone() {
   for name in ["staff"] + services { close(name) }
   sign_everyone_in()
 }
@@ -813,7 +816,15 @@ fn place_order_of(steps: Str) {
 
 fn server_time() -> Moment { Moment.from_ms(checkpoint().at) }
 
-fn wait_until(time: Moment) { wait(time - server_time()) }
+// After a long wait, everyone needs a new connection, since the server closes silent ones.
+fn wait_until(time: Moment) {
+  if time - server_time() > 4m {
+    wait(time - server_time() - 1s)
+    reconnect_everyone()
+  }
+
+  if time > server_time() { wait(time - server_time()) }
+}
 
 // The server is down when the deadline of the only attempt at shipping passes. Returns when it
 // started again.
@@ -858,24 +869,18 @@ test "a service that stays silent through its grace times out, and a restart doe
   })
 }
 
-// Lets time pass quickly, by skipping all but the last few seconds.
-fn skip_until(time: Moment) {
-  move_clock(max(time - server_time() - 3s, 0s))
-  wait_until(time)
-}
-
 test "a grace lasts five minutes at most, so it doesn't move a distant deadline" {
   (back_after, fails_after) = each((20m, 60m), (58m, 63m), (180m, 185m))
   with_server(() => {
     place_order_of("code by keys timeout 3600 attempts 1")
     noon = server_time()
     receive("keys", "DO 7 code 1")
-    skip_until(noon + 10m)
+    wait_until(noon + 10m)
     kill()
-    skip_until(noon + back_after)
+    move_clock(back_after - 10m)
     start_again()
 
-    skip_until(noon + fails_after - 1s)
+    wait_until(noon + fails_after - 1s)
     expect summary() == "OK 1 running"
     wait(2s)
     expect summary() == "OK 1 unwinding unanswered:code undone=0 left=1 kept=0"
@@ -916,6 +921,52 @@ test "a deadline that passes while a slow client holds up a shutdown doesn't fai
   })
 }
 
+test "a server that starts on a full disk answers staff, and the grace counts from that start" {
+  with_server(() => {
+    place_order_of("code by keys timeout 100 attempts 1")
+    receive("keys", "DO 7 code 1")
+    kill()
+    move_clock(1h)
+    set_disk_fault(:full)
+    started_at = server_time()
+    start_again()
+    wait(20s)
+    expect summary() == "OK 1 running"
+
+    set_disk_fault(:ok)
+    wait_until(started_at + 99s)
+    expect summary() == "OK 1 running"
+    wait(2s)
+    expect summary() == "OK 1 unwinding unanswered:code undone=0 left=1 kept=0"
+  })
+}
+
+test "a message that's handed out after the start gets no grace, even if the clock was set back" {
+  with_server(() => {
+    place_order_of("code by keys timeout 5")
+    move_clock(each(-1h, -2m))
+    receive("keys", "DO 7 code 1")
+    wait(6s)
+    receive("keys", "DO 7 code 2")
+  })
+}
+
+test "whatever fails as a grace is saved, the service can still answer" {
+  with_server(() => {
+    place_order_of("code by keys timeout 3600 attempts 1")
+    receive("keys", "DO 7 code 1")
+    kill()
+    move_clock(2h)
+    simulate(() => {
+      start([])
+      wait(2s)
+    })
+
+    expect send_afresh("keys", "CONFIRM DO 7 code 1") == "OK"
+    expect send_afresh("staff", "STATUS 7") == "OK 1 completed\ncode keys done -"
+  })
+}
+
 type Ending = kill | power_loss | shutdown
 
 fn stop_by(ending: Ending) {
@@ -951,14 +1002,14 @@ test "through any outages, a service has its whole timeout and its whole grace, 
     receive("keys", "{action} 7 code 1")
     status = send("staff", "STATUS 7")
     for outage in outages {
-      skip_until(server_time() + (due - 100ms - server_time()) * outage.after / 100)
+      wait_until(server_time() + (due - 100ms - server_time()) * outage.after / 100)
       stop_by(outage.ending)
       move_clock(Duration.from_seconds(outage.lasts))
       due = max(due, server_time() + Duration.from_seconds(min(timeout, 300)))
       start_again()
     }
 
-    skip_until(due - 200ms)
+    wait_until(due - 200ms)
     expect send("staff", "STATUS 7") == status and send("keys", "NEXT") == "NONE"
     wait_until(due + 200ms)
     receive("keys", "{action} 7 code 2")

@@ -8,6 +8,8 @@ import ./rejection { Rejection }
 import ./steps { Step }
 import ./words { Details, Name, Note }
 
+const max_grace = 5m
+
 // Why an order stopped going forward.
 pub type Stop = canceled | refused(step: Name) | unanswered(step: Name)
 
@@ -97,8 +99,8 @@ pub type Order {
     }
   }
 
-  // A deadline is never put off, and only a hand-out starts one.
-  claim every method except [hand_out] {
+  // Only a hand-out starts a deadline, and only the grace after a start puts one off.
+  claim every method except [hand_out, give_grace] {
     every at, step in old @steps {
       @steps[at].deadline is none or @steps[at].deadline == step.deadline
     }
@@ -384,6 +386,29 @@ pub fn Order.next_deadline(self) -> Moment? {
   claim result is none or any step in @steps { step.deadline == result }
 
   @steps.filter_map(step => step.deadline).min()
+}
+
+// Gives each message that's out time to be answered after the server's start. One that was handed
+// out since then already has that long, so it's left alone.
+pub fn Order.give_grace(edit self, started_at: Moment) {
+  claim @stop == old @stop
+  claim every at, step in old @steps {
+    @steps[at] == Step { ..step, deadline: deadline_with_grace(step, started_at) }
+  }
+
+  for edit step in @steps {
+    deadline = step.deadline else continue
+    grace = min(Duration.from_seconds(step.definition.timeout), max_grace)
+    step.deadline = max(deadline, started_at + grace)
+  }
+}
+
+// A grace is five minutes from the start, or the step's timeout if that's shorter. A message times
+// out at its own deadline or at the end of its grace, whichever is later.
+pub spec fn deadline_with_grace(step: Step, started_at: Moment) -> Moment? {
+  deadline = try step.deadline
+  end_of_grace = started_at + Duration.from_seconds(min(step.definition.timeout, 300))
+  if deadline < end_of_grace { end_of_grace } else { deadline }
 }
 
 // Stops waiting for the answers that are overdue, which puts their steps back on offer. If a step

@@ -272,25 +272,49 @@ fn State.edit_order(edit self, id: Name, make_edit: fn(edit Order) fails Rejecti
 
 // ## Deadlines
 
-// Runs until the server stops.
+// Runs from when the server begins to listen until it stops.
 pub fn enforce_deadlines() {
-  jobs.when_due(database, state => state.orders.times(it => it.deadlines), expire_order)
+  (first_date, first_tick) = (Clock.now(), Clock.monotonic())
+  jobs.when_due(
+    database,
+    state => state.orders.times(it => it.deadlines),
+    (state, tx, id) => {
+      // If the clock is set back, the start goes back too, or later hand-outs would get a grace.
+      uptime = Clock.monotonic() - first_tick
+      started_at = min(first_date, Clock.now() - uptime)
+      expire_order(edit state, edit tx, id, started_at)
+    },
+  )
 }
 
-fn expire_order(edit state: State, edit tx: saved_state.Tx, id: Name) {
+// An order's grace is only saved once one of its deadlines is due. So a start has nothing to write,
+// however many messages are out, and even if the disk is full.
+fn expire_order(edit state: State, edit tx: saved_state.Tx, id: Name, started_at: Moment) {
   // Afterward, none of the order's deadlines is overdue.
   claim state.orders.row(id) is some(order)
     and every step in order.steps { not orders.is_overdue(step, tx.now) }
 
-  // No service loses time that it still had to answer in.
+  // No service loses time that it still had to answer in, and none gets more than its grace.
   claim old state.orders.row(id) is some(before)
     and state.orders.row(id) is some(after)
     and every at, step in before.steps {
-      orders.is_overdue(step, tx.now) or after.steps[at] == step
+      deadline = orders.deadline_with_grace(step, started_at)
+      is_running = deadline is some(end) and tx.now < end
+      after.steps[at] == Step { ..step, deadline: if is_running { deadline } else { none } }
     }
 
+  // The order only fails if a message has timed out.
+  claim old state.orders.row(id) is some(before)
+    and state.orders.row(id) is some(after)
+    and (after.stop == before.stop or any step in before.steps {
+      orders.deadline_with_grace(step, started_at) is some(end) and end <= tx.now
+    })
+
   tx.allow_when_full()
-  if not state.orders.update(id, order => order.expire(tx.now)) {
-    panic("a row that's due is there")
-  }
+  is_there = state.orders.update(id, order => {
+    order.give_grace(started_at)
+    order.expire(tx.now)
+  })
+
+  if not is_there { panic("a row that's due is there") }
 }
