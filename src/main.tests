@@ -414,6 +414,71 @@ test "an answer can't be taken back" {
   })
 }
 
+// ## Places in line
+
+// The plan is p, and all of its steps are keys's.
+fn complete_and_cancel(ids: [Text], steps: [Text]) {
+  for id in ids {
+    expect send("staff", "ORDER {id} p") == "OK"
+    for step in steps {
+      expect send("keys", "NEXT") == "DO {id} {step} 1"
+      expect send("keys", "CONFIRM DO {id} {step} 1") == "OK"
+    }
+  }
+
+  for id in ids { expect send("staff", "CANCEL {id}") == "OK" }
+}
+
+test "an undo that was handed out goes behind the orders placed by then, and ahead of later ones" {
+  restarts = each(false, true)
+  with_server(() => {
+    expect send("staff", "PLAN p code by keys timeout 1") == "OK"
+    complete_and_cancel(["a", "b"], ["code"])
+    expect send("staff", "ORDER c p") == "OK"
+    for message in ["UNDO a code 1", "UNDO b code 1"] {
+      expect send("keys", "NEXT") == message and send("keys", "REFUSE {message}") == "OK"
+    }
+
+    expect send("staff", "ORDER d p") == "OK"
+    wait(2s)
+    if restarts {
+      power_loss()
+      start_again()
+    }
+
+    replies = List.filled_by(4, _ => send("keys", "NEXT"))
+    expect replies == ["DO c code 1", "UNDO a code 2", "UNDO b code 2", "DO d code 1"]
+  })
+}
+
+test "a step's first undo keeps its order's place, even if another step has been sent back" {
+  with_server(() => {
+    expect send("staff", "PLAN p x by keys timeout 1; y by keys timeout 1") == "OK"
+    complete_and_cancel(["a"], ["x", "y"])
+    expect send("staff", "ORDER b p") == "OK"
+    expect send("keys", "NEXT") == "UNDO a x 1"
+    wait(2s)
+    replies = List.filled_by(4, _ => send("keys", "NEXT"))
+    expect replies == ["UNDO a y 1", "DO b x 1", "DO b y 1", "UNDO a x 2"]
+  })
+}
+
+test "thirty undos that keep being refused don't keep a new order waiting" {
+  with_server(() => {
+    expect send("staff", "PLAN p code by keys timeout 1") == "OK"
+    ids = List.filled_by(30, number => "stuck{number}")
+    complete_and_cancel(ids, ["code"])
+    expect send("staff", "ORDER new p") == "OK"
+    for id in ids {
+      expect send("keys", "NEXT") == "UNDO {id} code 1"
+      wait(50ms)
+      expect send("keys", "REFUSE UNDO {id} code 1") == "OK"
+    }
+
+    expect send("keys", "NEXT") == "DO new code 1"
+  })
+}
+
 // ## Unknown outcomes
 
 test "a step that's never answered is tried three times, and then undone as possibly done" {
