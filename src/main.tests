@@ -479,6 +479,53 @@ test "thirty undos that keep being refused don't keep a new order waiting" {
   })
 }
 
+type Few = Int where 1 <= it <= 3
+type Arrivals = List<Bool> where it.size <= 30
+
+// The worker is slower than the timeout, so every undo is on offer again at each of its calls.
+// `arrivals` says whether a new order is placed before each call.
+test "however undos fail and orders arrive, a message only waits for those that were there before it" (
+  stuck_orders: Few,
+  stuck_steps: Few,
+  is_refused: Bool,
+  arrivals: Arrivals,
+) {
+  with_server(() => {
+    ids = List.filled_by(stuck_orders, number => "stuck{number}")
+    steps = List.filled_by(stuck_steps, number => "s{number}")
+    expect send("staff", "PLAN p {steps.map(it => "{it} by keys timeout 1").join(";")}") == "OK"
+    expect send("staff", "PLAN basic code by keys") == "OK"
+    complete_and_cancel(ids, steps)
+
+    // For each message, the call that has to get it, at the latest.
+    var last_chance = Map<Text, Int>()
+    for id in ids {
+      for step in steps {
+        last_chance["UNDO {id} {step}"] = stuck_orders * stuck_steps - 1
+      }
+    }
+
+    for call, has_arrival in arrivals {
+      if has_arrival {
+        expect send("staff", "ORDER new{call} basic") == "OK"
+        last_chance["DO new{call} code"] = call + last_chance.size
+      }
+
+      reply = send("keys", "NEXT")
+      message = reply.cut_last(' ').0
+      expect last_chance.swap_remove(message) is not none
+      expect last_chance.all((_, latest) => call < latest)
+      if message.starts_with("DO") {
+        expect send("keys", "CONFIRM {reply}") == "OK"
+      } else {
+        if is_refused { expect send("keys", "REFUSE {reply}") == "OK" }
+        last_chance[message] = call + 1 + last_chance.size
+        wait(2s)
+      }
+    }
+  })
+}
+
 // ## Unknown outcomes
 
 test "a step that's never answered is tried three times, and then undone as possibly done" {

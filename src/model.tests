@@ -21,7 +21,14 @@ pub data Order { id: Text, plan: Text, steps: List<Step>, reason: Text? = none }
 
 pub data Message { action: Text, order: Text, step: Text, attempt: Int, service: Text }
 
-pub data Model { plans: Map<Text, List<Step>> = Map(), orders: List<Order> = [] }
+// The positions of an order and of one of its steps.
+pub data InLine { order: Size, step: Size }
+
+pub data Model {
+  plans: Map<Text, List<Step>> = Map(),
+  orders: List<Order> = [],
+  line: List<InLine> = [],  // Every step, whether or not it has a message on offer.
+}
 
 pub fn Message.id(self) -> Text { "{@action} {@order} {@step} {@attempt}" }
 
@@ -46,6 +53,7 @@ pub fn Model.place(edit self, id: Str, plan: Str) -> Text {
   }
 
   steps = @plans.get(plan) else return "ERR unknown_plan"
+  for step in 0..steps.size { @line.push(InLine { order: @orders.size, step }) }
   @orders.push(Order { id, plan, steps })
   "OK"
 }
@@ -61,23 +69,25 @@ pub fn Model.cancel(edit self, id: Str) -> Text {
 }
 
 pub fn Model.next(edit self, service: Str) -> Message? {
-  for edit order in @orders {
-    at = order.steps.find_where(step => step.service == service and order.is_on_offer(step))
-      else continue
-    edit step = order.steps[at]
-    step.turns_left = step.timeout
-    if order.reason is none { step.answers.push("") } else { step.undos += 1 }
+  at = try @line.find_where(entry => {
+    step = @orders[entry.order].steps[entry.step]
+    step.service == service and @orders[entry.order].is_on_offer(step)
+  })
 
-    (action, attempt) = if order.reason is none {
-      ("DO", step.answers.size)
-    } else {
-      ("UNDO", step.undos)
-    }
-
-    return Message { action, order: order.id, step: step.name, attempt, service }
+  first = @line[at]
+  edit order = @orders[first.order]
+  edit step = order.steps[first.step]
+  step.turns_left = step.timeout
+  (action, attempt) = if order.reason is none {
+    step.answers.push("")
+    ("DO", step.answers.size)
+  } else {
+    step.undos += 1
+    @line.push(@line.remove(at))
+    ("UNDO", step.undos)
   }
 
-  none
+  Message { action, order: order.id, step: step.name, attempt, service }
 }
 
 // `message` is one that `next` returned.
