@@ -3,9 +3,6 @@
 ## Open questions
 The spec is silent on these. Each has the answer that the program gives today.
 
-- **Should an undo that keeps failing go ahead of newer orders?** It does, since the oldest order
-  comes first. If a service takes longer than one timeout to refuse all of its stuck undos, its
-  newer orders get no message at all. The alternative is to send a retry to the back of the line.
 - **Should an order be accepted if one of its services has lost its token?** It is, and it then stays
   `running`. The alternative is to refuse it.
 
@@ -25,9 +22,13 @@ The spec is silent on these. Each has the answer that the program gives today.
 9. An order stops only for a cancellation, a refusal or a step's last unanswered attempt.
 10. After a start, a service has its whole grace to answer a message that was out, and one that
     stays silent still times out. Nothing else puts off a deadline.
+11. Undos that keep failing never keep another message on offer from its turn, and later orders
+    never keep such an undo from its own.
 
 ## Other rules that a user would notice
-- A service gets the oldest order's messages first, and its waiting workers are served in turn.
+- Messages that share their order's place in line come in the plan's order.
+- A service's waiting workers are served in turn.
+- In data saved before UNDOs were sent back, one keeps its order's place until it's next handed out.
 - A message waits without a deadline for its service to call in, even if the service's token has
   been removed. Its order stays `running` or `unwinding` meanwhile.
 - An outcome is unknown when a service took a message and didn't answer in time. The step is offered

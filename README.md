@@ -82,6 +82,11 @@ A step is `name by service`, and then any of these:
 step. An UNDO can come for a step that you never saw, so confirm that too. Remember each UNDO, and
 don't carry out a DO for that step afterward, since a slow worker may still be holding one.
 
+**Which message comes next.** Each service has a line, with the oldest order first. Handing out an
+UNDO sends that step's next UNDO to the back, as if it belonged to an order placed at that moment.
+It's only offered once the timeout has ended, and holds nothing up until then. Every DO, and each
+step's first UNDO, keeps its order's place. Places survive a restart.
+
 **Restarts.** Each start gives a grace to every DO and UNDO whose deadline was still running when
 the server stopped. It's five minutes from when the server begins to listen, or the step's timeout
 if that's shorter. The message times out at its own deadline or at the end of its grace, whichever
@@ -151,13 +156,15 @@ can still get `ERR try_later` from a server that has no room.
   start, and that a hand-out is given the current time. No proof says that an order ends, since a
   service may never call in.
 
-**Messages** (state.stet)
+**Messages** (orders.stet, state.stet)
 - A service is only handed one of its own messages that's on offer, with that order's details and
   the right attempt, and the order counts it. Looking for a message finds none only if no order has
   one for that service.
+- A new order, or a step whose UNDO is handed out, gets a place behind every other in line. Until
+  its first UNDO is handed out, a step has its order's place.
 - *Checked on every call:* that the index finds the order that it has counted.
-- *Only tested:* that the oldest order comes first, and that `NEXT` looks for a message whenever
-  there is one, which includes waking the workers that wait.
+- *Only tested:* that the first in line is served first, so that every message gets its turn, and
+  that `NEXT` looks for a message whenever there is one, which includes waking the workers that wait.
 
 **Status** (orders.stet, guarantees.stet, report.stet)
 - An order that hasn't stopped is `completed` if all of its steps are confirmed, and otherwise
@@ -190,6 +197,7 @@ can still get `ERR try_later` from a server that has no room.
   against each other and against a deadline, cuts the power at each write, and times the grace after
   random outages. Its random runs have up to three orders and three services, with restarts, and
   compare each reply and status with the plain version in **src/model.tests**.
+- **test/before-places** is a data folder from an earlier build, which main.tests starts on.
 - **src/orders.tests** runs one order against unreliable services, and judges it by what they
   really did.
 - **test/run.py** runs the built server with the largest order, many workers and too many

@@ -479,6 +479,24 @@ test "thirty undos that keep being refused don't keep a new order waiting" {
   })
 }
 
+// Saved by a build that didn't send undos back. On `code by keys timeout 1`, order a was confirmed
+// and canceled, b was placed, and then a's first UNDO was handed out and timed out.
+const data_before_places = embed "../test/before-places/"
+
+test "in an earlier build's data, an undo keeps its order's place until it's next handed out" {
+  with_server(() => {
+    kill()
+    for (name, contents) in data_before_places { scenarios.write_file("data/{name}", contents) }
+    start_again()
+    expect send("keys", "NEXT") == "UNDO a code 2"
+
+    expect send("staff", "ORDER c p") == "OK"
+    wait(2s)
+    replies = List.filled_by(3, _ => send("keys", "NEXT"))
+    expect replies == ["DO b code 1", "UNDO a code 3", "DO c code 1"]
+  })
+}
+
 type Few = Int where 1 <= it <= 3
 type Arrivals = List<Bool> where it.size <= 30
 

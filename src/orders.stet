@@ -15,7 +15,7 @@ pub type Stop = canceled | refused(step: Name) | unanswered(step: Name)
 
 // An order has its own copy of the steps, so redefining a plan doesn't affect it.
 pub type Order {
-  pub readonly number: Int,  // Counts the orders as they're placed.
+  pub readonly number: Int,  // Its place in line. Lower places are served first.
   pub readonly plan: Name,
   pub readonly details: Details,
   pub readonly steps: List<Step>,
@@ -129,6 +129,14 @@ pub type Order {
     }
   }
 
+  // Every DO, and each step's first UNDO, has its order's place in line.
+  claim every step in @steps { step.undo_attempts > 0 or step.sent_back_to is none }
+
+  // Only a hand-out moves a step in line.
+  claim every method except [hand_out] {
+    every at, step in old @steps { @steps[at].sent_back_to == step.sent_back_to }
+  }
+
   // The answer to a DO never changes once it's recorded, and a step that's undone stays undone.
   claim every method {
     every at, step in old @steps {
@@ -215,6 +223,10 @@ fn Order.is_ready_to_undo(self, at: Size) -> Bool {
     and not @steps.any(later => later.needs.has(at) and later.may_be_in_effect())
 }
 
+// Where the step at this position stands in its service's line.
+pub fn Order.place_of(self, at: Size) -> Int { @steps[at].sent_back_to else @number }
+
+// Of the steps that have a message on offer to the service, returns the first in line.
 pub fn Order.first_offer_to(self, service: Name) -> Size? {
   claim if result is some(at) {
     @steps[at].definition.service == service and @offer(at) is not none
@@ -224,15 +236,26 @@ pub fn Order.first_offer_to(self, service: Name) -> Size? {
     every at, step in @steps { step.definition.service != service or @offer(at) is none }
   }
 
-  for at, step in @steps {
-    if step.definition.service == service and @offer(at) is not none { return at }
+  claim if result is some(at) {
+    every other, step in @steps {
+      if step.definition.service == service and is_due(self, other) {
+        @place_of(at) <= @place_of(other)
+      }
+    }
   }
 
-  none
+  var first: Size? = none
+  for at, step in @steps {
+    if first is some(earlier) and @place_of(earlier) <= @place_of(at) { continue }
+    if step.definition.service == service and @offer(at) is not none { first = at }
+  }
+
+  first
 }
 
-// Records that a step's message has been handed out, and returns its action and its attempt.
-pub fn Order.hand_out(edit self, at: Size, now: Moment) -> (Action, Int) {
+// Records that a step's message has been handed out, and returns its action and its attempt. An
+// UNDO sends the step's next one to `back_of_line`.
+pub fn Order.hand_out(edit self, at: Size, now: Moment, back_of_line: Int) -> (Action, Int) {
   claim result.0 == (old self).offer(at)
 
   // A DO counts as having no answer from the moment that it's handed out.
@@ -246,6 +269,7 @@ pub fn Order.hand_out(edit self, at: Size, now: Moment) -> (Action, Int) {
       and result.1 == @steps[at].undo_attempts
   }
 
+  claim @place_of(at) == if result.0 is :undo { back_of_line } else { @number }
   claim @steps[at].deadline == now + Duration.from_seconds(before.definition.timeout)
   claim @stop == old @stop
     and every other, step in old @steps { other == at or @steps[other] == step }
@@ -260,6 +284,7 @@ pub fn Order.hand_out(edit self, at: Size, now: Moment) -> (Action, Int) {
     }
     :undo => {
       step.undo_attempts += 1
+      step.sent_back_to = back_of_line
       (action, step.undo_attempts)
     }
   }

@@ -53,7 +53,7 @@ fn World.new(shapes: [Shape]) -> World {
 
 fn World.call_in(edit self, at: Size) -> Bool {
   if @order.offer(at) is none { return false }
-  (action, attempt) = @order.hand_out(at, @now)
+  (action, attempt) = @order.hand_out(at, @now, back_of_line: 2)
   match action {
     :perform => {
       expect @confirmed.has_all(@relies_on[at]) and not @is_canceled and @undone.is_empty()

@@ -11,11 +11,12 @@ import ./words { Details, max_note_size, Name, Note }
 
 const page_size = 1_000
 
-// Bytes for a step's deadline, its counts, its name as a reason to stop, and the store's own use.
+// Bytes for a step's deadline, its counts, its place in line, its name as a reason to stop, and the
+// store's own use.
 const step_overhead = 192
 
 data OrderIndexes {
-  // The services that have a message waiting, with the order's number so that the oldest is first.
+  // The services that have a message waiting, each with that message's place in line.
   offers: store.Index<(Name, Int)>,
   offered_to: store.Index<Name>,  // The same services, for counting.
   deadlines: store.Due,
@@ -28,10 +29,10 @@ OrderIndexes is store.Indexes<Name, Order> {
       @offered_to.has(service) == (old @offered_to.has(service) or has_offer_for(order, service))
     }
 
-    claim every service: Name, number: Int {
-      @offers.has((service, number))
-        == (old @offers.has((service, number))
-          or (number == order.number and has_offer_for(order, service)))
+    claim every service: Name, place: Int {
+      @offers.has((service, place))
+        == (old @offers.has((service, place))
+          or holds_place_before(order, order.steps.size, service, place))
     }
 
     claim if order.next_deadline() is some(deadline) { @deadlines.index.has(deadline) }
@@ -44,14 +45,13 @@ OrderIndexes is store.Indexes<Name, Order> {
           == (old @offered_to.has(service) or has_offer_before(order, at, service))
       }
 
-      invariant every service: Name, number: Int {
-        @offers.has((service, number))
-          == (old @offers.has((service, number))
-            or (number == order.number and has_offer_before(order, at, service)))
+      invariant every service: Name, place: Int {
+        @offers.has((service, place))
+          == (old @offers.has((service, place)) or holds_place_before(order, at, service, place))
       }
 
       if order.offer(at) is none { continue }
-      @offers.add((step.definition.service, order.number))
+      @offers.add((step.definition.service, order.place_of(at)))
       @offered_to.add(step.definition.service)
     }
   }
@@ -79,13 +79,34 @@ spec fn has_offer_before(order: Order, end: Int, service: Name) -> Bool {
   }
 }
 
+// One of the steps before `end` has a message on offer at this place in the service's line.
+spec fn holds_place_before(order: Order, end: Int, service: Name, place: Int) -> Bool {
+  any at, step in order.steps {
+    at < end
+      and step.definition.service == service
+      and orders.is_due(order, at)
+      and order.place_of(at) == place
+  }
+}
+
 pub type State {
   plans: store.Table<Name, Plan> = store.Table(),
   orders: store.Table<Name, Order, store.InMemory, OrderIndexes> = store.Table(),
-  orders_placed: Int = 0,
+  last_place: Int = 0,  // Each new order, and each UNDO that's sent back, takes the next in line.
 }
 
-pub State is store.Tables
+pub State is store.Tables { last_place as "orders_placed" }
+
+// No step is past the last place, so whatever takes the next one goes behind all the others.
+spec fn State.is_valid(self) -> Bool {
+  every id: Name {
+    if @orders.row(id) is some(order) {
+      every step in order.steps { (step.sent_back_to else order.number) <= @last_place }
+    }
+  }
+}
+
+pub proof fn new_state_is_valid() { claim State {}.is_valid() }
 
 pub const database = saved_state.Database<State>.new()
 
@@ -100,6 +121,9 @@ pub State is saved_state.Stored {
     kept_history =
       tx.keeps_rule("an order never forgets its steps or what became of them", keeps_history)
     proved require kept_history
+    if not tx.skips_proof {
+      proved require if before.is_valid() { after.is_valid() }
+    }
   }
 }
 
@@ -139,7 +163,7 @@ pub fn State.place_order(edit self, id: Name, plan_name: Name, details: Details)
   // A new order gets the steps that its plan has at that moment.
   claim if succeeds and old @orders.row(id) is none {
     @plans.row(plan_name) is some(plan)
-      and @orders.row(id) == Order(old @orders_placed + 1, plan_name, plan, details)
+      and @orders.row(id) == Order(old @last_place + 1, plan_name, plan, details)
   } else {
     @orders.row(id) == old @orders.row(id)
   }
@@ -152,8 +176,8 @@ pub fn State.place_order(edit self, id: Name, plan_name: Name, details: Details)
   }
 
   plan = @plans.get(plan_name) else fail Rejection.unknown_plan
-  @orders_placed += 1
-  @orders.insert(id, Order(@orders_placed, plan_name, plan, details))
+  @last_place += 1
+  @orders.insert(id, Order(@last_place, plan_name, plan, details))
 }
 
 pub fn State.cancel(edit self, id: Name) {
@@ -192,7 +216,7 @@ pub fn State.count_orders_for(self, service: Name) -> Size {
   @orders.count_by(it => it.offered_to, service)
 }
 
-// Hands out the service's next message, from the oldest order that has one.
+// Hands out the first message in the service's line that's on offer.
 pub fn State.take_message(edit self, service: Name, now: Moment) -> Message? {
   claim (result is none)
     == every _, order in old @orders.contents() { not has_offer_for(order, service) }
@@ -201,15 +225,16 @@ pub fn State.take_message(edit self, service: Name, now: Moment) -> Message? {
     @orders.differs_only_at(old @orders, message.id.order)
       and old @orders.row(message.id.order) is some(before)
       and @orders.row(message.id.order) is some(after)
-      and is_handed_out(message, service, before, after, now)
+      and is_handed_out(message, service, before, after, now, old @last_place + 1)
   }
 
   if @count_orders_for(service) == 0 { return none }
-  oldest = @orders.all_by(it => it.offers).under(service).limit(1).keys()
-  id = oldest.first() else panic("both indexes have the same services")
+  front = @orders.all_by(it => it.offers).under(service).limit(1).keys()
+  id = front.first() else panic("both indexes have the same services")
   var order = @orders.get(id) else panic("the index only has orders that exist")
   at = order.first_offer_to(service) else panic("the index says that there's an offer")
-  (action, attempt) = order.hand_out(at, now)
+  (action, attempt) = order.hand_out(at, now, @last_place + 1)
+  if action is :undo { @last_place += 1 }
   step = order.steps[at].definition.name
   message = Message { id: MessageId { action, order: id, step, attempt }, details: order.details }
   @orders.put(id, order)
@@ -217,13 +242,15 @@ pub fn State.take_message(edit self, service: Name, now: Moment) -> Message? {
 }
 
 // The message is one of the service's own that was on offer, and the order now counts it. Its
-// service has the step's whole timeout to answer, and nothing else about the order has changed.
+// service has the step's whole timeout to answer, an UNDO has sent its step to the back of the
+// line, and nothing else about the order has changed.
 pub spec fn is_handed_out(
   message: Message,
   service: Name,
   before: Order,
   after: Order,
   now: Moment,
+  back_of_line: Int,
 ) -> Bool {
   message.details == before.details and after.stop == before.stop and any at, step in before.steps {
     step.definition.name == message.id.step
@@ -236,8 +263,10 @@ pub spec fn is_handed_out(
       and match message.id.action {
         :perform =>
           sent.attempts == step.attempts + [none] and message.id.attempt == sent.attempts.size
-        :undo =>
-          sent.undo_attempts == step.undo_attempts + 1 and message.id.attempt == sent.undo_attempts
+        :undo => sent.undo_attempts == step.undo_attempts + 1
+          and message.id.attempt == sent.undo_attempts
+          and sent.sent_back_to is some(place)
+          and place == back_of_line
       }
   }
 }

@@ -95,12 +95,12 @@ fn History.order(self) -> Order {
   plan = Plan([plans.Definition { name: "code", service: "keys", timeout: @timeout }])
   id = MessageId { action: :perform, order: "7", step: "code", attempt: 1 }
   var order = Order(1, "basic", plan, @details)
-  _ = order.hand_out(0, Moment.epoch())
+  _ = order.hand_out(0, Moment.epoch(), back_of_line: 2)
   order.cancel()
   if @answer is some(answer) { order.record_answer("keys", id, answer, "") }
   if @undo is some(answer) {
     order.expire(Moment.epoch() + 1h)
-    _ = order.hand_out(0, Moment.epoch() + 1h)
+    _ = order.hand_out(0, Moment.epoch() + 1h, back_of_line: 2)
     order.record_answer("keys", MessageId { ..id, action: :undo }, answer, "")
   }
 

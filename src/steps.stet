@@ -11,6 +11,7 @@ pub data Step {
   undo_answer: Answer? = none,   // The latest answer to any of them.
   deadline: Moment? = none,      // While this is set, the step has no message on offer.
   note: Note = "",               // The latest that its service sent.
+  sent_back_to: Int? = none,     // Its place in line, if that's no longer its order's.
 }
 
 pub fn Step.was_handed_out(self) -> Bool {

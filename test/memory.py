@@ -1,6 +1,7 @@
 #!/usr/bin/env python3
 """Checks what the built server does once its memory is full, which a simulation can't show."""
 import multiprocessing
+import time
 from concurrent.futures import ThreadPoolExecutor
 
 import harness
@@ -77,6 +78,32 @@ def check_finishing_a_backlog_that_filled_memory():
         assert len(orders) > 1_000 and list_orders("completed") == sorted(orders)
 
 
+def check_stuck_undos_across_a_restart_when_memory_is_short():
+    """Every step gets a place of its own in line, and then a grace."""
+    def refuse_first_undos(_):
+        keys = Client("keys")
+        while (message := keys.ask("NEXT")).endswith(" 1"):
+            keys.expect(f"REFUSE {message} {'n' * 256}", "OK")
+        assert not message.startswith("ERR"), message
+
+    with running_server("stuck", STET_MEMORY="48M"):
+        steps = ";".join(f"{i} by keys timeout 3 attempts 20" for i in range(8))
+        Client("staff").expect(f"PLAN p {steps}", "OK")
+        orders = fill("ORDER", "", "p")
+        confirm_everything("")
+        cancel(orders)
+        fill("PLAN", "", steps)
+        side_by_side(refuse_first_undos)
+
+    with running_server("stuck", STET_MEMORY="48M"):
+        time.sleep(4)
+        give_up_at = time.monotonic() + 120
+        while list_orders("unwinding"):
+            assert time.monotonic() < give_up_at, "the orders didn't unwind"
+            confirm_everything("")
+        assert len(orders) > 100 and list_orders("unwound") == sorted(orders)
+
+
 def check_a_full_server_sees_its_orders_through(port, width, name_size, is_chain):
     """However memory was filled, every order that was accepted can finish and then unwind. Orders
     stay small until it's full, and only then get the longest notes."""
@@ -103,6 +130,7 @@ def check_a_full_server_sees_its_orders_through(port, width, name_size, is_chain
 
 check_unwinding_when_memory_is_short()
 check_finishing_a_backlog_that_filled_memory()
+check_stuck_undos_across_a_restart_when_memory_is_short()
 
 # Each shape of plan gets a process and a server of its own.
 SHAPES = [(1, 1, False), (4, 64, False), (16, 1, True), (64, 64, False)]
