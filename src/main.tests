@@ -16,10 +16,14 @@ const services: List<Text> = ["printer", "print", "keys", "engraver", "warehouse
 
 fn token_of(name: Str) -> Text { "{name}-0123456789abcdef" }
 
+fn tokens_for(names: [Text]) -> Text {
+  "SERVICE_TOKENS=" + names.map(name => "{name}:{token_of(name)}").join(",")
+}
+
 // Starts the server, with a connection that's signed in for "staff" and for each service.
 fn with_server(scenario: fn()) {
   staff_tokens = "STAFF_TOKENS=ann:{token_of("staff")}"
-  service_tokens = "SERVICE_TOKENS=" + services.map(name => "{name}:{token_of(name)}").join(",")
+  service_tokens = tokens_for(services)
   scenarios.run(
     main,
     settings: ["--listen", "127.0.0.1:8090", staff_tokens, service_tokens],
@@ -39,19 +43,19 @@ fn with_order(scenario: fn()) {
   })
 }
 
-fn sign_everyone_in() {
+fn sign_everyone_in(with_tokens: [Text] = services) {
   sign_in("staff", "staff")
-  for service in services { sign_in(service, service) }
+  for service in with_tokens { sign_in(service, service) }
 }
 
-fn start_again() {
-  start([])
-  reconnect_everyone()
+fn start_again(with_tokens: [Text] = services) {
+  start([tokens_for(with_tokens)])
+  reconnect_everyone(with_tokens)
 }
 
-fn reconnect_everyone() {
+fn reconnect_everyone(with_tokens: [Text] = services) {
   for name in ["staff"] + services { close(name) }
-  sign_everyone_in()
+  sign_everyone_in(with_tokens)
 }
 
 fn sign_in(connection: Str, name: Str) {
@@ -229,6 +233,25 @@ test "an order needs a plan" {
   with_server(() => {
     expect send("staff", "ORDER 8 deluxe") == "ERR unknown_plan"
     expect send("staff", "STATUS 8") == "ERR unknown_order"
+  })
+}
+
+test "a new order is refused while one of its services has no token, and the others go on waiting" {
+  with_server(() => {
+    expect send("staff", "PLAN p code by keys; engrave by engraver after code") == "OK"
+    expect send("staff", "ORDER 1 p") == "OK"
+
+    start_again(with_tokens: ["keys"])
+    expect send("staff", "ORDER 2 p") == "ERR unknown_service"
+    expect send("staff", "STATUS 2") == "ERR unknown_order"
+    expect send("staff", "ORDER 1 p") == "OK"
+    expect send("staff", "ORDER 1 p other") == "ERR order_exists"
+    expect send("keys", "NEXT") == "DO 1 code 1" and send("keys", "CONFIRM DO 1 code 1") == "OK"
+    expect send("keys", "NEXT") == "NONE"
+
+    start_again()
+    expect send("staff", "ORDER 2 p") == "OK"
+    expect send("engraver", "NEXT") == "DO 1 engrave 1"
   })
 }
 
