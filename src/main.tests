@@ -54,7 +54,7 @@ fn start_again(with_tokens: [Text] = services) {
 }
 
 fn reconnect_everyone(with_tokens: [Text] = services) {
-  for name in ["staff"] + services { close(name) }
+  for name in ["staff"] + with_tokens { close(name) }
   sign_everyone_in(with_tokens)
 }
 
@@ -1206,6 +1206,7 @@ type Event =
   | pass_a_turn
   | pass_the_grace
   | restart(ending: Ending, passes_a_turn: Bool)
+  | restart_without(service: OneOfThree)  // It has no token until the next restart.
 
 type Events = List<Event> where it.size <= 40
 
@@ -1239,8 +1240,7 @@ fn Run.define(edit self, plan: Text, shapes: Shapes) {
     })
   }
 
-  expect send("staff", "PLAN {plan} {written.join("; ")}") == "OK"
-  @model.plans[plan] = steps
+  expect send("staff", "PLAN {plan} {written.join("; ")}") == @model.define(plan, steps)
 }
 
 fn Run.place(edit self, id: Str, plan: Str) {
@@ -1256,6 +1256,7 @@ fn Run.take_message(edit self, service: Str) -> Text? {
 
 // Returns whether there was a message.
 fn Run.call_in(edit self, service: Str) -> Bool {
+  if not @model.has_token(service) { return false }
   expected = @take_message(service)
   expect send(service, "NEXT") == (expected else "NONE")
   expected is not none
@@ -1273,12 +1274,14 @@ fn Run.answer(edit self, back: Int, verb: Verb, sender: Text? = none) {
   message = @handed_out.reversed()[back % @handed_out.size]
   @answers_sent += 1
   (service, word) = (sender else message.service, verb.name.upper_ascii())
+  if not @model.has_token(service) { return }
   note: Text = if @answers_sent % 3 == 0 { "" } else { "n{@answers_sent}" }
   expect send(service, "{word} {message.id()} {note}")
     == @model.answer(service, message, word, note)
 }
 
 fn Run.wait_in_line(edit self, service: Text) {
+  if not @model.has_token(service) { return }
   @leave_the_line()
   sign_in("waiter", service)
   @waiting_for = service
@@ -1304,13 +1307,13 @@ fn Run.pass(edit self, turns: Int) {
   @model.pass(turns)
 }
 
-fn Run.restart(edit self, ending: Ending, passes_a_turn: Bool) {
+fn Run.restart(edit self, ending: Ending, passes_a_turn: Bool = false, without: Text? = none) {
   @leave_the_line()
   stop_by(ending)
   turns_down = if passes_a_turn { 1 } else { 0 }
   move_clock(Duration.from_seconds(turns_down * turn_seconds))
-  start_again()
-  @model.restart(turns_down)
+  @model.restart(turns_down, without)
+  start_again(with_tokens: services.filter(service => @model.has_token(service)))
 }
 
 fn Run.apply(edit self, event: Event) {
@@ -1327,6 +1330,7 @@ fn Run.apply(edit self, event: Event) {
     :pass_a_turn => @pass(turns: 1)
     :pass_the_grace => @pass(turns: 0)
     :restart(ending, passes_a_turn) => @restart(ending, passes_a_turn)
+    :restart_without(service) => @restart(:shutdown, without: services[service])
   }
 
   @check_waiter()
@@ -1345,6 +1349,7 @@ fn Run.check_listings(self) {
 
 // Lets every deadline pass, and has the services confirm all that they're offered.
 fn Run.settle(edit self) {
+  if @model.without_token is not none { @restart(:shutdown) }
   for _ in 0..2 { @pass(turns: 1) }
   while services[..3].any(service => @finish(service)) { @check_statuses() }
 }

@@ -28,6 +28,7 @@ pub data Model {
   plans: Map<Text, List<Step>> = Map(),
   orders: List<Order> = [],
   line: List<InLine> = [],  // Every step, whether or not it has a message on offer.
+  without_token: Text? = none,
 }
 
 pub fn Message.id(self) -> Text { "{@action} {@order} {@step} {@attempt}" }
@@ -45,7 +46,15 @@ fn Step.stop_waiting(edit self) {
   @has_grace = false
 }
 
+pub fn Model.has_token(self, service: Str) -> Bool { @without_token != service }
+
 // ## Requests, each of which returns the reply that the server should give
+
+pub fn Model.define(edit self, plan: Str, steps: List<Step>) -> Text {
+  if not steps.all(step => @has_token(step.service)) { return "ERR unknown_service" }
+  @plans[plan] = steps
+  "OK"
+}
 
 pub fn Model.place(edit self, id: Str, plan: Str) -> Text {
   if @orders.first_where(order => order.id == id) is some(order) {
@@ -53,6 +62,7 @@ pub fn Model.place(edit self, id: Str, plan: Str) -> Text {
   }
 
   steps = @plans.get(plan) else return "ERR unknown_plan"
+  if not steps.all(step => @has_token(step.service)) { return "ERR unknown_service" }
   for step in 0..steps.size { @line.push(InLine { order: @orders.size, step }) }
   @orders.push(Order { id, plan, steps })
   "OK"
@@ -141,7 +151,8 @@ fn Order.is_on_offer(self, step: Step) -> Bool {
 
 // ## Time
 
-pub fn Model.restart(edit self, turns_down: Int) {
+pub fn Model.restart(edit self, turns_down: Int, without_token: Text?) {
+  @without_token = without_token
   for edit order in @orders {
     for edit step in order.steps {
       step.has_grace = step.is_awaited()
