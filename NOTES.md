@@ -1,10 +1,7 @@
 # Notes
 
 ## Open questions
-The spec is silent on these. Each has the answer that the program gives today.
-
-- **Should an order be accepted if one of its services has lost its token?** It is, and it then stays
-  `running`. The alternative is to refuse it.
+None.
 
 ## Rules that must always hold
 1. No service is asked to do a step before the steps that it relies on are confirmed, or after the
@@ -24,6 +21,7 @@ The spec is silent on these. Each has the answer that the program gives today.
     stays silent still times out. Nothing else puts off a deadline.
 11. Undos that keep failing never keep another message on offer from its turn, and later orders
     never keep such an undo from its own.
+12. A new order is accepted only if each of its services has a token.
 
 ## Other rules that a user would notice
 - Messages that share their order's place in line come in the plan's order.
@@ -65,7 +63,8 @@ The spec is silent on these. Each has the answer that the program gives today.
   could be canceled.
 - On a full disk, new plans and orders are refused first. Other changes use a small reserve, and then
   get `try_later` too, until there's space.
-- A plan can only name services that have a token when it's defined.
+- A plan or a new order that names a service with no token gets `unknown_service` even from a server
+  that's short of memory.
 - A token of under 16 bytes only gets a warning at startup. Only guesses that short, from a public
   address, are slowed down, so long random tokens are the only defence.
 - Staff and services share one pool of connections, so either can leave the other with `busy`.

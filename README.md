@@ -71,6 +71,9 @@ A step is `name by service`, and then any of these:
 - `attempts 3`: how many DOs it can get, up to 100. The order fails if the last times out and none
   was confirmed. 3 is the default.
 
+A `PLAN` or a new `ORDER` gets `ERR unknown_service` if one of the plan's services has no token.
+Nothing is saved, so the order's id stays free. Orders that were already placed go on waiting.
+
 | A service sends | To |
 |-|-|
 | `NEXT [seconds]` | Get `DO order step attempt details`, the same with `UNDO`, or `NONE`. It waits for as long as you say, up to an hour |
@@ -123,8 +126,10 @@ can still get `ERR try_later` from a server that has no room.
 - A plan is accepted exactly when it has 1 to 64 steps, each with its own name and after the steps
   that it names. A new order gets that plan's steps and options, and each step relies on just the
   ones that it names. None of that changes for the life of the order.
-- *The proof starts from the parsed steps.* Reading the line, and checking that each service has a
-  token, are only tested.
+- A new order is accepted exactly when its plan exists and each of that plan's services has a token.
+  One that's refused changes nothing.
+- *The proofs start from the parsed steps, and from a list of the services that have tokens.*
+  Reading the line, passing the right list, and checking a `PLAN` against it are only tested.
 
 **Doing and undoing** (orders.stet, guarantees.stet)
 - A step is handed out only after the steps that it relies on are confirmed, and never after the
@@ -195,14 +200,15 @@ can still get `ERR try_later` from a server that has no room.
 ## What's tested
 - **src/main.tests** runs the real server on a simulated network, disk and clock. It races clients
   against each other and against a deadline, cuts the power at each write, and times the grace after
-  random outages. Its random runs have up to three orders and three services, with restarts, and
-  compare each reply and status with the plain version in **src/model.tests**.
+  random outages. Its random runs have up to three orders and three services, with restarts that may
+  take a token away, and compare each reply and status with the plain version in **src/model.tests**.
 - **test/before-places** is a data folder from an earlier build, which main.tests starts on.
 - **src/orders.tests** runs one order against unreliable services, and judges it by what they
   really did.
 - **test/run.py** runs the built server with the largest order, many workers and too many
   connections.
-- **test/memory.py** fills the built server's memory, and has every order finish and unwind.
+- **test/memory.py** fills the built server's memory, and has every order finish and unwind, even
+  through refused undos and a restart.
 
 No test covers slowing down a public address that guesses short tokens.
 

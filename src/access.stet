@@ -8,7 +8,11 @@ import ./words { Name }
 
 pub type Caller = staff | service(Name)
 
-pub type Accounts { staff: config.Tokens, services: config.Tokens }
+pub type Accounts {
+  staff: config.Tokens,
+  services: config.Tokens,
+  pub readonly service_names: Set<Name>,
+}
 
 pub fn Accounts.from_env() -> Accounts {
   staff = config.tokens_from_env("STAFF_TOKENS")
@@ -17,14 +21,13 @@ pub fn Accounts.from_env() -> Accounts {
     fail settings.invalid("SERVICE_TOKENS", "it shares a token with STAFF_TOKENS")
   }
 
-  if services.names().any(name => Name.of(name) is none) {
-    fail settings.invalid("SERVICE_TOKENS", "it has a name that a plan couldn't use")
-  }
+  names = services.names().map(name => {
+    Name.of(name)
+      else fail settings.invalid("SERVICE_TOKENS", "it has a name that a plan couldn't use")
+  })
 
-  Accounts { staff, services }
+  Accounts { staff, services, service_names: Set.of(names) }
 }
-
-pub fn Accounts.has_service(self, name: Name) -> Bool { @services.has(name) }
 
 // `line` is the first that the client sent.
 pub fn Accounts.sign_in(self, socket: net.Conn, line: [u8]) -> Caller {

@@ -48,19 +48,27 @@ fn run_for_staff(accounts: Accounts, request: StaffRequest) -> Text {
     saved_state.Database.change returned _
   }
 
+  with_tokens = accounts.service_names
   match request {
     :define_plan(name, plan) => {
-      if not plan.entries.all(entry => accounts.has_service(entry.definition.service)) {
-        fail Rejection.unknown_service
-      }
-
+      plan.check_services(with_tokens)
       check_room()
       database.change(rules.no_caller(), (state, _) => state.define_plan(name, plan))
       "OK"
     }
     :place_order(id, plan, details) => {
-      if not database.state().has_order(id) { check_room() }
-      database.change(rules.no_caller(), (state, _) => state.place_order(id, plan, details))
+      if not database.state().has_order(id) {
+        check_room() catch no_room {
+          // Staff aren't told to try later if more room wouldn't help.
+          if database.state().plan(plan) is some(found) { found.check_services(with_tokens) }
+          fail no_room
+        }
+      }
+
+      database.change(
+        rules.no_caller(),
+        (state, _) => state.place_order(id, plan, details, with_tokens),
+      )
       waiting.wake_workers(id)
       "OK"
     }

@@ -64,6 +64,15 @@ pub fn Plan.new(definitions: [Definition]) -> Plan {
   Plan { entries }
 }
 
+// A service that has no token can't call in, so an order that needs it couldn't finish.
+pub fn Plan.check_services(self, with_tokens: Set<Name>) {
+  claim succeeds == every entry in @entries { with_tokens.has(entry.definition.service) }
+
+  if not @entries.all(entry => with_tokens.has(entry.definition.service)) {
+    fail Rejection.unknown_service
+  }
+}
+
 // There are 1 to 64 steps, each has a name of its own, and each comes after the ones that it names.
 pub spec fn is_well_formed(definitions: [Definition]) -> Bool {
   1 <= definitions.size <= 64 and every at, definition in definitions {

@@ -7,7 +7,7 @@ pub type Rejection =
   | too_many_steps    // The plan is over the limit.
   | duplicate_step    // Two of the plan's steps have the same name.
   | unknown_step      // There's no such step. In a plan, there's none earlier in the list.
-  | unknown_service   // The plan names a service that has no token, so it could never call in.
+  | unknown_service   // The plan names a service that has no token, so it can't call in.
   | unknown_plan      // There's no such plan.
   | unknown_order     // There's no such order.
   | order_exists      // An order with another plan or other details has that id.

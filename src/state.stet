@@ -154,10 +154,17 @@ pub fn State.define_plan(edit self, name: Name, take plan: Plan) {
 }
 
 // Placing the same order again does nothing, so it's safe to retry after a lost reply.
-pub fn State.place_order(edit self, id: Name, plan_name: Name, details: Details) {
+pub fn State.place_order(
+  edit self,
+  id: Name,
+  plan_name: Name,
+  details: Details,
+  with_tokens: Set<Name>,
+) {
   claim succeeds == match old @orders.row(id) {
     some(existing) => existing.plan == plan_name and existing.details == details
-    none => @plans.row(plan_name) is not none
+    none => @plans.row(plan_name) is some(plan)
+      and every entry in plan.entries { with_tokens.has(entry.definition.service) }
   }
 
   // A new order gets the steps that its plan has at that moment.
@@ -169,6 +176,7 @@ pub fn State.place_order(edit self, id: Name, plan_name: Name, details: Details)
   }
 
   claim @orders.differs_only_at(old @orders, id)
+  claim if fails { identical(self, old self) }
 
   if @orders.get(id) is some(existing) {
     if existing.plan != plan_name or existing.details != details { fail Rejection.order_exists }
@@ -176,6 +184,7 @@ pub fn State.place_order(edit self, id: Name, plan_name: Name, details: Details)
   }
 
   plan = @plans.get(plan_name) else fail Rejection.unknown_plan
+  plan.check_services(with_tokens)
   @last_place += 1
   @orders.insert(id, Order(@last_place, plan_name, plan, details))
 }
@@ -191,6 +200,8 @@ pub fn State.cancel(edit self, id: Name) {
 
   @edit_order(id, order => order.cancel())
 }
+
+pub fn State.plan(self, name: Name) -> Plan? { @plans.get(name) }
 
 pub fn State.order(self, id: Name) -> Order { @orders.get(id) else fail Rejection.unknown_order }
 

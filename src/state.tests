@@ -1,3 +1,5 @@
+const only_keys: Set<Name> = Set.of([Name("keys")])
+
 fn state_with_plan() -> State {
   var state = State {}
   state.define_plan("basic", Plan([plans.Definition { name: "code", service: "keys" }]))
@@ -6,7 +8,9 @@ fn state_with_plan() -> State {
 
 test "a page has 1,000 orders, and the next begins after its last" {
   var state = state_with_plan()
-  for number in 0..=1_000 { state.place_order(number.zero_pad(4), "basic", "") }
+  for number in 0..=1_000 {
+    state.place_order(number.zero_pad(4), "basic", "", only_keys)
+  }
 
   page = state.orders_in(:running, none)
   expect page.size == 1_000 and page.last() == "0999"
@@ -19,7 +23,7 @@ test "memory is set aside for an order until nothing can change it" {
   state.define_plan("p", Plan([
     plans.Definition { name: "code", service: "keys", is_irreversible },
   ]))
-  state.place_order("7", "p", "")
+  state.place_order("7", "p", "", only_keys)
   expect state.reserved_bytes() > 256
 
   for attempt in 1..=attempts {
@@ -35,7 +39,7 @@ test "memory is set aside for an order until nothing can change it" {
 
 test "no memory is set aside for an order that has unwound" {
   var state = state_with_plan()
-  state.place_order("7", "basic", "")
+  state.place_order("7", "basic", "", only_keys)
   state.cancel("7")
   expect state.reserved_bytes() == 0
 }
@@ -44,7 +48,7 @@ test "no memory is set aside for an order that has unwound" {
 // has stopped.
 fn is_allowed(make_edit: fn(edit State) fails Rejection) -> Bool {
   var before = state_with_plan()
-  for id in ["begun", "canceled", "fresh"] { before.place_order(id, "basic", "") }
+  for id in ["begun", "canceled", "fresh"] { before.place_order(id, "basic", "", only_keys) }
   _ = before.take_message("keys", Moment.epoch())
   before.cancel("canceled")
   passes_rules(before, make_edit)

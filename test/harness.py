@@ -15,9 +15,9 @@ def token_of(name):
 
 
 @contextlib.contextmanager
-def running_server(folder, max_files=None, **settings):
+def running_server(folder, max_files=None, services=SERVICES, **settings):
     env = dict(os.environ, **settings, STAFF_TOKENS="ann:" + token_of("staff"),
-               SERVICE_TOKENS=",".join(f"{name}:{token_of(name)}" for name in SERVICES))
+               SERVICE_TOKENS=",".join(f"{name}:{token_of(name)}" for name in services))
     command = [os.environ["PROGRAM"], "--listen", f"127.0.0.1:{PORT}", "--data", folder]
     if max_files:
         command = ["sh", "-c", f'ulimit -n {max_files} && exec "$@"', "sh", *command]

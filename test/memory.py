@@ -69,6 +69,17 @@ def check_unwinding_when_memory_is_short():
         assert staff.ask_for_lines("ORDERS unwound") == ("OK 1", ["0"])
 
 
+def check_a_missing_service_when_memory_is_short():
+    with running_server("missing"):
+        Client("staff").expect(DELUXE, "OK")
+
+    with running_server("missing", services=["keys"], STET_MEMORY="48M"):
+        staff = Client("staff")
+        staff.expect("PLAN wide " + "; ".join(f"{i} by keys" for i in range(64)), "OK")
+        fill("ORDER", "", "wide")
+        staff.expect("ORDER 7 deluxe", "ERR unknown_service")
+
+
 def check_finishing_a_backlog_that_filled_memory():
     with running_server("backlog", STET_MEMORY="48M"):
         Client("staff").expect(DELUXE, "OK")
@@ -129,6 +140,7 @@ def check_a_full_server_sees_its_orders_through(port, width, name_size, is_chain
 
 
 check_unwinding_when_memory_is_short()
+check_a_missing_service_when_memory_is_short()
 check_finishing_a_backlog_that_filled_memory()
 check_stuck_undos_across_a_restart_when_memory_is_short()
 
