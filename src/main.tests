@@ -1094,6 +1094,23 @@ test "a server that starts on a full disk answers staff, and the grace counts fr
   })
 }
 
+test "a server that's up but can't save gives no grace, unless it restarts before the timeout is saved" {
+  restarts = each(false, true)
+  with_server(() => {
+    place_order_of("code by keys timeout 100 attempts 1")
+    receive("keys", "DO 7 code 1")
+    set_disk_fault(:full)
+    expect send("keys", "CONFIRM DO 7 code 1") == "ERR try_later"
+    wait(101s)
+
+    if restarts { kill() }
+    set_disk_fault(:ok)
+    if restarts { start_again() }
+    wait(70s)
+    expect send("keys", "NEXT") == if restarts { "NONE" } else { "UNDO 7 code 1 For Sam" }
+  })
+}
+
 test "a message that's handed out after the start gets no grace, even if the clock was set back" {
   with_server(() => {
     place_order_of("code by keys timeout 5")
