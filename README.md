@@ -207,8 +207,8 @@ can still get `ERR try_later` from a server that has no room.
   really did.
 - **test/run.py** runs the built server with the largest order, many workers and too many
   connections.
-- **test/memory.py** fills the built server's memory, and has every order finish and unwind, even
-  through refused undos and a restart.
+- **test/memory.py** fills the built server's memory, and has every order finish and unwind.
+  **test/stuck.py** does that through refused undos and a restart.
 
 No test covers slowing down a public address that guesses short tokens.
 

@@ -3,6 +3,7 @@ import contextlib
 import os
 import socket
 import subprocess
+from concurrent.futures import ThreadPoolExecutor
 
 PORT = int(os.environ["PORT"])
 SERVICES = ["printer", "keys", "engraver", "warehouse"]
@@ -51,3 +52,48 @@ class Client:
     def expect(self, request, expected):
         reply = self.ask(request)
         assert reply == expected, f"{request[:80]} gave {reply[:80]}"
+
+
+def side_by_side(task, count=16):
+    with ThreadPoolExecutor(count) as pool:
+        return list(pool.map(task, range(count)))
+
+
+def fill(command, prefix, rest):
+    """Staff add plans or orders side by side until each is refused. Returns the accepted names."""
+    def add(clerk):
+        staff, added = Client("staff"), []
+        while (reply := staff.ask(f"{command} {prefix}{clerk}-{len(added)} {rest}")) == "OK":
+            added.append(f"{prefix}{clerk}-{len(added)}")
+        assert reply == "ERR try_later", reply
+        return added
+
+    return [name for added in side_by_side(add) for name in added]
+
+
+def cancel(orders):
+    staff = Client("staff")
+    for start in range(0, len(orders), 100):
+        assert set(staff.ask_all([f"CANCEL {order}" for order in orders[start:start + 100]])) == {"OK"}
+
+
+def confirm_everything(note):
+    """Workers confirm each message, until a whole round of them finds none."""
+    def work(number):
+        client, count = Client(SERVICES[number % len(SERVICES)]), 0
+        while messages := [reply for reply in client.ask_all(["NEXT"] * 20) if reply != "NONE"]:
+            assert "ERR try_later" not in messages, "a message couldn't be handed out"
+            replies = client.ask_all([f"CONFIRM {message} {note}" for message in messages])
+            assert set(replies) == {"OK"}, f"{messages[0][:80]} gave {set(replies)}"
+            count += len(messages)
+        return count
+
+    while any(side_by_side(work)):
+        pass
+
+
+def list_orders(phase):
+    staff, orders = Client("staff"), []
+    while page := staff.ask_for_lines(f"ORDERS {phase} {orders[-1] if orders else ''}")[1]:
+        orders += page
+    return orders

@@ -1,56 +1,9 @@
 #!/usr/bin/env python3
 """Checks what the built server does once its memory is full, which a simulation can't show."""
 import multiprocessing
-import time
-from concurrent.futures import ThreadPoolExecutor
 
 import harness
-from harness import DELUXE, SERVICES, Client, running_server
-
-
-def side_by_side(task, count=16):
-    with ThreadPoolExecutor(count) as pool:
-        return list(pool.map(task, range(count)))
-
-
-def fill(command, prefix, rest):
-    """Staff add plans or orders side by side until each is refused. Returns the accepted names."""
-    def add(clerk):
-        staff, added = Client("staff"), []
-        while (reply := staff.ask(f"{command} {prefix}{clerk}-{len(added)} {rest}")) == "OK":
-            added.append(f"{prefix}{clerk}-{len(added)}")
-        assert reply == "ERR try_later", reply
-        return added
-
-    return [name for added in side_by_side(add) for name in added]
-
-
-def cancel(orders):
-    staff = Client("staff")
-    for start in range(0, len(orders), 100):
-        assert set(staff.ask_all([f"CANCEL {order}" for order in orders[start:start + 100]])) == {"OK"}
-
-
-def confirm_everything(note):
-    """Workers confirm each message, until a whole round of them finds none."""
-    def work(number):
-        client, count = Client(SERVICES[number % len(SERVICES)]), 0
-        while messages := [reply for reply in client.ask_all(["NEXT"] * 20) if reply != "NONE"]:
-            assert "ERR try_later" not in messages, "a message couldn't be handed out"
-            replies = client.ask_all([f"CONFIRM {message} {note}" for message in messages])
-            assert set(replies) == {"OK"}, f"{messages[0][:80]} gave {set(replies)}"
-            count += len(messages)
-        return count
-
-    while any(side_by_side(work)):
-        pass
-
-
-def list_orders(phase):
-    staff, orders = Client("staff"), []
-    while page := staff.ask_for_lines(f"ORDERS {phase} {orders[-1] if orders else ''}")[1]:
-        orders += page
-    return orders
+from harness import DELUXE, SERVICES, Client, cancel, confirm_everything, fill, list_orders, running_server
 
 
 def check_unwinding_when_memory_is_short():
@@ -89,32 +42,6 @@ def check_finishing_a_backlog_that_filled_memory():
         assert len(orders) > 1_000 and list_orders("completed") == sorted(orders)
 
 
-def check_stuck_undos_across_a_restart_when_memory_is_short():
-    """Every step gets a place of its own in line, and then a grace."""
-    def refuse_first_undos(_):
-        keys = Client("keys")
-        while (message := keys.ask("NEXT")).endswith(" 1"):
-            keys.expect(f"REFUSE {message} {'n' * 256}", "OK")
-        assert not message.startswith("ERR"), message
-
-    with running_server("stuck", STET_MEMORY="48M"):
-        steps = ";".join(f"{i} by keys timeout 3 attempts 20" for i in range(8))
-        Client("staff").expect(f"PLAN p {steps}", "OK")
-        orders = fill("ORDER", "", "p")
-        confirm_everything("")
-        cancel(orders)
-        fill("PLAN", "", steps)
-        side_by_side(refuse_first_undos)
-
-    with running_server("stuck", STET_MEMORY="48M"):
-        time.sleep(4)
-        give_up_at = time.monotonic() + 120
-        while list_orders("unwinding"):
-            assert time.monotonic() < give_up_at, "the orders didn't unwind"
-            confirm_everything("")
-        assert len(orders) > 100 and list_orders("unwound") == sorted(orders)
-
-
 def check_a_full_server_sees_its_orders_through(port, width, name_size, is_chain):
     """However memory was filled, every order that was accepted can finish and then unwind. Orders
     stay small until it's full, and only then get the longest notes."""
@@ -142,7 +69,6 @@ def check_a_full_server_sees_its_orders_through(port, width, name_size, is_chain
 check_unwinding_when_memory_is_short()
 check_a_missing_service_when_memory_is_short()
 check_finishing_a_backlog_that_filled_memory()
-check_stuck_undos_across_a_restart_when_memory_is_short()
 
 # Each shape of plan gets a process and a server of its own.
 SHAPES = [(1, 1, False), (4, 64, False), (16, 1, True), (64, 64, False)]
