@@ -166,7 +166,8 @@ can still get `ERR try_later` from a server that has no room.
   the right attempt, and the order counts it. Looking for a message finds none only if no order has
   one for that service.
 - A new order, or a step whose UNDO is handed out, gets a place behind every other in line. Until
-  its first UNDO is handed out, a step has its order's place.
+  its first UNDO is handed out, a step has its order's place. For data that an earlier build saved, this
+  assumes that no order's number is above the count of orders placed.
 - *Checked on every call:* that the index finds the order that it has counted.
 - *Only tested:* that the first in line is served first, so that every message gets its turn, and
   that `NEXT` looks for a message whenever there is one, which includes waking the workers that wait.
