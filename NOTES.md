@@ -1,9 +1,13 @@
 # Notes
 
 ## Open questions
-None.
+- A staff token's name may have spaces, which would run into the reason in `VERDICTS`. Such a token
+  still works, and the name is saved as it is. `VERDICTS` percent-encodes its spaces, unprintable
+  characters and `%`, so Ann Lee shows as `Ann%20Lee`. Should the server refuse such names instead?
 
 ## Rules that must always hold
+Wherever a rule on this page says confirmed or undone, a verdict from staff counts.
+
 1. No service is asked to do a step before the steps that it relies on are confirmed, or after the
    order has failed or been canceled.
 2. A step is undone only after the steps that relied on it are undone.
@@ -13,7 +17,8 @@ None.
 5. No order is left hanging. Until it has gone as far as it can, a message is on offer or a
    deadline is running.
 6. A crash loses nothing that the server has acknowledged or handed out.
-7. Only staff define, place and cancel orders, and a service takes and answers only its own messages.
+7. Only staff define, place, cancel, settle and look at orders, and a service takes and answers only
+   its own messages.
 8. An order keeps the steps that its plan had when it was placed. The answer to a DO never changes,
    and a step that's undone stays undone.
 9. An order stops only for a cancellation, a refusal or a step's last unanswered attempt.
@@ -22,6 +27,10 @@ None.
 11. Undos that keep failing never keep another message on offer from its turn, and later orders
     never keep such an undo from its own.
 12. A new order is accepted only if each of its services has a token.
+13. No verdict gets a step undone while a step that relied on it may be in effect.
+14. Once staff have settled a step as undone or kept, its service is never handed another message
+    for it.
+15. Every verdict stays on record, unaltered, under the name of the staff member who gave it.
 
 ## Other rules that a user would notice
 - Messages that share their order's place in line come in the plan's order.
@@ -34,15 +43,20 @@ None.
   so a step is possibly done unless every attempt was refused.
 - "In reverse order" means the reverse of the order that the plan requires, so steps that don't rely
   on each other are undone side by side.
-- If an order fails after an irreversible step may have happened, that step is never undone, so nor
-  are the steps that it relied on. Every other step is undone, and the order ends as
+- If an order fails after an irreversible step may have happened, that step gets no UNDO, so nor
+  do the steps that it relied on. Every other step is undone, and the order ends as
   `partly_unwound` for staff to sort out. To keep a step whenever shipping goes ahead, have shipping
   rely on it.
-- An undo that's refused is offered again, without end, and the steps that it relied on wait. Staff
-  can see that, but can't skip it.
+- An undo that's refused is offered again until it's confirmed or staff settle the step, and the
+  steps that it relied on wait. Its order stays in `ORDERS stuck` while the next UNDO is out.
+- A step that's settled as `done` still has its service's answers and notes recorded, so an answer
+  to its latest DO ends that deadline, and can't be taken back.
+- `done` gets `cannot_settle` for a step that only its service has confirmed. A repeat of `kept`
+  gets `OK` even after late refusals have shown that the step never happened.
 - A completed order can be canceled if it has no irreversible step.
 - A step's UNDO waits until its latest DO is answered or has timed out.
-- A late answer to a DO counts until the step's UNDO is handed out. After that it gets `too_late`.
+- A late answer to a DO counts until the step's UNDO is handed out, or it's settled as undone. After
+  that it gets `too_late`.
 - A refusal doesn't fail the order if a later attempt has been handed out, or another was confirmed.
 - A step's UNDOs share one answer. Confirming any of them undoes it, even one that was refused.
 - An irreversible step shows as `kept` while its DO is still out. If that's refused, the steps that
@@ -58,11 +72,13 @@ None.
 - Orders are kept for good, so a server that runs for long enough stops taking new ones until it has
   more memory.
 - An order's id is never free again. Sending the same order again gets `OK` and changes nothing.
-- A server that's short of memory refuses new plans and orders, and lets the others finish or unwind.
-  It sets memory aside for each order that can still change, which includes a completed one that
-  could be canceled.
-- On a full disk, new plans and orders are refused first. Other changes use a small reserve, and then
-  get `try_later` too, until there's space.
+- A server that's short of memory refuses new plans, orders and verdicts, and lets its orders finish
+  or unwind. It sets memory aside for each order that can still change, which includes a completed
+  one that could be canceled.
+- On a full disk, new plans, orders and verdicts are refused first. Other changes use a small
+  reserve, and then get `try_later` too, until there's space.
+- A `SETTLE` that's a repeat, or that would be rejected anyway, gets its usual reply even from a
+  server that's short of memory.
 - A plan or a new order that names a service with no token gets `unknown_service` even from a server
   that's short of memory.
 - A token of under 16 bytes only gets a warning at startup. Only guesses that short, from a public
