@@ -75,6 +75,7 @@ fn run_for_staff(accounts: Accounts, request: StaffRequest) -> Text {
     :cancel(id) => change_order(id, state => state.cancel(id))
     :status(id) => report.status(database.state().order(id))
     :list(phase, after) => report.listing(database.state().orders_in(phase, after))
+    :list_stuck(after) => report.listing(database.state().stuck_orders(after))
   }
 }
 

@@ -1186,6 +1186,87 @@ test "through any outages, a service has its whole timeout and its whole grace, 
   })
 }
 
+// ## Stuck orders
+
+// Keys refuses to undo the code of a canceled order, which holds up the book.
+fn redeem_the_code() {
+  place_order_of("book by printer; code by keys after book timeout 2")
+  confirm("printer", "DO 7 book 1")
+  confirm("keys", "DO 7 code 1")
+  expect send("staff", "CANCEL 7") == "OK"
+  receive("keys", "UNDO 7 code 1")
+  expect send("staff", "ORDERS stuck") == "OK 0"
+  expect send("keys", "REFUSE UNDO 7 code 1 redeemed") == "OK"
+}
+
+// The order fails because the only attempt at shipping times out.
+fn lose_the_parcel() {
+  place_order_of(
+    "book by printer; code by keys; "
+      + "ship by warehouse after book,code irreversible timeout 2 attempts 1"
+  )
+  confirm("printer", "DO 7 book 1")
+  confirm("keys", "DO 7 code 1")
+  receive("warehouse", "DO 7 ship 1")
+  wait(3s)
+}
+
+test "an order is stuck from when an undo is refused until one is confirmed" {
+  with_server(() => {
+    redeem_the_code()
+    for list in ["stuck", "unwinding", "stuck 6"] {
+      expect send("staff", "ORDERS {list}") == "OK 1\n7"
+    }
+
+    expect send("staff", "ORDERS stuck 7") == "OK 0"
+    expect send("keys", "ORDERS stuck") == "ERR denied"
+
+    wait(3s)
+    receive("keys", "UNDO 7 code 2")
+    expect send("staff", "ORDERS stuck") == "OK 1\n7"
+    expect send("keys", "CONFIRM UNDO 7 code 2") == "OK"
+    expect send("staff", "ORDERS stuck") == "OK 0"
+  })
+}
+
+test "an order is stuck while nobody knows what became of its irreversible step" {
+  answer = each("CONFIRM", "REFUSE")
+  with_server(() => {
+    lose_the_parcel()
+    expect send("staff", "ORDERS stuck") == "OK 1\n7"
+    expect send("warehouse", "{answer} DO 7 ship 1") == "OK"
+    expect send("staff", "ORDERS stuck") == "OK 0"
+  })
+}
+
+test "an order isn't stuck while it's running, or while its irreversible step is still out" {
+  with_server(() => {
+    place_order_of("code by keys; ship by warehouse irreversible timeout 2")
+    receive("warehouse", "DO 7 ship 1")
+    wait(3s)
+    expect send("staff", "ORDERS stuck") == "OK 0"
+    receive("warehouse", "DO 7 ship 2")
+    refuse("keys", "DO 7 code 1")
+    expect send("staff", "ORDERS stuck") == "OK 0"
+    wait(3s)
+    expect send("staff", "ORDERS stuck") == "OK 1\n7"
+  })
+}
+
+// Saved by a build that had no verdicts. Each order has one step, by keys. The first UNDO of `code`
+// is awaited in order "out", was refused in "refused", and timed out in "silent". The DO of the
+// irreversible `ship` timed out in "lost".
+const data_before_verdicts = embed "../test/before-verdicts/"
+
+test "staff can deal with the stuck orders in an earlier build's data" {
+  with_server(() => {
+    kill()
+    for (name, contents) in data_before_verdicts { scenarios.write_file("data/{name}", contents) }
+    start_again()
+    expect send("staff", "ORDERS stuck") == "OK 3\nlost\nrefused\nsilent"
+  })
+}
+
 // ## Random runs, compared with model.tests
 
 // The ids aren't in the order that they're likely to be placed in.
@@ -1356,6 +1437,7 @@ fn Run.apply(edit self, event: Event) {
 
 fn Run.check_statuses(self) {
   for order in @model.orders { expect send("staff", "STATUS {order.id}") == order.status() }
+  expect send("staff", "ORDERS stuck") == @model.listing("stuck")
 }
 
 fn Run.check_listings(self) {

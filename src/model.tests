@@ -12,7 +12,8 @@ pub data Step {
   answers: List<Text> = [],  // "CONFIRM", "REFUSE" or "" for each DO.
   undos: Int = 0,
   undo_answer: Text = "",
-  turns_left: Int = 0,  // Until the latest message's own deadline.
+  has_failed_undo: Bool = false,  // One was refused, or timed out.
+  turns_left: Int = 0,            // Until the latest message's own deadline.
   has_grace: Bool = false,
   note: Text = "",
 }
@@ -112,7 +113,7 @@ pub fn Model.answer(edit self, service: Str, message: Message, answer: Str, note
 
     step.undo_answer = answer
     if note != "" { step.note = note }
-    if answer == "CONFIRM" { step.stop_waiting() }
+    if answer == "CONFIRM" { step.stop_waiting() } else { step.has_failed_undo = true }
     return "OK"
   }
 
@@ -165,8 +166,10 @@ pub fn Model.restart(edit self, turns_down: Int, without_token: Text?) {
 pub fn Model.pass(edit self, turns: Int) {
   for edit order in @orders {
     for edit step in order.steps {
+      had_undo_out = step.undos > 0 and step.is_awaited()
       step.has_grace = false
       step.turns_left = max(step.turns_left - turns, 0)
+      if had_undo_out and not step.is_awaited() { step.has_failed_undo = true }
     }
 
     given_up = order.steps.first_where(step => {
@@ -179,9 +182,18 @@ pub fn Model.pass(edit self, turns: Int) {
 
 // ## Reports
 
-pub fn Model.listing(self, phase: Str) -> Text {
-  ids = @orders.filter(order => order.phase() == phase).map(order => order.id).sorted()
+// `word` is a phase, or "stuck".
+pub fn Model.listing(self, word: Str) -> Text {
+  listed = @orders.filter(order => order.phase() == word or (word == "stuck" and order.is_stuck()))
+  ids = listed.map(order => order.id).sorted()
   (["OK {ids.size}"] + ids).join("\n")
+}
+
+fn Order.is_stuck(self) -> Bool {
+  @reason is not none and @steps.any(step => {
+    step.is_standing()
+      and (step.has_failed_undo or (step.is_irreversible and step.outcome() == "unknown"))
+  })
 }
 
 pub fn Order.status(self) -> Text {

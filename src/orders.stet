@@ -513,6 +513,8 @@ pub fn Order.phase(self) -> Phase {
   if @is_active() { :unwinding } else { :partly_unwound }
 }
 
+pub fn Order.is_stuck(self) -> Bool { @stop is not none and @steps.any(step => step.is_stuck()) }
+
 // Whether nothing can change the order any more. A completed one may yet be canceled, or get a late
 // answer.
 pub fn Order.is_final(self) -> Bool {

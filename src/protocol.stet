@@ -15,6 +15,7 @@ pub type StaffRequest =
   | cancel(id: Name)
   | status(id: Name)
   | list(phase: Phase, after: Name?)
+  | list_stuck(after: Name?)
 
 pub type ServiceRequest =
   | next(wait: WaitSeconds)
@@ -27,7 +28,7 @@ pub fn parse(line: [u8]) -> Request {
     "ORDER" => :staff(:place_order(words.name(), words.name(), words.details()))
     "CANCEL" => :staff(:cancel(words.name()))
     "STATUS" => :staff(:status(words.name()))
-    "ORDERS" => :staff(:list(words.phase(), if words.is_empty() { none } else { words.name() }))
+    "ORDERS" => :staff(words.listing())
     "NEXT" => :service(:next(if words.is_empty() { 0 } else { words.wait() }))
     "CONFIRM" => :service(:answer(words.message_id(), :confirmed, words.note()))
     "REFUSE" => :service(:answer(words.message_id(), :refused, words.note()))
@@ -92,7 +93,12 @@ fn Words.number(edit self) -> Int { @next().parse_digits(10) else fail Rejection
 
 fn Words.wait(edit self) -> WaitSeconds { WaitSeconds.of(@number()) else fail Rejection.malformed }
 
-fn Words.phase(edit self) -> Phase { Phase.from_name(@next()) else fail Rejection.malformed }
+fn Words.listing(edit self) -> StaffRequest {
+  word = @next()
+  after: Name? = if @is_empty() { none } else { @name() }
+  if word == "stuck" { return :list_stuck(after) }
+  :list(Phase.from_name(word) else fail Rejection.malformed, after)
+}
 
 fn Words.message_id(edit self) -> MessageId {
   word = @next()

@@ -123,7 +123,7 @@ fn outcome(step: Step) -> Outcome {
   if not step.was_handed_out() { return :not_sent }
   if step.is_confirmed() { return :done }
   if not step.may_have_happened() { return :refused }
-  if step.deadline is not none and step.undo_attempts == 0 { :sent } else { :unknown }
+  if step.is_still_out() { :sent } else { :unknown }
 }
 
 fn unwinding(step: Step, is_kept: Bool) -> Unwinding? {

@@ -15,12 +15,16 @@ const page_size = 1_000
 // store's own use.
 const step_overhead = 192
 
+// Bytes for an entry in the index of stuck orders, apart from the order's id.
+const stuck_overhead = 32
+
 data OrderIndexes {
   // The services that have a message waiting, each with that message's place in line.
   offers: store.Index<(Name, Int)>,
   offered_to: store.Index<Name>,  // The same services, for counting.
   deadlines: store.Due,
   phases: store.Index<Text>,  // Each entry's amount is the order's room to grow.
+  stuck: store.Index<Bool>,   // Only the orders that are stuck have an entry.
 }
 
 OrderIndexes is store.Indexes<Name, Order> {
@@ -39,6 +43,7 @@ OrderIndexes is store.Indexes<Name, Order> {
 
     @phases.add_amount(order.phase().name, room_to_grow(id, order))
     @deadlines.add(order.next_deadline())
+    if order.is_stuck() { @stuck.add(true) }
     for at, step in order.steps {
       invariant every service: Name {
         @offered_to.has(service)
@@ -66,7 +71,7 @@ fn room_to_grow(id: Name, order: Order) -> Size {
     answers + offers + step_overhead
   })
 
-  2 * growth  // A large row can take twice its size in memory.
+  2 * (growth + id.size + stuck_overhead)  // A large row can take twice its size in memory.
 }
 
 pub spec fn has_offer_for(order: Order, service: Name) -> Bool {
@@ -215,6 +220,12 @@ pub fn State.reserved_bytes(self) -> Int {
 // Returns one page of ids, in ascending order.
 pub fn State.orders_in(self, phase: Phase, after: Name?) -> List<Name> {
   ids = @orders.all_with_key(it => it.phases, phase.name)
+  (if after is some(id) { ids.after(id) } else { ids }).limit(page_size).keys()
+}
+
+// Returns one page of ids, in ascending order.
+pub fn State.stuck_orders(self, after: Name?) -> List<Name> {
+  ids = @orders.all_with_key(it => it.stuck, true)
   (if after is some(id) { ids.after(id) } else { ids }).limit(page_size).keys()
 }
 

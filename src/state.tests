@@ -17,6 +17,17 @@ test "a page has 1,000 orders, and the next begins after its last" {
   expect state.orders_in(:running, "0999") == ["1000"]
 }
 
+test "stuck orders are sorted and paged too" {
+  var state = state_with_plan()
+  for number in reverse 0..=1_000 {
+    state.orders.put(number.zero_pad(4), History { undo: :refused }.order())
+  }
+
+  state.place_order("0500-running", "basic", "", only_keys)
+  expect state.stuck_orders(none) == List.filled_by(1_000, number => Name(number.zero_pad(4)))
+  expect state.stuck_orders("0999") == ["1000"]
+}
+
 test "memory is set aside for an order until nothing can change it" {
   (is_irreversible, attempts) = (each(true, false), each(1, 2))
   var state = State {}

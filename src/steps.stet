@@ -48,6 +48,19 @@ pub fn Step.may_be_in_effect(self) -> Bool {
   @may_have_happened() and not @is_undone()
 }
 
+// Whether the deadline of its latest DO is running.
+pub fn Step.is_still_out(self) -> Bool { @deadline is not none and @undo_attempts == 0 }
+
+// Whether it needs staff to look into it, if its order has stopped.
+pub fn Step.is_stuck(self) -> Bool {
+  if not @may_be_in_effect() { return false }
+  if @definition.is_irreversible { return not @is_confirmed() and not @is_still_out() }
+
+  // Only the latest UNDO can still have its deadline running.
+  undos_out = if @deadline is none { 0 } else { 1 }
+  @undo_answer is some(:refused) or @undo_attempts > undos_out
+}
+
 // `note` is empty if the answer had none.
 pub fn Step.update_note(edit self, note: Note) {
   if not note.is_empty() { @note = note }

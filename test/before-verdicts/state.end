@@ -1,0 +1,2 @@
+
+496239720 4573 27 2 1911
