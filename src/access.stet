@@ -6,7 +6,7 @@ import server/config
 import ./rejection { Rejection }
 import ./words { Name }
 
-pub type Caller = staff | service(Name)
+pub type Caller = staff(Text) | service(Name)
 
 pub type Accounts {
   staff: config.Tokens,
@@ -35,17 +35,14 @@ pub fn Accounts.sign_in(self, socket: net.Conn, line: [u8]) -> Caller {
   claim if succeeds {
     any auth_throttle.verify_token_text(_, _, tokens) returned outcome {
       outcome is :valid(owner) and match result {
-        :staff => identical(tokens, @staff)
+        :staff(name) => identical(tokens, @staff) and name == owner
         :service(name) => identical(tokens, @services) and name == owner
       }
     }
   }
 
   match line.utf8_lossy().words().list() {
-    ["AUTH", "STAFF", token] => {
-      _ = owner_of(token, socket, @staff)
-      :staff
-    }
+    ["AUTH", "STAFF", token] => :staff(owner_of(token, socket, @staff))
     ["AUTH", "SERVICE", token] =>
       :service(Name.of(owner_of(token, socket, @services)) else panic("from_env checks the names"))
     else => fail Rejection.denied

@@ -10,6 +10,7 @@ import ./protocol { Request, ServiceRequest, StaffRequest }
 import ./rejection { Rejection }
 import ./report
 import ./state { database, State }
+import ./verdicts { Settlement }
 import ./waiting
 import ./words { Name }
 
@@ -20,13 +21,16 @@ pub fn run(
   caller: Caller,
   request: Request,
 ) -> Text {
-  // Only staff define, place, cancel and look at orders.
-  claim if caller is not :staff {
+  // Only staff define, place, cancel, settle and look at orders.
+  claim if caller is not :staff(_) {
     State.define_plan never called
       and State.place_order never called
       and State.cancel never called
       and Order.cancel never called
+      and State.settle never called
+      and Order.settle never called
       and report.status never called
+      and report.verdicts never called
       and report.listing never called
   }
 
@@ -36,15 +40,16 @@ pub fn run(
   claim before Order.record_answer(_, service, _, _, _) { caller == :service(service) }
 
   match (caller, request) {
-    (:staff, :staff(command)) => run_for_staff(accounts, command)
+    (:staff(name), :staff(command)) => run_for_staff(accounts, name, command)
     (:service(service), :service(command)) => run_for_service(edit connection, service, command)
-    (:staff, :service(_)) | (:service(_), :staff(_)) => fail Rejection.denied
+    (:staff(_), :service(_)) | (:service(_), :staff(_)) => fail Rejection.denied
   }
 }
 
-fn run_for_staff(accounts: Accounts, request: StaffRequest) -> Text {
+fn run_for_staff(accounts: Accounts, staff_name: Str, request: StaffRequest) -> Text {
   // A change is only acknowledged once the store has said that it's saved.
-  claim if succeeds and request is :define_plan(_, _) | :place_order(_, _, _) | :cancel(_) {
+  claim if succeeds
+      and request is :define_plan(_, _) | :place_order(_, _, _) | :cancel(_) | :settle(_, _, _, _) {
     saved_state.Database.change returned _
   }
 
@@ -73,14 +78,29 @@ fn run_for_staff(accounts: Accounts, request: StaffRequest) -> Text {
       "OK"
     }
     :cancel(id) => change_order(id, state => state.cancel(id))
+    :settle(id, step, verdict, reason) =>
+      settle(id, Settlement { step, verdict, staff_name, reason })
     :status(id) => report.status(database.state().order(id))
+    :verdicts(id) => report.verdicts(database.state().order(id))
     :list(phase, after) => report.listing(database.state().orders_in(phase, after))
     :list_stuck(after) => report.listing(database.state().stuck_orders(after))
   }
 }
 
-// Orders grow as they're answered, by far more than the store's own reserve, so a new plan or order
-// mustn't take the memory that they'll need.
+fn settle(id: Name, settlement: Settlement) -> Text {
+  check_room() catch no_room {
+    // A verdict that's rejected, or is a repeat, needs no room.
+    order = database.state().order(id)
+    if order.step_to_settle(settlement.step, settlement.verdict) is not none { fail no_room }
+  }
+
+  database.change(rules.no_caller(), (state, _) => state.settle(id, settlement))
+  waiting.wake_workers(id)
+  "OK"
+}
+
+// Orders grow as they're answered, by far more than the store's own reserve, so a new plan, order
+// or verdict mustn't take the memory that they'll need.
 fn check_room() {
   if not config.has_memory_for_growth(database.state().reserved_bytes()) {
     fail error.new(507, "the memory that's left is set aside for orders that can still change")

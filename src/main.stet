@@ -18,10 +18,11 @@ import ./waiting { Waiting }
 claim never uses saved_state.Database.change except [commands.run, enforce_deadlines]
 claim never uses commands.run except [talk.handle_connection]
 
-// A deadline doesn't cancel an order, hand out a message or answer for a service.
+// A deadline doesn't cancel an order, hand out a message, answer for a service or give a verdict.
 claim never uses Order.cancel except [commands.run]
 claim never uses Order.hand_out except [commands.run]
 claim never uses Order.record_answer except [commands.run]
+claim never uses Order.settle except [commands.run]
 
 // No request puts off a deadline, or times a message out without its grace.
 claim never uses Order.give_grace except [enforce_deadlines]

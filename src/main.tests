@@ -20,9 +20,10 @@ fn tokens_for(names: [Text]) -> Text {
   "SERVICE_TOKENS=" + names.map(name => "{name}:{token_of(name)}").join(",")
 }
 
-// Starts the server, with a connection that's signed in for "staff" and for each service.
+// Starts the server, with a connection that's signed in for "staff", who is ann, and for each
+// service.
 fn with_server(scenario: fn()) {
-  staff_tokens = "STAFF_TOKENS=ann:{token_of("staff")}"
+  staff_tokens = "STAFF_TOKENS=ann:{token_of("staff")},bob:{token_of("bob")}"
   service_tokens = tokens_for(services)
   scenarios.run(
     main,
@@ -59,7 +60,7 @@ fn reconnect_everyone(with_tokens: [Text] = services) {
 }
 
 fn sign_in(connection: Str, name: Str) {
-  role = if name == "staff" { "STAFF" } else { "SERVICE" }
+  role = if name is "staff" | "bob" { "STAFF" } else { "SERVICE" }
   expect send(connection, "AUTH {role} {token_of(name)}") == "OK"
 }
 
@@ -1264,6 +1265,84 @@ test "staff can deal with the stuck orders in an earlier build's data" {
     for (name, contents) in data_before_verdicts { scenarios.write_file("data/{name}", contents) }
     start_again()
     expect send("staff", "ORDERS stuck") == "OK 3\nlost\nrefused\nsilent"
+    expect send("staff", "VERDICTS lost") == "OK 0"
+    expect send("staff", "SETTLE lost ship done phoned") == "OK"
+  })
+}
+
+// ## Verdicts
+
+fn settle(step_verdict_and_reason: Str) -> Text {
+  send("staff", "SETTLE 7 {step_verdict_and_reason}")
+}
+
+test "a verdict has to come from staff, and be about a step that was handed out" {
+  with_server(() => {
+    place_order_of("code by keys")
+    expect settle("code done x") == "ERR cannot_settle"
+    expect settle("code done") == "ERR malformed" and settle("code skipped x") == "ERR malformed"
+    expect settle("code done {"x".repeat(257)}") == "ERR malformed"
+    expect send("staff", "SETTLE 8 code done x") == "ERR unknown_order"
+    expect send("staff", "VERDICTS 8") == "ERR unknown_order"
+    expect settle("book done x") == "ERR unknown_step"
+    for request in ["SETTLE 7 code done x", "VERDICTS 7", "ORDERS stuck"] {
+      expect send("keys", request) == "ERR denied"
+    }
+
+    expect send("staff", "VERDICTS 7") == "OK 0"
+  })
+}
+
+test "an order goes on from a step that's settled as done, whatever its service answers later" {
+  times_out = each(true, false)
+  with_server(() => {
+    place_order_of("ship by warehouse irreversible timeout 2 attempts 1; code by keys after ship")
+    receive("warehouse", "DO 7 ship 1")
+    begin_waiting("keys")
+    expect settle("ship done phoned") == "OK"
+    expect listen("keys") == "DO 7 code 1 For Sam"
+
+    if times_out { wait(3s) }
+    expect send("staff", "STATUS 7") == "OK 2 running\nship warehouse done -\ncode keys sent -"
+    expect send("warehouse", "REFUSE DO 7 ship 1") == "OK"
+    expect send("keys", "CONFIRM DO 7 code 1") == "OK"
+    expect send("staff", "STATUS 7") == "OK 2 completed\nship warehouse done -\ncode keys done -"
+
+    expect send_afresh("bob", "SETTLE 7 ship done again") == "OK"
+    expect settle("code done x") == "ERR cannot_settle"
+    expect send("staff", "VERDICTS 7") == "OK 1\nship done ann phoned"
+  })
+}
+
+test "the undo of a step that's settled as done still waits for the DO that's out" {
+  with_server(() => {
+    place_order_of("code by keys timeout 2")
+    receive("keys", "DO 7 code 1")
+    expect settle("code done phoned") == "OK" and summary() == "OK 1 completed"
+    expect send("staff", "CANCEL 7") == "OK"
+    expect_no_messages()
+
+    wait(3s)
+    receive("keys", "UNDO 7 code 1")
+    expect settle("code done phoned") == "OK"
+    expect send("keys", "CONFIRM UNDO 7 code 1") == "OK"
+    expect settle("code done phoned") == "ERR cannot_settle"
+  })
+}
+
+test "a staff token can have any name, which is shown as one word" {
+  (name, shown) = each(
+    ("zoë@example.com", "zoë@example.com"),
+    ("Ann Lee", "Ann%20Lee"),
+    ("Ann%20Lee", "Ann%2520Lee"),
+    ("a\u{202e}b", "a%E2%80%AEb"),
+  )
+  with_order(() => {
+    receive("keys", "DO 7 code 1")
+    kill()
+    start(["STAFF_TOKENS={name}:{token_of("staff")}"])
+    expect send_afresh("staff", "SETTLE 7 code done 100% sure") == "OK"
+    expect send_afresh("staff", "VERDICTS 7") == "OK 1\ncode done {shown} 100% sure"
   })
 }
 

@@ -6,6 +6,7 @@ import ./messages { Action, Answer, MessageId }
 import ./plans { Plan }
 import ./rejection { Rejection }
 import ./steps { Step }
+import ./verdicts { Settlement, Verdict }
 import ./words { Details, Name, Note }
 
 const max_grace = 5m
@@ -20,6 +21,7 @@ pub type Order {
   pub readonly details: Details,
   pub readonly steps: List<Step>,
   pub readonly stop: Stop? = none,
+  pub readonly settlements: List<Settlement> = [],  // Oldest first.
 }
   claim every at, step in @steps {
     every need in step.needs { need < at }
@@ -481,6 +483,26 @@ pub fn Order.cancel(edit self) {
   }
 
   if @stop is none { @stop = :canceled }
+}
+
+// ## Verdicts
+
+// Giving the same verdict again does nothing, so it's safe to retry after a lost reply.
+pub fn Order.settle(edit self, settlement: Settlement) {
+  at = @step_to_settle(settlement.step, settlement.verdict) else return
+  @steps[at].verdicts.push(settlement.verdict)
+  @settlements.push(settlement)
+}
+
+// Returns the step's position, or none if the verdict is a repeat. Fails if it can't be given.
+pub fn Order.step_to_settle(self, name: Name, verdict: Verdict) -> Size? {
+  at = @steps.find_where(step => step.definition.name == name) else fail Rejection.unknown_step
+  step = @steps[at]
+  if step.verdicts.has(verdict) and not step.is_undone() { return none }
+
+  if not step.may_be_in_effect() { fail Rejection.cannot_settle }
+  if step.is_confirmed() or step.undo_attempts > 0 { fail Rejection.cannot_settle }
+  at
 }
 
 // ## Progress

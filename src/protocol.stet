@@ -3,6 +3,7 @@ import ./messages { Action, Answer, MessageId }
 import ./orders { Phase }
 import ./plans { AttemptLimit, Definition, Plan, TimeoutSeconds }
 import ./rejection { Rejection }
+import ./verdicts { Verdict }
 import ./words { Details, Name, Note }
 
 pub type WaitSeconds = Int where 0 <= it <= 3_600
@@ -13,7 +14,9 @@ pub type StaffRequest =
   | define_plan(name: Name, plan: Plan)
   | place_order(id: Name, plan: Name, details: Details)
   | cancel(id: Name)
+  | settle(id: Name, step: Name, verdict: Verdict, reason: Note)
   | status(id: Name)
+  | verdicts(id: Name)
   | list(phase: Phase, after: Name?)
   | list_stuck(after: Name?)
 
@@ -27,7 +30,9 @@ pub fn parse(line: [u8]) -> Request {
     "PLAN" => :staff(:define_plan(words.name(), parse_plan(words.take_rest())))
     "ORDER" => :staff(:place_order(words.name(), words.name(), words.details()))
     "CANCEL" => :staff(:cancel(words.name()))
+    "SETTLE" => :staff(:settle(words.name(), words.name(), words.verdict(), words.reason()))
     "STATUS" => :staff(:status(words.name()))
+    "VERDICTS" => :staff(:verdicts(words.name()))
     "ORDERS" => :staff(words.listing())
     "NEXT" => :service(:next(if words.is_empty() { 0 } else { words.wait() }))
     "CONFIRM" => :service(:answer(words.message_id(), :confirmed, words.note()))
@@ -88,6 +93,13 @@ fn Words.name(edit self) -> Name { parse_name(@next()) }
 fn Words.details(edit self) -> Details { Details.of(@take_rest()) else fail Rejection.malformed }
 
 fn Words.note(edit self) -> Note { Note.of(@take_rest()) else fail Rejection.malformed }
+
+fn Words.verdict(edit self) -> Verdict { Verdict.from_name(@next()) else fail Rejection.malformed }
+
+fn Words.reason(edit self) -> Note {
+  if @is_empty() { fail Rejection.malformed }
+  @note()
+}
 
 fn Words.number(edit self) -> Int { @next().parse_digits(10) else fail Rejection.malformed }
 

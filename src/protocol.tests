@@ -99,11 +99,19 @@ test "an answer names its message in full, and has a note of at most 256 bytes" 
   expect parse("CONFIRM {bad_id}") fails :malformed
 }
 
+test "a verdict needs a reason, which has a note's limits" {
+  reason = Note.of("a".repeat(256)) else panic("it fits")
+  expect parse("SETTLE 7 code done {reason}") == :staff(:settle("7", "code", :done, reason))
+  expect parse("SETTLE 7 code done {reason}a") fails :malformed
+  rest = each("done", "done  ", "done \t", "skipped x", "done a\rb", "done a\u{202e}b")
+  expect parse("SETTLE 7 code {rest}") fails :malformed
+}
+
 test "a command takes no more words than it needs" { expect parse("STATUS 7 8") fails :malformed }
 
 test "no line makes the parser panic" (line: List<u8>) {
   _ = parse(concat([
-    each("", "PLAN p ", "PLAN p a by s ", "ORDER 7 p ", "CONFIRM DO "),
+    each("", "PLAN p ", "PLAN p a by s ", "ORDER 7 p ", "CONFIRM DO ", "SETTLE 7 code done "),
     line,
   ])) catch _ {
     return

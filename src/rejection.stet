@@ -15,3 +15,4 @@ pub type Rejection =
   | already_answered  // The answer contradicts an earlier one.
   | irreversible      // The order can't be canceled, because an irreversible step was handed out.
   | too_late          // The answer is to a DO, and the step's UNDO has already been handed out.
+  | cannot_settle     // The verdict isn't for such a step.

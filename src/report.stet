@@ -95,6 +95,27 @@ pub fn listing(ids: [Name]) -> Text {
   text
 }
 
+// The reply to VERDICTS.
+pub fn verdicts(order: Order) -> Text {
+  var text = "OK {order.settlements.size}"
+  for given in order.settlements {
+    text.add("\n{given.step} {given.verdict.name} {as_one_word(given.staff_name)} {given.reason}")
+  }
+
+  text
+}
+
+// Otherwise a verdict from "Ann Lee" would read as one from "Ann", whose reason begins with "Lee".
+fn as_one_word(name: Str) -> Text {
+  var word = ""
+  for c in name.chars {
+    needs_escape = c.is_space() or c.is_unsafe_to_print() or c == '%'
+    if needs_escape { word.add("{c}".percent_encode()) } else { word.push_char(c) }
+  }
+
+  word
+}
+
 fn reason(stop: Stop) -> Text {
   match stop {
     :canceled => "canceled"

@@ -7,6 +7,7 @@ import ./orders { Order, Phase }
 import ./plans { Plan }
 import ./rejection { Rejection }
 import ./steps { Step }
+import ./verdicts { Settlement }
 import ./words { Details, max_note_size, Name, Note }
 
 const page_size = 1_000
@@ -137,6 +138,7 @@ fn remembers(now: Order, was: Order) -> Bool {
     and now.number == was.number
     and now.plan == was.plan
     and now.details == was.details
+    and now.settlements.starts_with(was.settlements)
     and now.steps.size == was.steps.size
     and every at, step in was.steps { remembers_step(now.steps[at], step) }
 }
@@ -146,6 +148,7 @@ fn remembers_step(now: Step, was: Step) -> Bool {
     and now.needs == was.needs
     and now.undo_attempts >= was.undo_attempts
     and (now.is_undone() or not was.is_undone())
+    and now.verdicts.starts_with(was.verdicts)
     and now.attempts.size >= was.attempts.size
     and every at, answer in was.attempts { answer is none or now.attempts[at] == answer }
 }
@@ -204,6 +207,10 @@ pub fn State.cancel(edit self, id: Name) {
   claim if succeeds { @orders.row(id) is some(order) and order.stop is not none }
 
   @edit_order(id, order => order.cancel())
+}
+
+pub fn State.settle(edit self, id: Name, settlement: Settlement) {
+  @edit_order(id, order => order.settle(settlement))
 }
 
 pub fn State.plan(self, name: Name) -> Plan? { @plans.get(name) }

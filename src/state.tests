@@ -80,13 +80,15 @@ test "an order can't be removed or started over" {
 }
 
 // A change can only break the rule by saving another version of an order, so this makes two.
-test "a saved answer, undo, step or detail can't be swapped for another" {
+test "a saved answer, undo, verdict, step or detail can't be swapped for another" {
   (saved, swapped) = each(
     (History { answer: :confirmed }, History { answer: :refused }),
     (History { answer: :refused }, History { answer: :confirmed }),
     (History { answer: :confirmed }, History {}),
     (History { undo: :confirmed }, History { undo: :refused }),
     (History { undo: :refused }, History {}),
+    (History { settled_by: "ann" }, History { settled_by: "bob" }),
+    (History { settled_by: "ann" }, History {}),
     (History {}, History { timeout: 5 }),
     (History {}, History { details: "For Kim" }),
   )
@@ -104,6 +106,7 @@ data History {
   timeout: plans.TimeoutSeconds = 60,
   answer: Answer? = none,
   undo: Answer? = none,
+  settled_by: Text? = none,
 }
 
 fn History.order(self) -> Order {
@@ -112,6 +115,10 @@ fn History.order(self) -> Order {
   var order = Order(1, "basic", plan, @details)
   _ = order.hand_out(0, Moment.epoch(), back_of_line: 2)
   order.cancel()
+  if @settled_by is some(staff_name) {
+    order.settle(Settlement { step: "code", verdict: :done, staff_name, reason: "phoned" })
+  }
+
   if @answer is some(answer) { order.record_answer("keys", id, answer, "") }
   if @undo is some(answer) {
     order.expire(Moment.epoch() + 1h)

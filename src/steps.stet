@@ -1,6 +1,7 @@
 // One step of an order, and what's known about it. orders.stet decides how it may change.
 import ./messages { Answer }
 import ./plans { Definition }
+import ./verdicts { Verdict }
 import ./words { Note }
 
 pub data Step {
@@ -12,6 +13,7 @@ pub data Step {
   deadline: Moment? = none,      // While this is set, the step has no message on offer.
   note: Note = "",               // The latest that its service sent.
   sent_back_to: Int? = none,     // Its place in line, if that's no longer its order's.
+  verdicts: List<Verdict> = [],  // What staff have said of it. Its order records who and why.
 }
 
 pub fn Step.was_handed_out(self) -> Bool {
@@ -21,16 +23,16 @@ pub fn Step.was_handed_out(self) -> Bool {
 }
 
 pub fn Step.is_confirmed(self) -> Bool {
-  claim result == @attempts.has(:confirmed)
+  claim result == (@attempts.has(:confirmed) or @verdicts.has(:done))
 
-  @attempts.any(answer => answer is some(:confirmed))
+  @attempts.any(answer => answer is some(:confirmed)) or @verdicts.has(:done)
 }
 
 // An attempt that has no answer may have been carried out.
 pub fn Step.may_have_happened(self) -> Bool {
-  claim result == (@attempts.has(none) or @attempts.has(:confirmed))
+  claim result == (@attempts.has(none) or @attempts.has(:confirmed) or @verdicts.has(:done))
 
-  @attempts.any(answer => answer is not some(:refused))
+  @attempts.any(answer => answer is not some(:refused)) or @verdicts.has(:done)
 }
 
 pub fn Step.is_undone(self) -> Bool {
@@ -43,7 +45,7 @@ pub fn Step.is_undone(self) -> Bool {
 pub fn Step.may_be_in_effect(self) -> Bool {
   claim result
     == (@undo_answer is not some(:confirmed)
-      and any answer in @attempts { answer is not some(:refused) })
+      and (@verdicts.has(:done) or any answer in @attempts { answer is not some(:refused) }))
 
   @may_have_happened() and not @is_undone()
 }

@@ -1,0 +1,8 @@
+// What staff say became of a step.
+import ./words { Name, Note }
+
+pub type Verdict =
+  | done  // Its service did carry it out.
+
+// A verdict as it goes on record. `staff_name` goes with the sender's token, and needn't be a Name.
+pub data Settlement { step: Name, verdict: Verdict, staff_name: Text, reason: Note }
