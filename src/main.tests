@@ -1267,6 +1267,7 @@ test "staff can deal with the stuck orders in an earlier build's data" {
     expect send("staff", "ORDERS stuck") == "OK 3\nlost\nrefused\nsilent"
     expect send("staff", "VERDICTS lost") == "OK 0"
     expect send("staff", "SETTLE lost ship done phoned") == "OK"
+    expect send("staff", "SETTLE silent code undone revoked") == "OK"
   })
 }
 
@@ -1327,6 +1328,67 @@ test "the undo of a step that's settled as done still waits for the DO that's ou
     expect settle("code done phoned") == "OK"
     expect send("keys", "CONFIRM UNDO 7 code 1") == "OK"
     expect settle("code done phoned") == "ERR cannot_settle"
+  })
+}
+
+test "the unwinding goes on from a step that's settled as undone" {
+  with_server(() => {
+    redeem_the_code()
+    expect settle("book undone pulped") == "ERR relied_on"
+    begin_waiting("printer")
+    expect settle("code undone revoked by hand") == "OK"
+    expect listen("printer") == "UNDO 7 book 1 For Sam"
+    expect send("staff", "STATUS 7") == """
+      OK 2 unwinding canceled undone=1 left=1 kept=0
+      book printer done undo_sent
+      code keys done undone redeemed
+      """
+    expect send("keys", "REFUSE UNDO 7 code 1") == "ERR already_answered"
+
+    kill()
+    start_again()
+    expect send("staff", "VERDICTS 7") == "OK 1\ncode undone ann revoked by hand"
+  })
+}
+
+test "an irreversible step can be settled as done, and later as undone" {
+  with_server(() => {
+    lose_the_parcel()
+    expect settle("ship done tracking 99") == "OK"
+    expect send("staff", "STATUS 7") == """
+      OK 3 partly_unwound unanswered:ship undone=0 left=0 kept=3
+      book printer done kept
+      code keys done kept
+      ship warehouse done kept
+      """
+    expect send("staff", "ORDERS stuck") == "OK 0"
+
+    expect settle("ship undone came back") == "OK"
+    confirm("printer", "UNDO 7 book 1")
+    confirm("keys", "UNDO 7 code 1")
+    expect summary() == "OK 3 unwound unanswered:ship undone=3 left=0 kept=0"
+  })
+}
+
+test "a step that's never answered can't be written off while its DO is still out" {
+  with_server(() => {
+    place_order_of("book by printer timeout 2")
+    receive("printer", "DO 7 book 1")
+    expect settle("book undone x") == "ERR cannot_settle"
+    expect send("staff", "CANCEL 7") == "OK"
+    expect settle("book undone x") == "ERR still_out"
+
+    wait(3s)
+    receive("printer", "UNDO 7 book 1")
+    expect settle("book done x") == "ERR cannot_settle"
+    expect send("staff", "ORDERS stuck") == "OK 0"
+    wait(3s)
+    expect send("staff", "ORDERS stuck") == "OK 1\n7"
+
+    expect settle("book undone x") == "OK"
+    expect send("staff", "STATUS 7")
+      == "OK 1 unwound canceled undone=1 left=0 kept=0\nbook printer unknown undone"
+    expect_no_messages()
   })
 }
 

@@ -220,9 +220,11 @@ fn Order.is_ready_to_perform(self, at: Size) -> Bool {
 
 fn Order.is_ready_to_undo(self, at: Size) -> Bool {
   step = @steps[at]
-  step.may_be_in_effect()
-    and not step.definition.is_irreversible
-    and not @steps.any(later => later.needs.has(at) and later.may_be_in_effect())
+  step.may_be_in_effect() and not step.definition.is_irreversible and not @is_relied_on(at)
+}
+
+fn Order.is_relied_on(self, at: Size) -> Bool {
+  @steps.any(later => later.needs.has(at) and later.may_be_in_effect())
 }
 
 // Where the step at this position stands in its service's line.
@@ -376,7 +378,7 @@ fn Order.answer_perform(edit self, at: Size, attempt: Int, answer: Answer, note:
   }
 
   // The undo can't be called back, so the step has to go on counting as possibly done.
-  if step.undo_attempts > 0 { fail Rejection.too_late }
+  if step.undo_attempts > 0 or step.is_undone() { fail Rejection.too_late }
 
   step.attempts[attempt - 1] = answer
   step.update_note(note)
@@ -490,7 +492,11 @@ pub fn Order.cancel(edit self) {
 // Giving the same verdict again does nothing, so it's safe to retry after a lost reply.
 pub fn Order.settle(edit self, settlement: Settlement) {
   at = @step_to_settle(settlement.step, settlement.verdict) else return
-  @steps[at].verdicts.push(settlement.verdict)
+  edit step = @steps[at]
+  step.verdicts.push(settlement.verdict)
+
+  // A DO that's out keeps its deadline, so that an undo can't overtake it.
+  if settlement.verdict is not :done { step.deadline = none }
   @settlements.push(settlement)
 }
 
@@ -498,10 +504,17 @@ pub fn Order.settle(edit self, settlement: Settlement) {
 pub fn Order.step_to_settle(self, name: Name, verdict: Verdict) -> Size? {
   at = @steps.find_where(step => step.definition.name == name) else fail Rejection.unknown_step
   step = @steps[at]
-  if step.verdicts.has(verdict) and not step.is_undone() { return none }
+  if step.verdicts.has(verdict) and (verdict is :undone or not step.is_undone()) { return none }
 
   if not step.may_be_in_effect() { fail Rejection.cannot_settle }
-  if step.is_confirmed() or step.undo_attempts > 0 { fail Rejection.cannot_settle }
+  if verdict is :done {
+    if step.is_confirmed() or step.undo_attempts > 0 { fail Rejection.cannot_settle }
+    return at
+  }
+
+  if @stop is none { fail Rejection.cannot_settle }
+  if step.is_still_out() { fail Rejection.still_out }
+  if @is_relied_on(at) { fail Rejection.relied_on }
   at
 }
 

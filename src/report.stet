@@ -150,9 +150,7 @@ fn outcome(step: Step) -> Outcome {
 fn unwinding(step: Step, is_kept: Bool) -> Unwinding? {
   if not step.may_have_happened() { return none }
   if is_kept { return :kept }
-  match step.undo_answer {
-    some(:confirmed) => :undone
-    some(:refused) => :undo_refused
-    none => if step.undo_attempts > 0 { :undo_sent } else { :to_undo }
-  }
+  if step.is_undone() { return :undone }
+  if step.undo_answer is some(:refused) { return :undo_refused }
+  if step.undo_attempts > 0 { :undo_sent } else { :to_undo }
 }

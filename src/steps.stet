@@ -37,14 +37,15 @@ pub fn Step.may_have_happened(self) -> Bool {
 
 pub fn Step.is_undone(self) -> Bool {
   // An UNDO that was only handed out, or was refused, doesn't count.
-  claim result == (@undo_answer == some(Answer.confirmed))
+  claim result == (@undo_answer == some(Answer.confirmed) or @verdicts.has(:undone))
 
-  @undo_answer is some(:confirmed)
+  @undo_answer is some(:confirmed) or @verdicts.has(:undone)
 }
 
 pub fn Step.may_be_in_effect(self) -> Bool {
   claim result
     == (@undo_answer is not some(:confirmed)
+      and not @verdicts.has(:undone)
       and (@verdicts.has(:done) or any answer in @attempts { answer is not some(:refused) }))
 
   @may_have_happened() and not @is_undone()
