@@ -1268,6 +1268,12 @@ test "staff can deal with the stuck orders in an earlier build's data" {
     expect send("staff", "VERDICTS lost") == "OK 0"
     expect send("staff", "SETTLE lost ship done phoned") == "OK"
     expect send("staff", "SETTLE silent code undone revoked") == "OK"
+    expect send("staff", "SETTLE refused code kept goodwill") == "OK"
+
+    kill()
+    start_again()
+    expect send("staff", "ORDERS stuck") == "OK 0"
+    expect send("staff", "VERDICTS refused") == "OK 1\ncode kept ann goodwill"
   })
 }
 
@@ -1376,7 +1382,7 @@ test "a step that's never answered can't be written off while its DO is still ou
     receive("printer", "DO 7 book 1")
     expect settle("book undone x") == "ERR cannot_settle"
     expect send("staff", "CANCEL 7") == "OK"
-    expect settle("book undone x") == "ERR still_out"
+    for verdict in ["undone", "kept"] { expect settle("book {verdict} x") == "ERR still_out" }
 
     wait(3s)
     receive("printer", "UNDO 7 book 1")
@@ -1389,6 +1395,84 @@ test "a step that's never answered can't be written off while its DO is still ou
     expect send("staff", "STATUS 7")
       == "OK 1 unwound canceled undone=1 left=0 kept=0\nbook printer unknown undone"
     expect_no_messages()
+  })
+}
+
+test "a step that's settled as kept gets no more undos, but a late confirmation of one counts" {
+  with_server(() => {
+    redeem_the_code()
+    expect settle("code kept customer has it") == "OK"
+    expect send("staff", "STATUS 7") == """
+      OK 2 partly_unwound canceled undone=0 left=0 kept=2
+      book printer done kept
+      code keys done kept redeemed
+      """
+    expect send("staff", "ORDERS stuck") == "OK 0" and send("staff", "CANCEL 7") == "OK"
+    wait(3s)
+    expect_no_messages()
+    expect send_afresh("bob", "SETTLE 7 code kept again") == "OK"
+
+    expect send("keys", "CONFIRM UNDO 7 code 1") == "OK"
+    receive("printer", "UNDO 7 book 1")
+    expect settle("code kept again") == "ERR cannot_settle"
+    expect send("staff", "VERDICTS 7") == "OK 1\ncode kept ann customer has it"
+  })
+}
+
+test "a kept step that turns out never to have happened no longer keeps anything" {
+  with_order(() => {
+    confirm("printer", "DO 7 book 1")
+    receive("engraver", "DO 7 engrave 1")
+    expect send("staff", "CANCEL 7") == "OK"
+    wait(61s)
+    expect settle("engrave kept x") == "OK"
+    expect_no_messages()
+
+    expect send("engraver", "REFUSE DO 7 engrave 1") == "OK"
+    confirm("printer", "UNDO 7 book 1")
+    expect summary() == "OK 4 unwound canceled undone=1 left=0 kept=0"
+    expect settle("engrave kept x") == "OK" and settle("engrave done x") == "ERR cannot_settle"
+  })
+}
+
+test "a step that staff have kept stays when the irreversible step that relied on it is undone" {
+  with_server(() => {
+    lose_the_parcel()
+    expect settle("code kept goodwill") == "OK"
+    expect send_afresh("bob", "SETTLE 7 ship undone never left") == "OK"
+    expect send("staff", "STATUS 7") == """
+      OK 3 unwinding unanswered:ship undone=1 left=1 kept=1
+      book printer done to_undo
+      code keys done kept
+      ship warehouse unknown undone
+      """
+    expect send("warehouse", "NEXT") == "NONE"
+    expect send("warehouse", "CONFIRM DO 7 ship 1") == "ERR too_late"
+    expect send("warehouse", "CONFIRM UNDO 7 ship 1") == "ERR not_sent"
+    expect send("staff", "CANCEL 7") == "ERR irreversible"
+    expect send("staff", "VERDICTS 7") == "OK 2\ncode kept ann goodwill\nship undone bob never left"
+  })
+}
+
+test "keeping a step keeps all that it relies on, and not the steps that relied on it" {
+  with_server(() => {
+    place_order_of("a by keys; b by keys after a; c by keys after b")
+    for step in ["a", "b", "c"] { confirm("keys", "DO 7 {step} 1") }
+    expect send("staff", "CANCEL 7") == "OK"
+    expect settle("b kept x") == "OK"
+    confirm("keys", "UNDO 7 c 1")
+    expect_no_messages()
+    expect send("staff", "STATUS 7") == """
+      OK 3 partly_unwound canceled undone=1 left=0 kept=2
+      a keys done kept
+      b keys done kept
+      c keys done undone
+      """
+
+    expect settle("a undone x") == "ERR relied_on" and settle("c undone x") == "ERR cannot_settle"
+    for _ in 0..2 { expect settle("b undone y") == "OK" }
+    receive("keys", "UNDO 7 a 1")
+    expect send("staff", "VERDICTS 7") == "OK 2\nb kept ann x\nb undone ann y"
   })
 }
 

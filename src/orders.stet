@@ -220,7 +220,7 @@ fn Order.is_ready_to_perform(self, at: Size) -> Bool {
 
 fn Order.is_ready_to_undo(self, at: Size) -> Bool {
   step = @steps[at]
-  step.may_be_in_effect() and not step.definition.is_irreversible and not @is_relied_on(at)
+  step.may_be_in_effect() and not step.is_permanent() and not @is_relied_on(at)
 }
 
 fn Order.is_relied_on(self, at: Size) -> Bool {
@@ -514,7 +514,7 @@ pub fn Order.step_to_settle(self, name: Name, verdict: Verdict) -> Size? {
 
   if @stop is none { fail Rejection.cannot_settle }
   if step.is_still_out() { fail Rejection.still_out }
-  if @is_relied_on(at) { fail Rejection.relied_on }
+  if verdict is :undone and @is_relied_on(at) { fail Rejection.relied_on }
   at
 }
 
@@ -525,7 +525,7 @@ pub type Phase =
   | completed
   | unwinding
   | unwound
-  | partly_unwound  // All that's left is irreversible steps, and the steps that they relied on.
+  | partly_unwound  // All that's left is irreversible or kept steps, and those that they relied on.
 
 pub fn Order.phase(self) -> Phase {
   claim (result is :completed) == (@stop is none and every step in @steps { step.is_confirmed() })
@@ -572,13 +572,13 @@ fn Order.is_active(self) -> Bool {
   false
 }
 
-// Says of each step whether it has to stay in effect, because it's irreversible or because a step
-// that has to stay relied on it.
+// Says of each step whether it has to stay in effect, because it's irreversible or staff have kept
+// it, or because a step that has to stay relied on it.
 pub fn Order.kept_steps(self) -> List<Bool> {
   claim result.size == @steps.size
   claim every at in 0..@steps.size { result[at] == has_to_stay(@steps, at) }
 
-  var is_kept = @steps.map(step => step.definition.is_irreversible and step.may_be_in_effect())
+  var is_kept = @steps.map(step => step.is_permanent() and step.may_be_in_effect())
   for at, step in reverse @steps {
     invariant every i in 0..@steps.size {
       is_kept[i]

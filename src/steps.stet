@@ -51,12 +51,19 @@ pub fn Step.may_be_in_effect(self) -> Bool {
   @may_have_happened() and not @is_undone()
 }
 
+// Whether its service mustn't be asked to undo it.
+pub fn Step.is_permanent(self) -> Bool {
+  claim result == (@definition.is_irreversible or @verdicts.has(:kept))
+
+  @definition.is_irreversible or @verdicts.has(:kept)
+}
+
 // Whether the deadline of its latest DO is running.
 pub fn Step.is_still_out(self) -> Bool { @deadline is not none and @undo_attempts == 0 }
 
 // Whether it needs staff to look into it, if its order has stopped.
 pub fn Step.is_stuck(self) -> Bool {
-  if not @may_be_in_effect() { return false }
+  if not @may_be_in_effect() or @verdicts.has(:kept) { return false }
   if @definition.is_irreversible { return not @is_confirmed() and not @is_still_out() }
 
   // Only the latest UNDO can still have its deadline running.
