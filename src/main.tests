@@ -1515,12 +1515,17 @@ data Shape {
 
 type Shapes = List<Shape> where 1 <= it.size <= 4
 type Verb = confirm | refuse
+type Verdict = done | undone | kept
+
+// `step` is counted round the order's steps.
+data Ruling { step: u8, verdict: Verdict, is_from_bob: Bool }
 
 // `back` counts back from the latest message that was handed out.
 type Event =
   | define(plan: OneOrTwo, steps: Shapes)
   | place(order: OneOfThree, plan: OneOrTwo)
   | cancel(order: OneOfThree)
+  | give_verdict(order: OneOfThree, ruling: Ruling)
   | call_in(service: OneOfThree)
   | finish(service: OneOfThree)  // Calls in and confirms at once, so that runs get deep.
   | answer(back: u8, verb: Verb)
@@ -1538,6 +1543,7 @@ data Run {
   handed_out: List<model.Message> = [],
   waiting_for: Text? = none,  // The service that the connection "waiter" is in line for.
   answers_sent: Int = 0,
+  verdicts_sent: Int = 0,
 }
 
 fn Run.define(edit self, plan: Text, shapes: Shapes) {
@@ -1568,6 +1574,20 @@ fn Run.define(edit self, plan: Text, shapes: Shapes) {
 
 fn Run.place(edit self, id: Str, plan: Str) {
   expect send("staff", "ORDER {id} {plan} For {id}") == @model.place(id, plan)
+}
+
+fn Run.give_verdict(edit self, id: Str, ruling: Ruling) {
+  step_count = @model.orders.first_where(order => order.id == id)?.steps.size else 1
+  @verdicts_sent += 1
+  (step, reason) = ("s{Int(ruling.step) % step_count}", "reason {@verdicts_sent}")
+  request = "SETTLE {id} {step} {ruling.verdict.name} {reason}"
+  (sender, reply) = if ruling.is_from_bob {
+    ("bob", send_afresh("bob", request))
+  } else {
+    ("ann", send("staff", request))
+  }
+
+  expect reply == @model.settle(id, step, ruling.verdict.name, sender, reason)
 }
 
 // Returns the line that the service should be sent next, if it has a message on offer.
@@ -1645,6 +1665,7 @@ fn Run.apply(edit self, event: Event) {
     :place(order, plan) => @place(order_ids[order], "p{plan}")
     :cancel(order) =>
       expect send("staff", "CANCEL {order_ids[order]}") == @model.cancel(order_ids[order])
+    :give_verdict(order, ruling) => @give_verdict(order_ids[order], ruling)
     :call_in(service) => _ = @call_in(services[service])
     :finish(service) => _ = @finish(services[service])
     :answer(back, verb) => @answer(back, verb)
@@ -1666,16 +1687,29 @@ fn Run.check_statuses(self) {
 }
 
 fn Run.check_listings(self) {
+  for order in @model.orders {
+    expect send("staff", "VERDICTS {order.id}") == order.verdicts()
+  }
+
   for phase in ["running", "completed", "unwinding", "unwound", "partly_unwound"] {
     expect send("staff", "ORDERS {phase}") == @model.listing(phase)
   }
 }
 
 // Lets every deadline pass, and has the services confirm all that they're offered.
-fn Run.settle(edit self) {
+fn Run.finish_everything(edit self) {
   if @model.without_token is not none { @restart(:shutdown) }
   for _ in 0..2 { @pass(turns: 1) }
   while services[..3].any(service => @finish(service)) { @check_statuses() }
+}
+
+fn Run.check_the_ending(edit self) {
+  @check_listings()
+
+  @finish_everything()
+  @check_statuses()
+  @check_listings()
+  for phase in ["running", "unwinding"] { expect send("staff", "ORDERS {phase}") == "OK 0" }
 }
 
 test "several orders and services get the model's replies, through deadlines and restarts" (
@@ -1689,11 +1723,35 @@ test "several orders and services get the model's replies, through deadlines and
     for id in order_ids[..2] { run.place(id, "p1") }
     for service in head_start.first_items(6) { _ = run.finish(services[service]) }
     for event in events { run.apply(event) }
-    run.check_listings()
+    run.check_the_ending()
+  })
+}
 
-    run.settle()
-    run.check_statuses()
-    run.check_listings()
-    for phase in ["running", "unwinding"] { expect send("staff", "ORDERS {phase}") == "OK 0" }
+// A verdict, and what happens before the next.
+data Round { ruling: Ruling, calls_in: Bool, answer: (u8, Verb)?, passes_a_turn: Bool }
+type Rounds = List<Round> where 4 <= it.size <= 12
+
+// Few of the verdicts above meet a step that they're for, so this has one order and one service.
+test "an order that staff keep settling gets the model's replies" (
+  plan: Shapes,
+  head_start: OneOfThree,
+  canceled_in: OneOfThree,
+  rounds: Rounds,
+) {
+  with_server(() => {
+    var run = Run {}
+    run.define("p1", plan.map(shape => Shape { ..shape, service: 0 }))
+    run.place(order_ids[0], "p1")
+    for _ in 0..head_start { run.apply(:finish(0)) }
+    run.apply(:call_in(0))
+    for number, round in rounds {
+      if number == canceled_in { run.apply(:cancel(0)) }
+      run.apply(:give_verdict(0, round.ruling))
+      if round.calls_in { run.apply(:call_in(0)) }
+      if round.answer is some((back, verb)) { run.apply(:answer(back, verb)) }
+      if round.passes_a_turn { run.apply(:pass_a_turn) }
+    }
+
+    run.check_the_ending()
   })
 }

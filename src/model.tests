@@ -16,9 +16,17 @@ pub data Step {
   turns_left: Int = 0,            // Until the latest message's own deadline.
   has_grace: Bool = false,
   note: Text = "",
+  verdicts: Set<Text> = Set(),
+  repeatable: Set<Text> = Set(),  // The verdicts that it hasn't been undone after.
 }
 
-pub data Order { id: Text, plan: Text, steps: List<Step>, reason: Text? = none }
+pub data Order {
+  id: Text,
+  plan: Text,
+  steps: List<Step>,
+  reason: Text? = none,
+  record: List<Text> = [],
+}
 
 pub data Message { action: Text, order: Text, step: Text, attempt: Int, service: Text }
 
@@ -34,11 +42,13 @@ pub data Model {
 
 pub fn Message.id(self) -> Text { "{@action} {@order} {@step} {@attempt}" }
 
-fn Step.is_done(self) -> Bool { @answers.has("CONFIRM") }
+fn Step.is_done(self) -> Bool { @answers.has("CONFIRM") or @verdicts.has("done") }
+
+fn Step.is_undone(self) -> Bool { @undo_answer == "CONFIRM" or @verdicts.has("undone") }
 
 fn Step.is_possibly_done(self) -> Bool { @is_done() or @answers.has("") }
 
-fn Step.is_standing(self) -> Bool { @is_possibly_done() and @undo_answer != "CONFIRM" }
+fn Step.is_standing(self) -> Bool { @is_possibly_done() and not @is_undone() }
 
 fn Step.is_awaited(self) -> Bool { @turns_left > 0 or @has_grace }
 
@@ -79,6 +89,29 @@ pub fn Model.cancel(edit self, id: Str) -> Text {
   "OK"
 }
 
+pub fn Model.settle(edit self, id: Str, name: Str, verdict: Str, sender: Str, reason: Str) -> Text {
+  edit order = @orders.first_where(order => order.id == id) else return "ERR unknown_order"
+  is_relied_on = order.steps.any(other => other.is_standing() and other.relies_on.has(name))
+  edit step = order.steps.first_where(step => step.name == name) else return "ERR unknown_step"
+  if step.repeatable.has(verdict) { return "OK" }
+
+  if verdict == "done" {
+    is_in_doubt = step.outcome() == "sent" or step.outcome() == "unknown"
+    if not is_in_doubt or step.is_undone() or step.undos > 0 { return "ERR cannot_settle" }
+  } else {
+    if order.reason is none or not step.is_standing() { return "ERR cannot_settle" }
+    if step.undos == 0 and step.is_awaited() { return "ERR still_out" }
+    if verdict == "undone" and is_relied_on { return "ERR relied_on" }
+    step.stop_waiting()
+  }
+
+  if verdict == "undone" { step.repeatable = Set() }
+  step.repeatable.add(verdict)
+  step.verdicts.add(verdict)
+  order.record.push("{name} {verdict} {sender} {reason}")
+  "OK"
+}
+
 pub fn Model.next(edit self, service: Str) -> Message? {
   at = try @line.find_where(entry => {
     step = @orders[entry.order].steps[entry.step]
@@ -107,13 +140,19 @@ pub fn Model.answer(edit self, service: Str, message: Message, answer: Str, note
   edit order = @orders.first_where(order => order.id == message.order) else panic("it was sent")
   edit step = order.steps.first_where(step => step.name == message.step) else panic("it was sent")
   if message.action == "UNDO" {
-    if step.undo_answer == "CONFIRM" {
+    if step.is_undone() {
       return if answer == "CONFIRM" { "OK" } else { "ERR already_answered" }
     }
 
     step.undo_answer = answer
     if note != "" { step.note = note }
-    if answer == "CONFIRM" { step.stop_waiting() } else { step.has_failed_undo = true }
+    if answer == "CONFIRM" {
+      step.stop_waiting()
+      step.repeatable = Set()
+    } else {
+      step.has_failed_undo = true
+    }
+
     return "OK"
   }
 
@@ -122,7 +161,7 @@ pub fn Model.answer(edit self, service: Str, message: Message, answer: Str, note
     return if earlier == answer { "OK" } else { "ERR already_answered" }
   }
 
-  if step.undos > 0 { return "ERR too_late" }
+  if step.undos > 0 or step.verdicts.has("undone") { return "ERR too_late" }
 
   step.answers[message.attempt - 1] = answer
   if note != "" { step.note = note }
@@ -147,6 +186,7 @@ fn Order.is_on_offer(self, step: Step) -> Bool {
 
   step.is_standing()
     and not step.is_irreversible
+    and not step.verdicts.has("kept")
     and not @steps.any(other => other.is_standing() and other.relies_on.has(step.name))
 }
 
@@ -192,9 +232,12 @@ pub fn Model.listing(self, word: Str) -> Text {
 fn Order.is_stuck(self) -> Bool {
   @reason is not none and @steps.any(step => {
     step.is_standing()
+      and not step.verdicts.has("kept")
       and (step.has_failed_undo or (step.is_irreversible and step.outcome() == "unknown"))
   })
 }
+
+pub fn Order.verdicts(self) -> Text { (["OK {@record.size}"] + @record).join("\n") }
 
 pub fn Order.status(self) -> Text {
   var head = "OK {@steps.size} {@phase()}"
@@ -233,10 +276,13 @@ fn Step.outcome(self) -> Text {
 
 fn Order.undo_word(self, step: Step) -> Text {
   if @reason is none or not step.is_possibly_done() { return "-" }
-  pins = @steps.filter(other => other.is_irreversible and other.is_possibly_done())
+  if step.is_undone() { return "undone" }
+  pins = @steps.filter(other => {
+    (other.is_irreversible or other.verdicts.has("kept")) and other.is_standing()
+  })
+
   if pins.any(pin => pin.name == step.name or pin.relies_on.has(step.name)) { return "kept" }
   match step.undo_answer {
-    "CONFIRM" => "undone"
     "REFUSE" => "undo_refused"
     else => if step.undos > 0 { "undo_sent" } else { "to_undo" }
   }
