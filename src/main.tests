@@ -1476,6 +1476,84 @@ test "keeping a step keeps all that it relies on, and not the steps that relied 
   })
 }
 
+test "a DO that has a grace is still out" {
+  with_server(() => {
+    place_order_of("code by keys timeout 3")
+    receive("keys", "DO 7 code 1")
+    expect send("staff", "CANCEL 7") == "OK"
+    kill()
+    wait(4s)
+    start_again()
+    expect settle("code undone x") == "ERR still_out"
+    wait(4s)
+    expect settle("code undone x") == "OK"
+  })
+}
+
+test "when two of the staff give a verdict as a worker calls in, one is recorded and the undos end" {
+  verdict = each("undone", "kept")
+  with_server(() => {
+    redeem_the_code()
+    wait(3s)
+    sign_in("bob", "bob")
+    requests: List<(Text, Text)> = [
+      ("staff", "SETTLE 7 code {verdict} says ann"),
+      ("bob", "SETTLE 7 code {verdict} says bob"),
+      ("keys", "NEXT"),
+    ]
+    replies = simulate(only: [], () => tasks.map(requests, ((name, line)) => send(name, line)))
+    expect replies == ["OK", "OK", "NONE"] or replies == ["OK", "OK", "UNDO 7 code 2 For Sam"]
+
+    record = send("staff", "VERDICTS 7")
+    expect ["ann", "bob"].any(name => record == "OK 1\ncode {verdict} {name} says {name}")
+    wait(3s)
+    expect send("keys", "NEXT") == "NONE"
+  })
+}
+
+test "when a verdict of done races with a refusal, exactly one of them wins" {
+  with_server(() => {
+    place_order_of("code by keys")
+    receive("keys", "DO 7 code 1")
+    (settled, refused) = simulate(only: [], () => {
+      tasks.all(() => settle("code done phoned"), () => send("keys", "REFUSE DO 7 code 1"))
+    })
+
+    outcome = (settled, refused, summary())
+    expect outcome == ("OK", "OK", "OK 1 completed")
+      or outcome == ("ERR cannot_settle", "OK", "OK 1 unwound refused:code undone=0 left=0 kept=0")
+  })
+}
+
+test "whatever fails, a verdict is saved along with its effect, and sending it again adds no other" {
+  with_server(() => {
+    redeem_the_code()
+    reply = simulate(() => settle("code undone revoked"))
+    power_loss()
+    start([])
+    if reply != "OK" {
+      expect send_afresh("staff", "SETTLE 7 code undone revoked") == "OK"
+    }
+
+    expect send_afresh("staff", "VERDICTS 7") == "OK 1\ncode undone ann revoked"
+    expect send_afresh("printer", "NEXT") == "UNDO 7 book 1 For Sam"
+  })
+}
+
+test "a verdict that can't be saved changes nothing" {
+  with_server(() => {
+    lose_the_parcel()
+    expect settle("code kept goodwill") == "OK"
+    set_disk_fault(:full)
+    expect settle("ship undone never left") == "ERR try_later"
+    expect send("staff", "VERDICTS 7") == "OK 1\ncode kept ann goodwill"
+    expect send("staff", "ORDERS stuck") == "OK 1\n7"
+
+    set_disk_fault(:ok)
+    expect settle("ship undone never left") == "OK"
+  })
+}
+
 test "a staff token can have any name, which is shown as one word" {
   (name, shown) = each(
     ("zoë@example.com", "zoë@example.com"),
