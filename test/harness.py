@@ -16,8 +16,8 @@ def token_of(name):
 
 
 @contextlib.contextmanager
-def running_server(folder, max_files=None, services=SERVICES, **settings):
-    env = dict(os.environ, **settings, STAFF_TOKENS="ann:" + token_of("staff"),
+def running_server(folder, max_files=None, services=SERVICES, staff_name="ann", **settings):
+    env = dict(os.environ, **settings, STAFF_TOKENS=f"{staff_name}:{token_of('staff')}",
                SERVICE_TOKENS=",".join(f"{name}:{token_of(name)}" for name in services))
     command = [os.environ["PROGRAM"], "--listen", f"127.0.0.1:{PORT}", "--data", folder]
     if max_files:
