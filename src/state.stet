@@ -12,12 +12,9 @@ import ./words { Details, max_note_size, Name, Note }
 
 const page_size = 1_000
 
-// Bytes for a step's deadline, its counts, its place in line, its name as a reason to stop, and the
-// store's own use.
+// Bytes for a step's deadline, its counts, its place in line, its name as a reason to stop, its
+// order's entry among the stuck ones, and the store's own use.
 const step_overhead = 192
-
-// Bytes for an entry in the index of stuck orders, apart from the order's id.
-const stuck_overhead = 32
 
 data OrderIndexes {
   // The services that have a message waiting, each with that message's place in line.
@@ -72,7 +69,7 @@ fn room_to_grow(id: Name, order: Order) -> Size {
     answers + offers + step_overhead
   })
 
-  2 * (growth + id.size + stuck_overhead)  // A large row can take twice its size in memory.
+  2 * growth  // A large row can take twice its size in memory.
 }
 
 pub spec fn has_offer_for(order: Order, service: Name) -> Bool {
