@@ -34,6 +34,10 @@ pub fn run(
       and report.listing never called
   }
 
+  // A verdict is given under its sender's own name.
+  claim before State.settle(_, _, settlement) { caller == :staff(settlement.staff_name) }
+  claim before Order.settle(_, settlement) { caller == :staff(settlement.staff_name) }
+
   // A service takes and answers messages only under its own name.
   claim before State.take_message(_, service, _) { caller == :service(service) }
   claim before State.record_answer(_, service, _, _, _) { caller == :service(service) }

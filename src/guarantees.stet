@@ -11,17 +11,20 @@ pub spec fn relies_on(steps: [Step], later: Int, earlier: Int) -> Bool {
   }
 }
 
-// While a step may be in effect, nothing that it relies on has had an UNDO, or has one on offer.
+// While a step may be in effect, all that it relies on is in effect too, and has had no UNDO, and
+// has none on offer.
 pub proof fn undoes_in_reverse(order: Order, later: Size, earlier: Size) {
   require later < order.steps.size and earlier < order.steps.size
   require relies_on(order.steps, later, earlier) and order.steps[later].may_be_in_effect()
-  claim order.steps[earlier].undo_attempts == 0
+  claim order.steps[earlier].undo_attempts == 0 and order.steps[earlier].may_be_in_effect()
   claim order.offer(earlier) is not some(:undo)
   decreases later
 
   prove every need in order.steps[later].needs {
     if relies_on(order.steps, need, earlier) {
-      order.steps[earlier].undo_attempts == 0 and order.offer(earlier) is not some(:undo)
+      order.steps[earlier].undo_attempts == 0
+        and order.steps[earlier].may_be_in_effect()
+        and order.offer(earlier) is not some(:undo)
     }
   } by {
     if relies_on(order.steps, need, earlier) { undoes_in_reverse(order, need, earlier) }
@@ -39,6 +42,7 @@ pub spec fn is_due(order: Order, at: Int) -> Bool {
   } else {
     step.may_be_in_effect()
       and not step.definition.is_irreversible
+      and not step.verdicts.has(:kept)
       and every later in order.steps { not (later.needs.has(at) and later.may_be_in_effect()) }
   }
 }
@@ -57,27 +61,30 @@ pub proof fn idle_means_completed(order: Order, count: Size) {
   if count > 0 { idle_means_completed(order, count - 1) }
 }
 
-// An order that has stopped is only idle once all that's left of it is irreversible, or is relied
-// on by another step that's left.
+// An order that has stopped is only idle once all that's left of it is irreversible, is kept by
+// staff, or is relied on by another step that's left.
 pub proof fn idle_means_unwound(order: Order, at: Size) {
   require order.stop is not none and is_idle(order)
   require at < order.steps.size and order.steps[at].may_be_in_effect()
   claim order.steps[at].definition.is_irreversible
+    or order.steps[at].verdicts.has(:kept)
     or any later in order.steps { later.needs.has(at) and later.may_be_in_effect() }
 }
 
-// So a canceled order is only idle once none of it is in effect.
+// So a canceled order is only idle once none of it is in effect, unless staff are keeping some of
+// it.
 pub proof fn canceled_unwinds_fully(order: Order, first: Size) {
   require order.stop is some(:canceled) and is_idle(order) and first <= order.steps.size
+  require every step in order.steps { not (step.verdicts.has(:kept) and step.may_be_in_effect()) }
   claim every at in first..order.steps.size { not order.steps[at].may_be_in_effect() }
   decreases order.steps.size - first
 
   if first < order.steps.size { canceled_unwinds_fully(order, first + 1) }
 }
 
-// An irreversible step that may have happened.
+// A step that may be in effect, and is irreversible or is kept by staff.
 pub spec fn is_pin(step: Step) -> Bool {
-  step.definition.is_irreversible and step.may_be_in_effect()
+  (step.definition.is_irreversible or step.verdicts.has(:kept)) and step.may_be_in_effect()
 }
 
 // Whether the step at this position is a pin, or is needed by a step that has to stay.
@@ -137,10 +144,12 @@ proof fn needs_stay(order: Order, later: Size, earlier: Size) {
   }
 }
 
-// What has to stay is in effect, and no UNDO for it has been handed out or is on offer.
+// What has to stay is in effect, and no UNDO for it is on offer. It has had none either, unless
+// staff have kept it since.
 pub proof fn kept_is_never_undone(order: Order, at: Size) {
   require has_to_stay(order.steps, at)
-  claim order.steps[at].may_be_in_effect() and order.steps[at].undo_attempts == 0
+  claim order.steps[at].may_be_in_effect()
+  claim order.steps[at].undo_attempts == 0 or order.steps[at].verdicts.has(:kept)
   claim order.offer(at) is not some(:undo)
   decreases order.steps.size - at
 

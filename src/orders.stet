@@ -67,10 +67,24 @@ pub type Order {
     }
   }
 
+  // Staff only settle a step that was handed out, and only undo or keep it once the order has
+  // stopped.
+  claim every step in @steps {
+    (step.verdicts.is_empty() or step.was_handed_out())
+      and if step.verdicts.has(:undone) or step.verdicts.has(:kept) {
+        @stop is not none and step.deadline is none
+      }
+  }
+
+  // A step that's undone never turns into one that didn't happen.
+  claim every step in @steps { step.may_have_happened() or not step.is_undone() }
+
   // A step is undone only after the steps that relied on it are undone.
   claim every step in @steps {
     if step.may_be_in_effect() {
-      every need in step.needs { @steps[need].undo_attempts == 0 }
+      every need in step.needs {
+        @steps[need].undo_attempts == 0 and not @steps[need].is_undone()
+      }
     }
   }
 
@@ -116,10 +130,32 @@ pub type Order {
   // An order is only called canceled if it was.
   claim every method except [cancel] { @stop == old @stop or @stop is not some(:canceled) }
 
-  // Only a service can say what became of a step. Time passing or a cancellation clears none.
+  // Only a service answers a message. Time passing, a cancellation or a verdict clears no answer.
   claim every method except [record_answer, answer_perform, answer_undo] {
     every at, step in old @steps {
       @steps[at].undo_answer == step.undo_answer and @steps[at].attempts.starts_with(step.attempts)
+    }
+  }
+
+  // Only staff give verdicts.
+  claim every method except [settle] {
+    @settlements == old @settlements
+      and every at, step in old @steps { @steps[at].verdicts == step.verdicts }
+  }
+
+  // Every verdict stays on record, unaltered.
+  claim every method {
+    @settlements.starts_with(old @settlements)
+      and every at, step in old @steps { @steps[at].verdicts.starts_with(step.verdicts) }
+  }
+
+  // Once staff have settled a step as undone or kept, no more messages are handed out for it.
+  claim every method {
+    every at, step in old @steps {
+      if step.verdicts.has(:undone) or step.verdicts.has(:kept) {
+        @steps[at].attempts.size == step.attempts.size
+          and @steps[at].undo_attempts == step.undo_attempts
+      }
     }
   }
 
@@ -190,6 +226,7 @@ spec fn is_reason_to_stop(order: Order, stop: Stop) -> Bool {
 pub fn Order.new(number: Int, plan_name: Name, plan: Plan, details: Details) -> Order {
   claim result.number == number and result.plan == plan_name and result.details == details
   claim result.stop is none and result.steps.size == plan.entries.size
+  claim result.settlements.is_empty()
   claim every at, step in result.steps {
     step.definition == plan.entries[at].definition
       and not step.was_handed_out()
@@ -342,18 +379,19 @@ pub spec fn can_answer(step: Step, id: MessageId, answer: Answer) -> Bool {
   match id.action {
     :perform => match step.attempts.get(id.attempt - 1) {
       some(some(earlier)) => earlier == answer
-      some(none) => step.undo_attempts == 0
+      some(none) => step.undo_attempts == 0 and not step.is_undone()
       none => false
     }
-    :undo => 1 <= id.attempt <= step.undo_attempts
-      and (answer is :confirmed or step.undo_answer is not some(:confirmed))
+    :undo =>
+      1 <= id.attempt <= step.undo_attempts and (answer is :confirmed or not step.is_undone())
   }
 }
 
 // The message that was named now has the answer that was given, and no other's answer has changed.
-// A step's UNDOs share one answer.
+// A step's UNDOs share one answer, and after a verdict of `undone` a confirmation is only a repeat.
 pub spec fn records(before: Step, after: Step, id: MessageId, answer: Answer) -> Bool {
-  after.undo_answer == (if id.action is :undo { some(answer) } else { before.undo_answer })
+  answers_undo = id.action is :undo and not before.verdicts.has(:undone)
+  after.undo_answer == (if answers_undo { some(answer) } else { before.undo_answer })
     and after.attempts.size == before.attempts.size
     and every i, earlier in before.attempts {
       is_named = id.action is :perform and id.attempt == i + 1
@@ -491,6 +529,9 @@ pub fn Order.cancel(edit self) {
 
 // Giving the same verdict again does nothing, so it's safe to retry after a lost reply.
 pub fn Order.settle(edit self, settlement: Settlement) {
+  claim succeeds == can_settle(old self, settlement.step, settlement.verdict)
+  claim if succeeds { is_settled(old self, self, settlement) } else { identical(self, old self) }
+
   at = @step_to_settle(settlement.step, settlement.verdict) else return
   edit step = @steps[at]
   step.verdicts.push(settlement.verdict)
@@ -498,6 +539,52 @@ pub fn Order.settle(edit self, settlement: Settlement) {
   // A DO that's out keeps its deadline, so that an undo can't overtake it.
   if settlement.verdict is not :done { step.deadline = none }
   @settlements.push(settlement)
+}
+
+// The order has such a step, and the verdict is a repeat or is one that the step is ready for.
+pub spec fn can_settle(order: Order, name: Name, verdict: Verdict) -> Bool {
+  any at, step in order.steps {
+    step.definition.name == name and (is_repeat(step, verdict) or is_ready_for(order, at, verdict))
+  }
+}
+
+// A step that's undone takes no other verdict, so any other that it has came first.
+spec fn is_repeat(step: Step, verdict: Verdict) -> Bool {
+  step.verdicts.has(verdict) and not (verdict is :done | :kept and step.is_undone())
+}
+
+spec fn is_ready_for(order: Order, at: Int, verdict: Verdict) -> Bool {
+  step = order.steps.get(at) else return false
+  can_close = order.stop is not none
+    and step.may_be_in_effect()
+    and (step.deadline is none or step.undo_attempts > 0)
+  match verdict {
+    :done => step.attempts.has(none)
+      and not step.is_confirmed()
+      and not step.is_undone()
+      and step.undo_attempts == 0
+    :undone => can_close
+      and every later in order.steps { not (later.needs.has(at) and later.may_be_in_effect()) }
+    :kept => can_close
+  }
+}
+
+// Unless it's a repeat, the verdict is last on the record and the step that it names has it.
+// Nothing else has changed, except that `undone` and `kept` end that step's deadline.
+pub spec fn is_settled(before: Order, after: Order, settlement: Settlement) -> Bool {
+  after.stop == before.stop and every at, step in before.steps {
+    if step.definition.name != settlement.step {
+      after.steps.get(at) == step
+    } else if is_repeat(step, settlement.verdict) {
+      after == before
+    } else {
+      deadline = if settlement.verdict is :done { step.deadline } else { none }
+      after.settlements == before.settlements + [settlement]
+        and after.steps.get(at) is some(settled)
+        and settled.verdicts == step.verdicts + [settlement.verdict]
+        and settled == Step { ..step, deadline, verdicts: settled.verdicts }
+    }
+  }
 }
 
 // Returns the step's position, or none if the verdict is a repeat. Fails if it can't be given.
@@ -537,7 +624,9 @@ pub fn Order.phase(self) -> Phase {
   claim (result is :unwound)
     == (@stop is not none and every step in @steps {
       step.undo_answer is some(:confirmed)
-        or every answer in step.attempts { answer is some(:refused) }
+        or step.verdicts.has(:undone)
+        or (not step.verdicts.has(:done)
+          and every answer in step.attempts { answer is some(:refused) })
     })
 
   if @stop is none {

@@ -66,6 +66,10 @@ fn progress(order: Order) -> Progress {
     if order.stop is none { none } else { unwinding(order.steps[at], is_kept[at]) }
   })
 
+  prove if order.stop is not none {
+    every at, state in steps { (state is some(:kept)) == has_to_stay(order.steps, at) }
+  }
+
   Progress {
     undone: steps.count(state => state is some(:undone)),
     left: steps.count(state => state is some(:to_undo | :undo_sent | :undo_refused)),
@@ -132,11 +136,10 @@ fn step_line(step: Step, state: Unwinding?) -> Text {
 
 fn outcome(step: Step) -> Outcome {
   claim (result is :not_sent) == step.attempts.is_empty()
-  claim (result is :done) == step.attempts.has(:confirmed)
+  claim (result is :done) == (step.was_handed_out() and step.is_confirmed())
 
   // A step is never reported as refused while one of its attempts has no answer.
-  claim (result is :sent | :unknown)
-    == (step.attempts.has(none) and not step.attempts.has(:confirmed))
+  claim (result is :sent | :unknown) == (step.attempts.has(none) and not step.is_confirmed())
   claim if result is :sent | :unknown {
     (result is :sent) == (step.deadline is not none and step.undo_attempts == 0)
   }

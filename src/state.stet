@@ -207,6 +207,16 @@ pub fn State.cancel(edit self, id: Name) {
 }
 
 pub fn State.settle(edit self, id: Name, settlement: Settlement) {
+  claim @orders.differs_only_at(old @orders, id)
+  claim succeeds
+    == (old @orders.row(id) is some(order)
+      and orders.can_settle(order, settlement.step, settlement.verdict))
+  claim if succeeds {
+    old @orders.row(id) is some(before)
+      and @orders.row(id) is some(after)
+      and orders.is_settled(before, after, settlement)
+  }
+
   @edit_order(id, order => order.settle(settlement))
 }
 

@@ -52,11 +52,7 @@ pub fn Step.may_be_in_effect(self) -> Bool {
 }
 
 // Whether its service mustn't be asked to undo it.
-pub fn Step.is_permanent(self) -> Bool {
-  claim result == (@definition.is_irreversible or @verdicts.has(:kept))
-
-  @definition.is_irreversible or @verdicts.has(:kept)
-}
+pub fn Step.is_permanent(self) -> Bool { @definition.is_irreversible or @verdicts.has(:kept) }
 
 // Whether the deadline of its latest DO is running.
 pub fn Step.is_still_out(self) -> Bool { @deadline is not none and @undo_attempts == 0 }
