@@ -13,8 +13,9 @@ in for their messages and confirm or refuse them. Everything is on disk before i
 
 There's no TLS, so keep it on a private network. Orders are kept for good, in memory as well as on
 disk. 100,000 like the one below took about 40 MB. While an order can still change, about 1 KB more
-is set aside for each of its steps. New plans and orders get `ERR try_later` once all of that comes
-to 70% of the memory limit. That's `STET_MEMORY` (as in `2G`), or else all that the machine has.
+is set aside for each of its steps. New plans, orders and verdicts get `ERR try_later` once all of
+that comes to 70% of the memory limit. That's `STET_MEMORY` (as in `2G`), or else all that the
+machine has.
 
 ## An order that fails
 Each name is a connection of its own, and the server's replies are indented.
@@ -62,6 +63,9 @@ A request is one line of UTF-8, of up to 16 KB. The first is `AUTH STAFF token` 
 | `CANCEL id` | Unwind an order, unless an irreversible step has been handed out |
 | `STATUS id` | Get `OK n phase`, and a line for each of the n steps |
 | `ORDERS phase [id]` | Get `OK n`, and the first n ids in that phase (after `id`), at most 1,000 |
+| `ORDERS stuck [id]` | Get the same for the orders that are stuck |
+| `SETTLE id step verdict reason` | Say what really became of a step. The reason has 1 to 256 bytes |
+| `VERDICTS id` | Get `OK n`, and the order's n verdicts, oldest first, as `step verdict name reason`. The name goes with the sender's token |
 
 A step is `name by service`, and then any of these:
 - `after a,b`: it relies on those steps, which come earlier in the plan. Steps that don't rely on
@@ -79,7 +83,7 @@ Nothing is saved, so the order's id stays free. Orders that were already placed 
 | `NEXT [seconds]` | Get `DO order step attempt details`, the same with `UNDO`, or `NONE`. It waits for as long as you say, up to an hour |
 | `CONFIRM DO order step attempt [note]` | Say that it's done, by repeating the message's first four words. The note is for staff, and has up to 256 bytes |
 | `REFUSE DO order step attempt [note]` | Say that this attempt did nothing. That fails the order |
-| `CONFIRM UNDO …`, `REFUSE UNDO …` | Answer an UNDO. It's offered again after each timeout, until it's confirmed |
+| `CONFIRM UNDO …`, `REFUSE UNDO …` | Answer an UNDO. It's offered again after each timeout, until it's confirmed or staff settle the step |
 
 **What a service has to do.** A message can come more than once, so act once for each order and
 step. An UNDO can come for a step that you never saw, so confirm that too. Remember each UNDO, and
@@ -100,11 +104,11 @@ back. A timeout that took effect before the stop stands.
 answers away, so a disk that stays full past a step's last deadline can fail a good order.
 
 **Reading a status.** The phase is `running`, `completed`, `unwinding`, `unwound` or
-`partly_unwound`, which means that an irreversible step may have happened and all that can be undone
-has been. The last three are followed by the reason (`canceled`, `refused:step` or
-`unanswered:step`) and the counts. A step's line has its name, its service, its outcome (`not_sent`,
-`sent`, `unknown`, `done` or `refused`), its undo (`-`, `to_undo`, `undo_sent`, `undo_refused`,
-`undone` or `kept`) and its latest note.
+`partly_unwound`, which means that a step that's irreversible, or that staff have kept, may be in
+effect and all that can be undone has been. The last three are followed by the reason (`canceled`,
+`refused:step` or `unanswered:step`) and the counts. A step's line has its name, its service, its
+outcome (`not_sent`, `sent`, `unknown`, `done` or `refused`), its undo (`-`, `to_undo`, `undo_sent`,
+`undo_refused`, `undone` or `kept`) and its latest note.
 
 **Errors.** An error is `ERR word`, and src/rejection.stet explains most of the words. `try_later`
 can also mean that the server has no room or can't write, `busy` that it has too many connections,
@@ -112,10 +116,35 @@ and `too_long` that the line was. None of those changes anything. After `ERR may
 reply, the request may have taken effect, and it's safe to send it again. A message that was lost on
 its way to a worker counts as an unanswered attempt.
 
+## Settling a stuck order
+An order is stuck if it has stopped and has a step that may be in effect, has no `kept` verdict, and
+either has had an UNDO refused or time out, or is irreversible with the outcome `unknown`. It stays
+in its phase's list too.
+
+**The server takes staff's word, and tells the step's service nothing.** A verdict doesn't call back
+a message that a worker already holds, so check with the service first. It can't be taken back.
+
+| Verdict | It's for | What follows |
+|-|-|-|
+| `done`: the service did carry it out | A step that's `sent` or `unknown`, isn't undone and has had no UNDO | It counts as confirmed, whatever its service answers later. A running order goes on. A DO that's out keeps its deadline, which only delays undoing or keeping the step |
+| `undone`: it's no longer in effect, or never was | A step of a stopped order that may be in effect, even an irreversible or kept one | It counts as undone, and the unwinding goes on. Later answers are treated as after a confirmed UNDO |
+| `kept`: it's staying in effect | The same steps as `undone` | It gets no more UNDOs, and it and all that it relies on show as `kept`, even in a canceled order. It no longer keeps anything if a late answer confirms an UNDO, or shows that it never happened |
+
+`undone` and `kept` end an UNDO's deadline. No verdict changes the step's note, the order's reason
+for stopping, or whether `CANCEL` is accepted.
+
+A verdict that the step already has gets `OK` and changes nothing, unless the step was undone after
+it. Otherwise the error is the first of these that applies:
+- `unknown_order` or `unknown_step`.
+- `cannot_settle`: the verdict isn't for such a step.
+- `still_out`: it's `undone` or `kept`, and the deadline of the step's latest DO is running.
+- `relied_on`: it's `undone`, and a step that relied on this one may be in effect.
+
 ## What's proved
-These hold for every plan, and for any sequence of hand-outs, answers, timeouts, graces and
-cancellations. They're about calls that return, so they don't rule out a panic. They assume that the
-store works as its authors say.
+These hold for every plan, and for any sequence of hand-outs, answers, timeouts, graces,
+cancellations and verdicts. Wherever they say confirmed or undone, a verdict counts. They're about
+calls that return, so they don't rule out a panic. They assume that the store works as its authors
+say.
 
 The proofs are about what the rules decide and what's saved. That a valid request reaches those
 rules with its own arguments, and that the client is sent the right reply, is only tested. So is
@@ -142,15 +171,26 @@ can still get `ERR try_later` from a server that has no room.
 **Answers** (orders.stet, state.stet)
 - An answer is accepted exactly when it's from the step's own service, is to a message that was
   handed out, doesn't contradict a final answer and isn't too late. It's recorded as given, for that
-  message, and changes no other step. A step's UNDOs share one answer.
+  message, and changes no other step. A step's UNDOs share one answer, and confirming one after a
+  verdict of `undone` is only a repeat.
 - A DO's answer is final, and so is a confirmed UNDO. A DO counts as possibly done from the moment
-  that it's handed out, and only its own service's answers can clear it.
+  that it's handed out, and only its own service's answers, or a verdict of `undone`, can clear it.
 - A step that has a note is never left without one.
 - *Only tested:* which error a rejected answer gets, and that the note is the latest one.
 
+**Verdicts** (orders.stet, guarantees.stet, state.stet, commands.stet)
+- A verdict is accepted exactly when it's a repeat, or when none of the errors above applies. A
+  repeat leaves the order as it was. Any other goes last on the record, and changes only its own
+  step's verdicts and, for `undone` and `kept`, that step's deadline.
+- No verdict gets a step undone while a step that relied on it, through any chain, may be in effect.
+- Once a step is settled as undone or kept, no more messages are handed out for it.
+- Every verdict stays on record, unaltered, under the name that its sender signed in with.
+- *Only tested:* which error a rejected verdict gets, the reply to `VERDICTS`, and which orders are
+  stuck.
+
 **Deadlines and failures** (orders.stet, guarantees.stet, state.stet)
 - An order has a message on offer or a deadline running until it's completed, or until all that's
-  left of it has to be kept. Of a canceled order, nothing is left.
+  left of it has to be kept. Of a canceled order, nothing is left unless staff keep a step.
 - A hand-out starts a deadline of the step's timeout. Only a grace puts that off, and it changes
   nothing else. The background job can find each order's earliest deadline, and times out just the
   messages whose deadline and grace have both ended.
@@ -176,24 +216,24 @@ can still get `ERR try_later` from a server that has no room.
 - An order that hasn't stopped is `completed` if all of its steps are confirmed, and otherwise
   `running`. One that has stopped is never either of those.
 - An order is `unwound` exactly when it has stopped and each step was never handed out, had all of
-  its attempts refused or is confirmed as undone. One that's `partly_unwound` has nothing left to
-  undo, and something kept.
-- The `kept` steps are exactly the irreversible ones that may have happened, and all that they rely
-  on. `undone`, `kept` and `left` count the steps that are undone, kept, and otherwise possibly in
-  effect. Each step's outcome and undo agree with its record.
+  its attempts refused with no verdict of `done`, or is undone. One that's `partly_unwound` has
+  nothing left to undo, and something kept.
+- The `kept` steps are exactly those that may be in effect and are irreversible or settled as
+  `kept`, and all that they rely on. `undone`, `kept` and `left` count the steps that are undone,
+  kept, and otherwise possibly in effect. Each step's outcome and undo agree with its record.
 - *Only tested:* putting those values into text, and `ORDERS`.
 
 **Access** (main.stet, talk.stet, access.stet, commands.stet)
 - A request runs as the client that signed in on its connection, with the role and the name that a
-  token was found under. Only staff define, place, cancel, list or get the status of orders, and a
-  service takes and answers messages only under its own name. Nothing else changes the store,
-  except for deadlines.
+  token was found under. Only staff define, place, cancel, settle or list orders, or get their
+  status or verdicts, and a service takes and answers messages only under its own name. Nothing else
+  changes the store, except for deadlines.
 - *Only tested:* reading the tokens at startup, that the token that's checked is the one that was
   sent, and that no token is logged, saved or sent back.
 
 **Saving** (state.stet, commands.stet, waiting.stet)
-- No change removes a saved order, alters what was ordered or a final answer, or forgets a hand-out
-  or that the order has stopped. That's also checked on every change.
+- No change removes a saved order, alters what was ordered, a final answer or a verdict, or forgets
+  a hand-out or that the order has stopped. That's also checked on every change.
 - A request that changes something only succeeds after the store has saved a change, and a message
   is only taken for a worker if the store has saved its hand-out.
 - *Only tested:* that what was saved is there after a crash or a power failure.
@@ -201,20 +241,25 @@ can still get `ERR try_later` from a server that has no room.
 ## What's tested
 - **src/main.tests** runs the real server on a simulated network, disk and clock. It races clients
   against each other and against a deadline, cuts the power at each write, and times the grace after
-  random outages. Its random runs have up to three orders and three services, with restarts that may
-  take a token away, and compare each reply and status with the plain version in **src/model.tests**.
-- **test/before-places** is a data folder from an earlier build, which main.tests starts on.
-- **src/orders.tests** runs one order against unreliable services, and judges it by what they
-  really did.
+  random outages. Its random runs have up to three orders and three services, with verdicts and with
+  restarts that may take a token away. They compare each reply, status and list of stuck orders with
+  the plain version in **src/model.tests**.
+- **test/before-places** and **test/before-verdicts** are data folders from earlier builds, which
+  main.tests starts on.
+- **src/orders.tests** runs one order against unreliable services, without verdicts, and judges it
+  by what they really did.
 - **test/run.py** runs the built server with the largest order, many workers and too many
   connections.
 - **test/memory.py** fills the built server's memory, and has every order finish and unwind.
   **test/stuck.py** does that through refused undos and a restart.
+- **test/verdicts.py** gives an order the most verdicts that it can have, fills the memory with
+  verdicts, and times `ORDERS stuck` among 100,000 orders.
 
 No test covers slowing down a public address that guesses short tokens.
 
 ## How it's built
-- **orders.stet** has the rules for one order, over **steps.stet** and **plans.stet**.
+- **orders.stet** has the rules for one order, over **steps.stet**, **plans.stet** and
+  **verdicts.stet**.
 - **state.stet** has the saved tables and their indexes, and enforces deadlines.
 - **talk.stet** handles a connection, with **access.stet** to sign in, **protocol.stet** to parse,
   **commands.stet** to act and **report.stet** to write a status.
