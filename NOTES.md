@@ -50,7 +50,8 @@ Wherever a rule on this page says confirmed or undone, a verdict from staff coun
 - An undo that's refused is offered again until it's confirmed or staff settle the step, and the
   steps that it relied on wait. Its order stays in `ORDERS stuck` while the next UNDO is out.
 - A step that's settled as `done` still has its service's answers and notes recorded, so an answer
-  to its latest DO ends that deadline, and can't be taken back.
+  to its latest DO ends that deadline, and can't be taken back. While that deadline runs, a stopped
+  order is `unwinding`, even if the step is irreversible and nothing is left to undo.
 - `done` gets `cannot_settle` for a step that only its service has confirmed. A repeat of `kept`
   gets `OK` even after late refusals have shown that the step never happened.
 - A completed order can be canceled if it has no irreversible step.
