@@ -1,9 +1,10 @@
 # Notes
 
 ## Open questions
-- A staff token's name may have spaces, which would run into the reason in `VERDICTS`. Such a token
-  still works, and the name is saved as it is. `VERDICTS` percent-encodes its spaces, unprintable
-  characters and `%`, so Ann Lee shows as `Ann%20Lee`. Should the server refuse such names instead?
+- The ticket for `DEFER` says that a deferred step has nothing to undo. But if an earlier attempt
+  timed out, that one may have been carried out, and rule 3 comes first. So such a step is still
+  possibly done: it gets an UNDO or is kept, and it can be stuck or settled as if it were `unknown`.
+  Its outcome shows as `deferred`, as the ticket says. Should it show as `unknown` instead?
 
 ## Rules that must always hold
 Wherever a rule on this page says confirmed or undone, a verdict from staff counts.
@@ -14,8 +15,8 @@ Wherever a rule on this page says confirmed or undone, a verdict from staff coun
 3. A step with an unknown outcome is treated as possibly done. An order isn't reported as unwound
    while any of it may still be in effect.
 4. Once an irreversible step is handed out, cancellation is refused. Nobody is asked to undo one.
-5. No order is left hanging. Until it has gone as far as it can, a message is on offer or a
-   deadline is running.
+5. No order is left hanging. Until it has gone as far as it can, a message is on offer, or a
+   deadline or a pause is running.
 6. A crash loses nothing that the server has acknowledged or handed out.
 7. Only staff define, place, cancel, settle and look at orders, and a service takes and answers only
    its own messages.
@@ -31,6 +32,8 @@ Wherever a rule on this page says confirmed or undone, a verdict from staff coun
 14. Once staff have settled a step as undone or kept, its service is never handed another message
     for it.
 15. Every verdict stays on record, unaltered, under the name of the staff member who gave it.
+16. A step isn't offered as a DO during its pause, and a running order goes on once the pause ends.
+17. A deferral never stops an order.
 
 ## Other rules that a user would notice
 - Messages that share their order's place in line come in the plan's order.
@@ -39,8 +42,9 @@ Wherever a rule on this page says confirmed or undone, a verdict from staff coun
 - A message waits without a deadline for its service to call in, even if the service's token has
   been removed. Its order stays `running` or `unwinding` meanwhile.
 - An outcome is unknown when a service took a message and didn't answer in time. The step is offered
-  again, and the order fails once it's out of attempts. A refusal only speaks for its own attempt,
-  so a step is possibly done unless every attempt was refused.
+  again, and the order fails once it's out of attempts. A refusal or a deferral only speaks for its
+  own attempt, so a step is possibly done unless every attempt was refused or deferred.
+- A pause is over as soon as its order stops, or its step is confirmed by a late answer or a verdict.
 - "In reverse order" means the reverse of the order that the plan requires, so steps that don't rely
   on each other are undone side by side.
 - If an order fails after an irreversible step may have happened, that step gets no UNDO, so nor
@@ -53,19 +57,21 @@ Wherever a rule on this page says confirmed or undone, a verdict from staff coun
   to its latest DO ends that deadline, and can't be taken back. While that deadline runs, a stopped
   order is `unwinding`, even if the step is irreversible and nothing is left to undo.
 - `done` gets `cannot_settle` for a step that only its service has confirmed. A repeat of `kept`
-  gets `OK` even after late refusals have shown that the step never happened.
+  gets `OK` even after late answers have shown that the step never happened.
+- A staff token's name may have spaces, and is saved as it is. `VERDICTS` percent-encodes its
+  spaces, unprintable characters and `%`, so Ann Lee shows as `Ann%20Lee`.
 - A completed order can be canceled if it has no irreversible step.
 - A step's UNDO waits until its latest DO is answered or has timed out.
 - A late answer to a DO counts until the step's UNDO is handed out, or it's settled as undone. After
   that it gets `too_late`.
 - A refusal doesn't fail the order if a later attempt has been handed out, or another was confirmed.
 - A step's UNDOs share one answer. Confirming any of them undoes it, even one that was refused.
-- An irreversible step shows as `kept` while its DO is still out. If that's refused, the steps that
-  it relied on are undone after all.
+- An irreversible step shows as `kept` while its DO is still out. If that's refused or deferred,
+  the steps that it relied on are undone after all.
 - An order that has stopped never goes forward again, even if the missing confirmation arrives, and
   it keeps its first reason.
-- Cancellation is refused even if the irreversible step's service has since refused it.
-- Deadlines and graces go by the machine's clock.
+- Cancellation is refused even if the irreversible step's service has since refused or deferred it.
+- Deadlines, graces and pauses go by the machine's clock.
 - Each start gives a new grace, so a message doesn't time out while the server keeps restarting
   within it.
 - A refused UNDO's deadline is still running, so it gets a grace too. So does a deadline that passed
