@@ -40,8 +40,8 @@ pub fn run(
 
   // A service takes and answers messages only under its own name.
   claim before State.take_message(_, service, _) { caller == :service(service) }
-  claim before State.record_answer(_, service, _, _, _) { caller == :service(service) }
-  claim before Order.record_answer(_, service, _, _, _) { caller == :service(service) }
+  claim before State.record_answer(_, service, _, _, _, _) { caller == :service(service) }
+  claim before Order.record_answer(_, service, _, _, _, _) { caller == :service(service) }
 
   match (caller, request) {
     (:staff(name), :staff(command)) => run_for_staff(accounts, name, command)
@@ -81,7 +81,7 @@ fn run_for_staff(accounts: Accounts, staff_name: Str, request: StaffRequest) -> 
       waiting.wake_workers(id)
       "OK"
     }
-    :cancel(id) => change_order(id, state => state.cancel(id))
+    :cancel(id) => change_order(id, (state, _) => state.cancel(id))
     :settle(id, step, verdict, reason) =>
       settle(id, Settlement { step, verdict, staff_name, reason })
     :status(id) => report.status(database.state().order(id))
@@ -123,16 +123,16 @@ fn run_for_service(
       message = waiting.next_message(edit connection, service, Duration.from_seconds(wait))
       message?.line() else "NONE"
     }
-    :answer(id, answer, note) =>
-      change_order(id.order, state => state.record_answer(service, id, answer, note))
+    :answer(id, response, note) =>
+      change_order(id.order, (state, now) => state.record_answer(service, id, response, note, now))
   }
 }
 
 // A server that has no room for new orders still lets the ones that it has finish or unwind.
-fn change_order(id: Name, apply: pure fn(edit State) fails Rejection uses nothing) -> Text {
+fn change_order(id: Name, apply: pure fn(edit State, Moment) fails Rejection uses nothing) -> Text {
   database.change(rules.no_caller(), (state, tx) => {
     tx.allow_when_full()
-    apply(edit state)
+    apply(edit state, tx.now)
   })
 
   waiting.wake_workers(id)

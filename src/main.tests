@@ -1570,6 +1570,126 @@ test "a staff token can have any name, which is shown as one word" {
   })
 }
 
+// ## Deferrals
+
+// The book is confirmed, and the engraver has taken its DO.
+fn begin_engraving(options: Str = "") {
+  place_order_of("book by printer; engrave by engraver after book {options}")
+  confirm("printer", "DO 7 book 1")
+  receive("engraver", "DO 7 engrave 1")
+}
+
+fn defer(attempt_seconds_and_note: Str) -> Text {
+  send("engraver", "DEFER DO 7 engrave {attempt_seconds_and_note}")
+}
+
+test "a deferred step is offered as its next attempt once its pause has ended" {
+  with_server(() => {
+    begin_engraving()
+    deferred_at = server_time()
+    expect defer("1 2 laser is down") == "OK" and send("engraver", "NEXT") == "NONE"
+    expect send("staff", "STATUS 7")
+      == "OK 2 running\nbook printer done -\nengrave engraver deferred - laser is down"
+
+    expect listen("engraver", "NEXT 30\n") == ""
+    wait_until(deferred_at + 1_700ms)
+    expect listen("engraver") == ""
+    wait_until(deferred_at + 3s)  // A worker that waits notices up to a second later.
+    expect listen("engraver") == "DO 7 engrave 2 For Sam"
+    expect send("engraver", "CONFIRM DO 7 engrave 2") == "OK"
+    expect send("staff", "STATUS 7")
+      == "OK 2 completed\nbook printer done -\nengrave engraver done - laser is down"
+  })
+}
+
+test "a deferred step gets no undo, and those that it relied on don't wait for its pause" {
+  with_server(() => {
+    begin_engraving()
+    expect defer("1 600") == "OK" and send("staff", "CANCEL 7") == "OK"
+    confirm("printer", "UNDO 7 book 1")
+    expect_no_messages()
+    expect send("staff", "STATUS 7") == """
+      OK 2 unwound canceled undone=1 left=0 kept=0
+      book printer done undone
+      engrave engraver deferred -
+      """
+  })
+}
+
+test "a deferral starts no pause if the order has stopped, and the unwinding goes on at once" {
+  with_server(() => {
+    begin_engraving()
+    expect send("staff", "CANCEL 7") == "OK"
+    begin_waiting("printer")
+    expect defer("1 2") == "OK"
+    expect listen("printer") == "UNDO 7 book 1 For Sam"
+    wait(3s)
+    expect_no_messages()
+  })
+}
+
+test "a deferral is final, and the last attempt can't have one" {
+  with_server(() => {
+    place_order_of("engrave by engraver attempts 2")
+    receive("engraver", "DO 7 engrave 1")
+    expect defer("1 2") == "OK" and defer("1 600 again") == "OK"
+    for word in ["CONFIRM", "REFUSE"] {
+      expect send("engraver", "{word} DO 7 engrave 1") == "ERR already_answered"
+    }
+
+    wait(3s)
+    receive("engraver", "DO 7 engrave 2")
+    expect defer("2 2 still down") == "ERR last_attempt"
+    expect send("staff", "STATUS 7") == "OK 1 running\nengrave engraver sent -"
+    expect send("engraver", "REFUSE DO 7 engrave 2") == "OK"
+    expect send("staff", "STATUS 7")
+      == "OK 1 unwound refused:engrave undone=0 left=0 kept=0\nengrave engraver refused -"
+  })
+}
+
+test "pauses outlast a restart, and a step comes back in its order's place in line" {
+  with_server(() => {
+    expect send("staff", "PLAN p engrave by engraver") == "OK"
+    for id in 1..=3 { expect send("staff", "ORDER {id} p") == "OK" }
+    for id in 1..=2 { expect send("engraver", "NEXT") == "DO {id} engrave 1" }
+    expect send("engraver", "DEFER DO 1 engrave 1 600") == "OK"
+    expect send("engraver", "DEFER DO 2 engrave 1 2") == "OK"
+    kill()
+    start_again()
+    wait(3s)
+    replies = List.filled_by(3, _ => send("engraver", "NEXT"))
+    expect replies == ["DO 2 engrave 2", "DO 3 engrave 1", "NONE"]
+  })
+}
+
+test "a late deferral takes the step off offer, and shows that it wasn't done" {
+  with_server(() => {
+    place_order_of("engrave by engraver timeout 2")
+    receive("engraver", "DO 7 engrave 1")
+    wait(3s)
+    expect defer("1 600") == "OK"
+    wait(3s)
+    expect_no_messages()
+    expect send("staff", "STATUS 7") == "OK 1 running\nengrave engraver deferred -"
+    expect settle("engrave done x") == "ERR cannot_settle"
+  })
+}
+
+test "a deferral has to be well formed, and be for an unanswered DO of its sender's" {
+  with_server(() => {
+    begin_engraving()
+    for rest in ["1", "1 0", "1 86401"] { expect defer(rest) == "ERR malformed" }
+    expect send("engraver", "DEFER UNDO 7 engrave 1 5") == "ERR malformed"
+    expect defer("2 5") == "ERR not_sent"
+    for other in ["printer", "staff"] {
+      expect send(other, "DEFER DO 7 engrave 1 5") == "ERR denied"
+    }
+
+    expect send("printer", "DEFER DO 7 book 1 5") == "ERR already_answered"
+    expect defer("1 86400") == "OK"
+  })
+}
+
 // ## Random runs, compared with model.tests
 
 // The ids aren't in the order that they're likely to be placed in.

@@ -12,7 +12,19 @@ pub data MessageId { action: Action, order: Name, step: Name, attempt: Int }
 
 pub data Message { id: MessageId, details: Details }
 
-pub type Answer = confirmed | refused
+pub type PauseSeconds = Int where 1 <= it <= 86_400
+
+// What a service says of a message. Only a DO can be deferred.
+pub type Response = confirmed | refused | deferred(pause: PauseSeconds)
+
+// A response as it goes on record.
+pub type Answer = confirmed | refused | deferred
+
+pub table Response.answer(self) -> Answer {
+  :confirmed   => :confirmed
+  :refused     => :refused
+  :deferred(_) => :deferred
+}
 
 pub fn Message.line(self) -> Text {
   head = "{@id.action.word} {@id.order} {@id.step} {@id.attempt}"

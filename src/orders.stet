@@ -2,7 +2,7 @@
 part guarantees
 
 import server/store
-import ./messages { Action, Answer, MessageId }
+import ./messages { Action, Answer, MessageId, Response }
 import ./plans { Plan }
 import ./rejection { Rejection }
 import ./steps { Step }
@@ -252,7 +252,9 @@ pub fn Order.offer(self, at: Size) -> Action? {
 
 fn Order.is_ready_to_perform(self, at: Size) -> Bool {
   step = @steps[at]
-  not step.is_confirmed() and step.needs.all(need => @steps[need].is_confirmed())
+  not step.is_confirmed()
+    and step.paused_until is none
+    and step.needs.all(need => @steps[need].is_confirmed())
 }
 
 fn Order.is_ready_to_undo(self, at: Size) -> Bool {
@@ -334,7 +336,15 @@ pub fn Order.hand_out(edit self, at: Size, now: Moment, back_of_line: Int) -> (A
 // ## Answers
 
 // Sending the same answer again does nothing, so it's safe to retry after a lost reply.
-pub fn Order.record_answer(edit self, service: Name, id: MessageId, answer: Answer, note: Note) {
+pub fn Order.record_answer(
+  edit self,
+  service: Name,
+  id: MessageId,
+  response: Response,
+  note: Note,
+  now: Moment,
+) {
+  spec answer = response.answer()
   claim if fails { identical(self, old self) }
 
   // An answer only changes the step that it names, and only if that's the service's own.
@@ -369,8 +379,8 @@ pub fn Order.record_answer(edit self, service: Name, id: MessageId, answer: Answ
   at = @steps.find_where(step => step.definition.name == id.step) else fail Rejection.unknown_step
   if @steps[at].definition.service != service { fail Rejection.denied }
   match id.action {
-    :perform => @answer_perform(at, id.attempt, answer, note)
-    :undo => @answer_undo(at, id.attempt, answer, note)
+    :perform => @answer_perform(at, id.attempt, response, note, now)
+    :undo => @answer_undo(at, id.attempt, response.answer(), note)
   }
 }
 
@@ -407,7 +417,15 @@ spec fn ends_wait(step: Step, id: MessageId, answer: Answer) -> Bool {
   }
 }
 
-fn Order.answer_perform(edit self, at: Size, attempt: Int, answer: Answer, note: Note) {
+fn Order.answer_perform(
+  edit self,
+  at: Size,
+  attempt: Int,
+  response: Response,
+  note: Note,
+  now: Moment,
+) {
+  answer = response.answer()
   edit step = @steps[at]
   if not 1 <= attempt <= step.attempts.size { fail Rejection.not_sent }
   if step.attempts[attempt - 1] is some(earlier) {
@@ -417,6 +435,7 @@ fn Order.answer_perform(edit self, at: Size, attempt: Int, answer: Answer, note:
 
   // The undo can't be called back, so the step has to go on counting as possibly done.
   if step.undo_attempts > 0 or step.is_undone() { fail Rejection.too_late }
+  if answer is :deferred and attempt == step.definition.max_attempts { fail Rejection.last_attempt }
 
   step.attempts[attempt - 1] = answer
   step.update_note(note)
@@ -425,11 +444,17 @@ fn Order.answer_perform(edit self, at: Size, attempt: Int, answer: Answer, note:
   if attempt < step.attempts.size { return }
 
   step.deadline = none
-  if not step.is_confirmed() and @stop is none { @stop = :refused(step.definition.name) }
+  if step.is_confirmed() or @stop is not none { return }
+  if response is :deferred(pause) {
+    step.paused_until = now + Duration.from_seconds(pause)
+  } else {
+    @stop = :refused(step.definition.name)
+  }
 }
 
 fn Order.answer_undo(edit self, at: Size, attempt: Int, answer: Answer, note: Note) {
   edit step = @steps[at]
+  if answer is :deferred { fail Rejection.malformed }
   if not 1 <= attempt <= step.undo_attempts { fail Rejection.not_sent }
   if step.is_undone() {
     if answer is :refused { fail Rejection.already_answered }
@@ -445,14 +470,15 @@ fn Order.answer_undo(edit self, at: Size, attempt: Int, answer: Answer, note: No
 
 // ## Deadlines
 
-pub fn Order.next_deadline(self) -> Moment? {
+// When the next of its deadlines or pauses ends.
+pub fn Order.next_due(self) -> Moment? {
   claim every step in @steps {
     if step.deadline is some(deadline) { result is some(first) and first <= deadline }
   }
 
   claim result is none or any step in @steps { step.deadline == result }
 
-  @steps.filter_map(step => step.deadline).min()
+  @steps.filter_map(step => step.deadline else @end_of_pause(step)).min()
 }
 
 // Gives each message that's out time to be answered after the server's start. One that was handed
@@ -506,6 +532,20 @@ pub fn Order.expire(edit self, now: Moment) {
 
 pub spec fn is_overdue(step: Step, now: Moment) -> Bool {
   step.deadline is some(deadline) and deadline <= now
+}
+
+// ## Pauses
+
+// A pause only holds back a DO, so it's over once the order has stopped or the step is confirmed.
+fn Order.end_of_pause(self, step: Step) -> Moment? {
+  if @stop is none and not step.is_confirmed() { step.paused_until } else { none }
+}
+
+// Puts the steps whose pauses have run out back on offer.
+pub fn Order.end_pauses(edit self, now: Moment) {
+  for at in 0..@steps.size {
+    if @end_of_pause(@steps[at]) is some(end) and end <= now { @steps[at].paused_until = none }
+  }
 }
 
 // ## Canceling
@@ -650,12 +690,14 @@ pub fn Order.is_final(self) -> Bool {
   }
 }
 
-// Whether a message is on offer or a deadline is running.
+// Whether a message is on offer, or a deadline or a pause is running.
 fn Order.is_active(self) -> Bool {
   claim result == not is_idle(self)
 
   for at, step in @steps {
-    if step.deadline is not none or @offer(at) is not none { return true }
+    if step.deadline is not none or @end_of_pause(step) is not none or @offer(at) is not none {
+      return true
+    }
   }
 
   false

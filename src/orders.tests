@@ -10,7 +10,7 @@ data Shape { after: List<Slot>, is_irreversible: Bool, attempts: Attempts }
 
 type Event =
   | call_in(step: Slot)
-  | work(message: Slot, answer: Answer, is_reply_lost: Bool)
+  | work(message: Slot, response: Response, is_reply_lost: Bool)
   | finish(step: Slot)  // Calls in and confirms at once, so that runs get deep into a plan.
   | half_a_timeout
   | cancel
@@ -75,10 +75,10 @@ fn World.possibly_in_effect(self) -> List<Size> {
 }
 
 // As README.md asks of a service, it refuses a DO that it gets to after the step's UNDO.
-fn World.work(edit self, message: Size, wanted: Answer, is_reply_lost: Bool) {
+fn World.work(edit self, message: Size, wanted: Response, is_reply_lost: Bool) {
   Delivery { at, action, attempt } = @unread.remove(message)
-  answer: Answer = if action is :perform and @undone.has(at) { :refused } else { wanted }
-  match (action, answer) {
+  response: Response = if action is :perform and @undone.has(at) { :refused } else { wanted }
+  match (action, response) {
     (:perform, :confirmed) => {
       @in_effect.add(at)
       @confirmed.add(at)
@@ -87,13 +87,19 @@ fn World.work(edit self, message: Size, wanted: Answer, is_reply_lost: Bool) {
       @in_effect.swap_remove(at)
       @undone.add(at)
     }
-    (_, :refused) => {}
+    (_, :refused | :deferred(_)) => {}
   }
 
   if is_reply_lost { return }
   id = MessageId { action, order: "7", step: "s{at}", attempt }
-  @order.record_answer("worker", id, answer, "") catch reason {
-    expect (action, reason) is (:perform, :too_late) | (:undo, :already_answered)
+  @order.record_answer("worker", id, response, "", @now) catch reason {
+    match (action, response) {
+      (:undo, :deferred(_)) => expect reason is :malformed
+      (:undo, _) => expect reason is :already_answered
+      (:perform, :deferred(_)) if reason is :last_attempt =>
+        expect attempt == @order.steps[at].definition.max_attempts
+      (:perform, _) => expect reason is :too_late
+    }
   }
 }
 
@@ -103,7 +109,10 @@ fn World.finish(edit self, at: Size) {
 
 fn World.pass(edit self, time: Duration) {
   @now += time
-  if @order.next_deadline() is some(deadline) and deadline <= @now { @order.expire(@now) }
+  if @order.next_due() is some(due) and due <= @now {
+    @order.expire(@now)
+    @order.end_pauses(@now)
+  }
 }
 
 fn World.cancel(edit self) {
@@ -119,8 +128,8 @@ fn World.run(edit self, event: Event) {
   match event {
     :call_in(slot) => _ = @call_in(slot % @order.steps.size)
     :finish(slot) => @finish(slot % @order.steps.size)
-    :work(slot, answer, is_reply_lost) => if not @unread.is_empty() {
-      @work(slot % @unread.size, answer, is_reply_lost)
+    :work(slot, response, is_reply_lost) => if not @unread.is_empty() {
+      @work(slot % @unread.size, response, is_reply_lost)
     }
     :half_a_timeout => @pass(30s)
     :cancel => @cancel()
@@ -154,6 +163,9 @@ test "whatever the services do, the rules hold, and the order settles once they 
   var world = World([first] + more.first_items(4))
   for at in 0..min(head_start, world.order.steps.size) { world.finish(at) }
   for event in events { world.run(event) }
+
+  // The longest pause is a day.
+  if world.order.steps.any(step => step.paused_until is not none) { world.pass(24h) }
 
   // Each round finishes a step or fails the order, so this is enough to go forward and then back.
   for _ in 0..=2 * world.order.steps.size {

@@ -1,5 +1,5 @@
 // Parses a line into a request. README.md lists the commands.
-import ./messages { Action, Answer, MessageId }
+import ./messages { Action, MessageId, PauseSeconds, Response }
 import ./orders { Phase }
 import ./plans { AttemptLimit, Definition, Plan, TimeoutSeconds }
 import ./rejection { Rejection }
@@ -22,7 +22,7 @@ pub type StaffRequest =
 
 pub type ServiceRequest =
   | next(wait: WaitSeconds)
-  | answer(id: MessageId, answer: Answer, note: Note)
+  | answer(id: MessageId, response: Response, note: Note)
 
 pub fn parse(line: [u8]) -> Request {
   var words = Words { rest: line.utf8() else fail Rejection.malformed }
@@ -37,6 +37,7 @@ pub fn parse(line: [u8]) -> Request {
     "NEXT" => :service(:next(if words.is_empty() { 0 } else { words.wait() }))
     "CONFIRM" => :service(:answer(words.message_id(), :confirmed, words.note()))
     "REFUSE" => :service(:answer(words.message_id(), :refused, words.note()))
+    "DEFER" => :service(words.deferral())
     else => fail Rejection.unknown_command
   }
 
@@ -116,4 +117,11 @@ fn Words.message_id(edit self) -> MessageId {
   word = @next()
   action = Action.all.first_where(action => action.word == word) else fail Rejection.malformed
   MessageId { action, order: @name(), step: @name(), attempt: @number() }
+}
+
+fn Words.deferral(edit self) -> ServiceRequest {
+  id = @message_id()
+  if id.action is :undo { fail Rejection.malformed }
+  pause = PauseSeconds.of(@number()) else fail Rejection.malformed
+  :answer(id, :deferred(pause), @note())
 }

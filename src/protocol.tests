@@ -99,6 +99,16 @@ test "an answer names its message in full, and has a note of at most 256 bytes" 
   expect parse("CONFIRM {bad_id}") fails :malformed
 }
 
+test "a deferral is for a DO, and has 1 to 86,400 seconds before its note" {
+  id = MessageId { action: :perform, order: "7", step: "book", attempt: 1 }
+  expect parse("DEFER DO 7 book 1 1") == :service(:answer(id, :deferred(1), ""))
+  expect parse("DEFER DO 7 book 1 86400 5 left")
+    == :service(:answer(id, :deferred(86_400), "5 left"))
+  seconds = each("", "0", "86401", "-1", "5s", "soon", "5 {"a".repeat(257)}")
+  expect parse("DEFER DO 7 book 1 {seconds}") fails :malformed
+  expect parse("DEFER UNDO 7 book 1 5") fails :malformed
+}
+
 test "a verdict needs a reason, which has a note's limits" {
   reason = Note.of("a".repeat(256)) else panic("it fits")
   expect parse("SETTLE 7 code done {reason}") == :staff(:settle("7", "code", :done, reason))
@@ -111,7 +121,15 @@ test "a command takes no more words than it needs" { expect parse("STATUS 7 8") 
 
 test "no line makes the parser panic" (line: List<u8>) {
   _ = parse(concat([
-    each("", "PLAN p ", "PLAN p a by s ", "ORDER 7 p ", "CONFIRM DO ", "SETTLE 7 code done "),
+    each(
+      "",
+      "PLAN p ",
+      "PLAN p a by s ",
+      "ORDER 7 p ",
+      "CONFIRM DO ",
+      "DEFER DO 7 book 1 ",
+      "SETTLE 7 code done ",
+    ),
     line,
   ])) catch _ {
     return

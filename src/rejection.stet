@@ -15,6 +15,7 @@ pub type Rejection =
   | already_answered  // The answer contradicts an earlier one.
   | irreversible      // The order can't be canceled, because an irreversible step was handed out.
   | too_late          // The answer is to a DO, and the step has had an UNDO or is undone.
+  | last_attempt      // The DO can't be deferred, because the plan allows no attempt after it.
   | cannot_settle     // The verdict isn't for such a step.
   | still_out         // The verdict has to wait for the deadline of the step's latest DO.
   | relied_on         // The step can't be undone while one that relied on it may be in effect.

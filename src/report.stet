@@ -4,7 +4,7 @@ import ./steps { Step }
 import ./words { Name }
 
 // What became of a step's DO.
-type Outcome = not_sent | sent | unknown | done | refused
+type Outcome = not_sent | sent | unknown | done | refused | deferred
 
 // What became of its UNDO, if it may have happened and the order has stopped.
 type Unwinding = to_undo | undo_sent | undo_refused | undone | kept
@@ -146,6 +146,7 @@ fn outcome(step: Step) -> Outcome {
 
   if not step.was_handed_out() { return :not_sent }
   if step.is_confirmed() { return :done }
+  if step.is_deferred() { return :deferred }
   if not step.may_have_happened() { return :refused }
   if step.is_still_out() { :sent } else { :unknown }
 }

@@ -2,7 +2,7 @@
 import server/jobs
 import server/saved_state
 import server/store
-import ./messages { Answer, Message, MessageId }
+import ./messages { Message, MessageId, Response }
 import ./orders { Order, Phase }
 import ./plans { Plan }
 import ./rejection { Rejection }
@@ -20,9 +20,9 @@ data OrderIndexes {
   // The services that have a message waiting, each with that message's place in line.
   offers: store.Index<(Name, Int)>,
   offered_to: store.Index<Name>,  // The same services, for counting.
-  deadlines: store.Due,
-  phases: store.Index<Text>,  // Each entry's amount is the order's room to grow.
-  stuck: store.Index<Bool>,   // Only the orders that are stuck have an entry.
+  deadlines: store.Due,           // When each order's next deadline or pause ends.
+  phases: store.Index<Text>,      // Each entry's amount is the order's room to grow.
+  stuck: store.Index<Bool>,       // Only the orders that are stuck have an entry.
 }
 
 OrderIndexes is store.Indexes<Name, Order> {
@@ -37,10 +37,10 @@ OrderIndexes is store.Indexes<Name, Order> {
           or holds_place_before(order, order.steps.size, service, place))
     }
 
-    claim if order.next_deadline() is some(deadline) { @deadlines.index.has(deadline) }
+    claim if order.next_due() is some(time) { @deadlines.index.has(time) }
 
     @phases.add_amount(order.phase().name, room_to_grow(id, order))
-    @deadlines.add(order.next_deadline())
+    @deadlines.add(order.next_due())
     if order.is_stuck() { @stuck.add(true) }
     for at, step in order.steps {
       invariant every service: Name {
@@ -307,13 +307,20 @@ pub spec fn is_handed_out(
   }
 }
 
-pub fn State.record_answer(edit self, service: Name, id: MessageId, answer: Answer, note: Note) {
+pub fn State.record_answer(
+  edit self,
+  service: Name,
+  id: MessageId,
+  response: Response,
+  note: Note,
+  now: Moment,
+) {
   claim @orders.differs_only_at(old @orders, id.order)
   claim succeeds
     == (old @orders.row(id.order) is some(order) and any step in order.steps {
       step.definition.name == id.step
         and step.definition.service == service
-        and orders.can_answer(step, id, answer)
+        and orders.can_answer(step, id, response.answer())
     })
 
   claim if succeeds {
@@ -321,21 +328,21 @@ pub fn State.record_answer(edit self, service: Name, id: MessageId, answer: Answ
       and @orders.row(id.order) is some(after)
       and every at, step in before.steps {
         if step.definition.name == id.step {
-          orders.records(step, after.steps[at], id, answer)
+          orders.records(step, after.steps[at], id, response.answer())
         } else {
           after.steps[at] == step
         }
       }
   }
 
-  @edit_order(id.order, order => order.record_answer(service, id, answer, note))
+  @edit_order(id.order, order => order.record_answer(service, id, response, note, now))
 }
 
 fn State.edit_order(edit self, id: Name, make_edit: fn(edit Order) fails Rejection) {
   if not @orders.update(id, make_edit) { fail Rejection.unknown_order }
 }
 
-// ## Deadlines
+// ## Deadlines and pauses
 
 // Runs from when the server begins to listen until it stops.
 pub fn enforce_deadlines() {
@@ -352,8 +359,8 @@ pub fn enforce_deadlines() {
   )
 }
 
-// An order's grace is only saved once one of its deadlines is due. So a start has nothing to write,
-// however many messages are out, and even if the disk is full.
+// An order's grace is only saved once a deadline or a pause of its own is due. So a start has
+// nothing to write, however many messages are out, and even if the disk is full.
 fn expire_order(edit state: State, edit tx: saved_state.Tx, id: Name, started_at: Moment) {
   // Afterward, none of the order's deadlines is overdue.
   claim state.orders.row(id) is some(order)
@@ -379,6 +386,7 @@ fn expire_order(edit state: State, edit tx: saved_state.Tx, id: Name, started_at
   is_there = state.orders.update(id, order => {
     order.give_grace(started_at)
     order.expire(tx.now)
+    order.end_pauses(tx.now)
   })
 
   if not is_there { panic("a row that's due is there") }

@@ -40,7 +40,9 @@ test "memory is set aside for an order until nothing can change it" {
   for attempt in 1..=attempts {
     state.edit_order("7", order => order.expire(Moment.epoch() + 1h))
     message = state.take_message("keys", Moment.epoch()) else panic("it's on offer")
-    if attempt == attempts { state.record_answer("keys", message.id, :confirmed, "") }
+    if attempt == attempts {
+      state.record_answer("keys", message.id, :confirmed, "", Moment.epoch())
+    }
   }
 
   // It's completed, but it may be canceled, or its first attempt may be answered.
@@ -85,6 +87,7 @@ test "a saved answer, undo, verdict, step or detail can't be swapped for another
     (History { answer: :confirmed }, History { answer: :refused }),
     (History { answer: :refused }, History { answer: :confirmed }),
     (History { answer: :confirmed }, History {}),
+    (History { answer: :deferred(5) }, History { answer: :refused }),
     (History { undo: :confirmed }, History { undo: :refused }),
     (History { undo: :refused }, History {}),
     (History { settled_by: "ann" }, History { settled_by: "bob" }),
@@ -96,7 +99,10 @@ test "a saved answer, undo, verdict, step or detail can't be swapped for another
 }
 
 test "an attempt can get its answer, and an undo that was refused can be confirmed" {
-  expect can_replace(History {}, History { answer: each(Answer.all) })
+  expect can_replace(
+    History {},
+    History { answer: each(Response.confirmed, Response.refused, Response.deferred(5)) },
+  )
   expect can_replace(History { undo: :refused }, History { undo: :confirmed })
 }
 
@@ -104,8 +110,8 @@ test "an attempt can get its answer, and an undo that was refused can be confirm
 data History {
   details: Details = "For Sam",
   timeout: plans.TimeoutSeconds = 60,
-  answer: Answer? = none,
-  undo: Answer? = none,
+  answer: Response? = none,
+  undo: Response? = none,
   settled_by: Text? = none,
 }
 
@@ -119,11 +125,11 @@ fn History.order(self) -> Order {
     order.settle(Settlement { step: "code", verdict: :done, staff_name, reason: "phoned" })
   }
 
-  if @answer is some(answer) { order.record_answer("keys", id, answer, "") }
+  if @answer is some(answer) { order.record_answer("keys", id, answer, "", Moment.epoch()) }
   if @undo is some(answer) {
     order.expire(Moment.epoch() + 1h)
     _ = order.hand_out(0, Moment.epoch() + 1h, back_of_line: 2)
-    order.record_answer("keys", MessageId { ..id, action: :undo }, answer, "")
+    order.record_answer("keys", MessageId { ..id, action: :undo }, answer, "", Moment.epoch() + 1h)
   }
 
   order

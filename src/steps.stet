@@ -14,6 +14,7 @@ pub data Step {
   note: Note = "",               // The latest that its service sent.
   sent_back_to: Int? = none,     // Its place in line, if that's no longer its order's.
   verdicts: List<Verdict> = [],  // What staff have said of it. Its order records who and why.
+  paused_until: Moment? = none,  // The end of a deferral's pause. Read it by `Order.end_of_pause`.
 }
 
 pub fn Step.was_handed_out(self) -> Bool {
@@ -32,7 +33,7 @@ pub fn Step.is_confirmed(self) -> Bool {
 pub fn Step.may_have_happened(self) -> Bool {
   claim result == (@attempts.has(none) or @attempts.has(:confirmed) or @verdicts.has(:done))
 
-  @attempts.any(answer => answer is not some(:refused)) or @verdicts.has(:done)
+  @attempts.any(answer => answer is none | some(:confirmed)) or @verdicts.has(:done)
 }
 
 pub fn Step.is_undone(self) -> Bool {
@@ -46,10 +47,14 @@ pub fn Step.may_be_in_effect(self) -> Bool {
   claim result
     == (@undo_answer is not some(:confirmed)
       and not @verdicts.has(:undone)
-      and (@verdicts.has(:done) or any answer in @attempts { answer is not some(:refused) }))
+      and (@verdicts.has(:done)
+        or any answer in @attempts { answer is not some(:refused | :deferred) }))
 
   @may_have_happened() and not @is_undone()
 }
+
+// Whether its latest DO was deferred. An earlier one may still have been carried out.
+pub fn Step.is_deferred(self) -> Bool { @attempts.last() is some(some(:deferred)) }
 
 // Whether its service mustn't be asked to undo it.
 pub fn Step.is_permanent(self) -> Bool { @definition.is_irreversible or @verdicts.has(:kept) }
