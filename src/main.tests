@@ -1690,6 +1690,205 @@ test "a deferral has to be well formed, and be for an unanswered DO of its sende
   })
 }
 
+test "a deferral gets a refusal's errors ahead of last_attempt, which a stopped order gets too" {
+  with_server(() => {
+    begin_engraving("attempts 1")
+    expect send("engraver", "DEFER DO 8 engrave 1 5") == "ERR unknown_order"
+    expect send("engraver", "DEFER DO 7 poster 1 5") == "ERR unknown_step"
+    expect send("staff", "CANCEL 7") == "OK" and defer("1 5") == "ERR last_attempt"
+    expect_no_messages()
+
+    wait(61s)
+    receive("engraver", "UNDO 7 engrave 1")
+    expect defer("1 5") == "ERR too_late"
+  })
+}
+
+// The engraver's first DO has timed out, and it has taken the second.
+fn engrave_again(options: Str = "") {
+  begin_engraving(options)
+  wait(61s)
+  receive("engraver", "DO 7 engrave 2")
+}
+
+test "a deferral doesn't clear an earlier attempt that got no answer, so the step is undone at once" {
+  with_server(() => {
+    engrave_again()
+    expect defer("2 600") == "OK" and send("staff", "CANCEL 7") == "OK"
+    expect send("staff", "STATUS 7") == """
+      OK 2 unwinding canceled undone=0 left=2 kept=0
+      book printer done to_undo
+      engrave engraver deferred to_undo
+      """
+    expect send("printer", "NEXT") == "NONE"
+    confirm("engraver", "UNDO 7 engrave 1")
+    confirm("printer", "UNDO 7 book 1")
+    expect summary() == "OK 2 unwound canceled undone=2 left=0 kept=0"
+  })
+}
+
+test "a deferred step that's irreversible is only kept, and stuck, while an attempt has no answer" {
+  with_server(() => {
+    engrave_again("irreversible; code by keys")
+    expect defer("2 600") == "OK" and send("staff", "CANCEL 7") == "ERR irreversible"
+    refuse("keys", "DO 7 code 1")
+    expect summary() == "OK 3 partly_unwound refused:code undone=0 left=0 kept=2"
+    expect send("staff", "ORDERS stuck") == "OK 1\n7"
+
+    expect defer("1 600") == "OK" and send("staff", "ORDERS stuck") == "OK 0"
+    confirm("printer", "UNDO 7 book 1")
+    expect summary() == "OK 3 unwound refused:code undone=1 left=0 kept=0"
+    expect send("staff", "CANCEL 7") == "ERR irreversible"
+  })
+}
+
+test "a step that's confirmed, before its deferral or after, has no pause and is undone as usual" {
+  (sender, request) =
+    each(("engraver", "CONFIRM DO 7 engrave 1"), ("staff", "SETTLE 7 engrave done x"))
+  is_deferred_first = each(true, false)
+  with_server(() => {
+    engrave_again()
+    if is_deferred_first { expect defer("2 600") == "OK" }
+    expect send(sender, request) == "OK" and defer("2 600") == "OK"
+    expect send("staff", "STATUS 7")
+      == "OK 2 completed\nbook printer done -\nengrave engraver done -"
+    expect send("staff", "CANCEL 7") == "OK"
+    receive("engraver", "UNDO 7 engrave 1")
+  })
+}
+
+test "the deferral of an earlier attempt is only recorded" {
+  with_server(() => {
+    engrave_again()
+    expect defer("1 600 was down") == "OK" and send("engraver", "NEXT") == "NONE"
+    expect send("staff", "STATUS 7").lines()[2] == "engrave engraver sent - was down"
+    wait(61s)
+    receive("engraver", "DO 7 engrave 3")
+  })
+}
+
+test "a late refusal or deferral of an earlier attempt leaves a pause as it is" {
+  answer = each("REFUSE DO 7 engrave 1", "DEFER DO 7 engrave 1 1", "DEFER DO 7 engrave 1 600")
+  with_server(() => {
+    engrave_again()
+    expect defer("2 10") == "OK" and send("engraver", answer) == "OK"
+    wait(9s)
+    expect_no_messages()
+    wait(2s)
+    receive("engraver", "DO 7 engrave 3")
+  })
+}
+
+test "one step's pause holds up no other step, and no other's deadline" {
+  with_server(() => {
+    begin_engraving("; code by keys timeout 2 attempts 2")
+    expect defer("1 600") == "OK"
+    for attempt in 1..=2 {
+      receive("keys", "DO 7 code {attempt}")
+      wait(3s)
+      expect send("engraver", "NEXT") == "NONE"
+    }
+
+    expect summary() == "OK 3 unwinding unanswered:code undone=0 left=2 kept=0"
+    receive("printer", "UNDO 7 book 1")
+  })
+}
+
+test "the end of a pause takes nothing from another step's grace" {
+  with_server(() => {
+    begin_engraving("; code by keys timeout 10 attempts 1")
+    receive("keys", "DO 7 code 1")
+    expect defer("1 5") == "OK"
+    kill()
+    wait(20s)
+    started_at = server_time()
+    start_again()
+    receive("engraver", "DO 7 engrave 2")
+    wait_until(started_at + 9s)
+    expect summary() == "OK 3 running"
+    wait(2s)
+    expect summary().starts_with("OK 3 unwinding unanswered:code")
+  })
+}
+
+test "through any outages, a pause lasts for just as long as its service asked" (
+  pause: Seconds,
+  outages: Outages,
+) {
+  with_server(() => {
+    begin_engraving()
+    due = server_time() + Duration.from_seconds(pause)
+    expect defer("1 {pause}") == "OK"
+    for outage in outages {
+      wait_until(server_time() + (due - 100ms - server_time()) * outage.after / 100)
+      stop_by(outage.ending)
+      move_clock(Duration.from_seconds(outage.lasts))
+      start_again()
+    }
+
+    if server_time() < due - 200ms {
+      wait_until(due - 200ms)
+      expect send("engraver", "NEXT") == "NONE"
+    }
+
+    wait_until(due + 200ms)
+    receive("engraver", "DO 7 engrave 2")
+  })
+}
+
+test "when a late deferral races with a worker that calls in, there's a pause or a new attempt" {
+  with_server(() => {
+    begin_engraving()
+    wait(61s)
+    sign_in("other", "engraver")
+    (deferred, message) =
+      simulate(only: [], () => { tasks.all(() => defer("1 600"), () => send("other", "NEXT")) })
+
+    outcome = (deferred, message, send("staff", "STATUS 7").cut_last('\n').1)
+    expect outcome == ("OK", "NONE", "engrave engraver deferred -")
+      or outcome == ("OK", "DO 7 engrave 2 For Sam", "engrave engraver sent -")
+  })
+}
+
+test "when a deferral races with a cancellation, the unwinding doesn't wait" {
+  with_server(() => {
+    begin_engraving()
+    replies =
+      simulate(only: [], () => tasks.all(() => defer("1 600"), () => send("staff", "CANCEL 7")))
+    expect replies == ("OK", "OK")
+    confirm("printer", "UNDO 7 book 1")
+    expect summary() == "OK 2 unwound canceled undone=1 left=0 kept=0"
+  })
+}
+
+test "whatever fails, a deferral is saved along with its pause" {
+  with_server(() => {
+    begin_engraving()
+    reply = simulate(() => defer("1 3600"))
+    power_loss()
+    start([])
+    if reply != "OK" {
+      expect send_afresh("engraver", "DEFER DO 7 engrave 1 3600") == "OK"
+    }
+
+    wait(2m)
+    expect send_afresh("engraver", "NEXT") == "NONE"
+    move_clock(1h)
+    wait(3s)
+    expect send_afresh("engraver", "NEXT") == "DO 7 engrave 2 For Sam"
+  })
+}
+
+test "whatever fails as a pause ends, the order goes on" {
+  with_server(() => {
+    begin_engraving()
+    expect defer("1 2") == "OK"
+    simulate(() => wait(3s))
+    wait(2m)
+    expect send_afresh("engraver", "NEXT") == "DO 7 engrave 2 For Sam"
+  })
+}
+
 // ## Random runs, compared with model.tests
 
 // The ids aren't in the order that they're likely to be placed in.
