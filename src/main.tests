@@ -1897,6 +1897,7 @@ const order_ids: List<Text> = ["b", "ab", "a"]
 // A run's requests take far less than a grace, and all of its graces far less than a turn. So each
 // only ends when an event says so.
 const turn_seconds = 100_000
+const pause_seconds = 86_400  // This outlasts the graces too, but not a turn.
 
 type OneOfThree = Int where 0 <= it < 3
 type OneOrTwo = Int where 1 <= it <= 2
@@ -1907,11 +1908,11 @@ data Shape {
   after: List<OneOfThree>,
   is_irreversible: Bool,
   timeout: OneOrTwo,
-  attempts: OneOrTwo,
+  attempts: Few,
 }
 
 type Shapes = List<Shape> where 1 <= it.size <= 4
-type Verb = confirm | refuse
+type Verb = confirm | refuse | defer
 type Verdict = done | undone | kept
 
 // `step` is counted round the order's steps.
@@ -2016,7 +2017,8 @@ fn Run.answer(edit self, back: Int, verb: Verb, sender: Text? = none) {
   (service, word) = (sender else message.service, verb.name.upper_ascii())
   if not @model.has_token(service) { return }
   note: Text = if @answers_sent % 3 == 0 { "" } else { "n{@answers_sent}" }
-  expect send(service, "{word} {message.id()} {note}")
+  seconds: Text = if verb is :defer { "{pause_seconds} " } else { "" }
+  expect send(service, "{word} {message.id()} {seconds}{note}")
     == @model.answer(service, message, word, note)
 }
 
@@ -2093,7 +2095,7 @@ fn Run.check_listings(self) {
   }
 }
 
-// Lets every deadline pass, and has the services confirm all that they're offered.
+// Lets every deadline and pause end, and has the services confirm all that they're offered.
 fn Run.finish_everything(edit self) {
   if @model.without_token is not none { @restart(:shutdown) }
   for _ in 0..2 { @pass(turns: 1) }
@@ -2147,6 +2149,27 @@ test "an order that staff keep settling gets the model's replies" (
       if round.calls_in { run.apply(:call_in(0)) }
       if round.answer is some((back, verb)) { run.apply(:answer(back, verb)) }
       if round.passes_a_turn { run.apply(:pass_a_turn) }
+    }
+
+    run.check_the_ending()
+  })
+}
+
+// A worker calls in, may leave its message to time out, and answers one of the last three.
+data Call { times_out: Bool, back: OneOfThree, verb: Verb, then: Event? }
+type Calls = List<Call> where 4 <= it.size <= 10
+
+// Few of the deferrals above meet a DO that can take one, so here most answers are deferrals.
+test "orders whose service keeps deferring get the model's replies" (plan: Shapes, calls: Calls) {
+  with_server(() => {
+    var run = Run {}
+    run.define("p1", plan.map(shape => Shape { ..shape, service: 0, timeout: 1, attempts: 3 }))
+    for id in order_ids[..2] { run.place(id, "p1") }
+    for call in calls {
+      run.apply(:call_in(0))
+      if call.times_out { run.apply(:pass_a_turn) } else { run.apply(:answer(0, :defer)) }
+      run.apply(:answer(u8(call.back), call.verb))
+      if call.then is some(event) { run.apply(event) }
     }
 
     run.check_the_ending()

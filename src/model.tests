@@ -1,6 +1,7 @@
 // A slow, plain version of the server, which main.tests compares with the real one. It follows
 // README.md and NOTES.md, and imports none of the server's code, so that one slip can't change
-// both. Time passes in whole turns, and the grace after a start is much shorter than one.
+// both. Time passes in whole turns, and the grace after a start is much shorter than one. A pause
+// ends with the turn that it began in.
 
 pub data Step {
   name: Text,
@@ -9,12 +10,13 @@ pub data Step {
   is_irreversible: Bool,
   timeout: Int,
   max_attempts: Int,
-  answers: List<Text> = [],  // "CONFIRM", "REFUSE" or "" for each DO.
+  answers: List<Text> = [],  // "CONFIRM", "REFUSE", "DEFER" or "" for each DO.
   undos: Int = 0,
   undo_answer: Text = "",
   has_failed_undo: Bool = false,  // One was refused, or timed out.
   turns_left: Int = 0,            // Until the latest message's own deadline.
   has_grace: Bool = false,
+  is_paused: Bool = false,
   note: Text = "",
   verdicts: Set<Text> = Set(),
   repeatable: Set<Text> = Set(),  // The verdicts that it hasn't been undone after.
@@ -49,6 +51,11 @@ fn Step.is_undone(self) -> Bool { @undo_answer == "CONFIRM" or @verdicts.has("un
 fn Step.is_possibly_done(self) -> Bool { @is_done() or @answers.has("") }
 
 fn Step.is_standing(self) -> Bool { @is_possibly_done() and not @is_undone() }
+
+// A deferral says nothing about an earlier attempt.
+fn Step.is_unknown(self) -> Bool {
+  @outcome() == "unknown" or (@outcome() == "deferred" and @answers.has(""))
+}
 
 fn Step.is_awaited(self) -> Bool { @turns_left > 0 or @has_grace }
 
@@ -96,7 +103,7 @@ pub fn Model.settle(edit self, id: Str, name: Str, verdict: Str, sender: Str, re
   if step.repeatable.has(verdict) { return "OK" }
 
   if verdict == "done" {
-    is_in_doubt = step.outcome() == "sent" or step.outcome() == "unknown"
+    is_in_doubt = step.outcome() == "sent" or step.is_unknown()
     if not is_in_doubt or step.is_undone() or step.undos > 0 { return "ERR cannot_settle" }
   } else {
     if order.reason is none or not step.is_standing() { return "ERR cannot_settle" }
@@ -136,6 +143,7 @@ pub fn Model.next(edit self, service: Str) -> Message? {
 
 // `message` is one that `next` returned.
 pub fn Model.answer(edit self, service: Str, message: Message, answer: Str, note: Str) -> Text {
+  if answer == "DEFER" and message.action == "UNDO" { return "ERR malformed" }
   if service != message.service { return "ERR denied" }
   edit order = @orders.first_where(order => order.id == message.order) else panic("it was sent")
   edit step = order.steps.first_where(step => step.name == message.step) else panic("it was sent")
@@ -162,12 +170,14 @@ pub fn Model.answer(edit self, service: Str, message: Message, answer: Str, note
   }
 
   if step.undos > 0 or step.verdicts.has("undone") { return "ERR too_late" }
+  if answer == "DEFER" and message.attempt == step.max_attempts { return "ERR last_attempt" }
 
   step.answers[message.attempt - 1] = answer
   if note != "" { step.note = note }
   if message.attempt == step.answers.size {
     step.stop_waiting()
-    if not step.is_done() { order.stop("refused:{message.step}") }
+    step.is_paused = answer == "DEFER" and order.reason is none and not step.is_done()
+    if answer == "REFUSE" and not step.is_done() { order.stop("refused:{message.step}") }
   }
 
   "OK"
@@ -181,6 +191,7 @@ fn Order.is_on_offer(self, step: Step) -> Bool {
   if step.is_awaited() { return false }
   if @reason is none {
     return not step.is_done()
+      and not step.is_paused
       and @steps.all(other => other.is_done() or not step.relies_on.has(other.name))
   }
 
@@ -198,6 +209,7 @@ pub fn Model.restart(edit self, turns_down: Int, without_token: Text?) {
     for edit step in order.steps {
       step.has_grace = step.is_awaited()
       step.turns_left = max(step.turns_left - turns_down, 0)
+      if turns_down > 0 { step.is_paused = false }
     }
   }
 }
@@ -209,6 +221,7 @@ pub fn Model.pass(edit self, turns: Int) {
       had_undo_out = step.undos > 0 and step.is_awaited()
       step.has_grace = false
       step.turns_left = max(step.turns_left - turns, 0)
+      if turns > 0 { step.is_paused = false }
       if had_undo_out and not step.is_awaited() { step.has_failed_undo = true }
     }
 
@@ -233,7 +246,7 @@ fn Order.is_stuck(self) -> Bool {
   @reason is not none and @steps.any(step => {
     step.is_standing()
       and not step.verdicts.has("kept")
-      and (step.has_failed_undo or (step.is_irreversible and step.outcome() == "unknown"))
+      and (step.has_failed_undo or (step.is_irreversible and step.is_unknown()))
   })
 }
 
@@ -270,6 +283,7 @@ fn Order.count_left(self) -> Int {
 fn Step.outcome(self) -> Text {
   if @answers.is_empty() { return "not_sent" }
   if @is_done() { return "done" }
+  if @answers.last() == "DEFER" { return "deferred" }
   if not @answers.has("") { return "refused" }
   if @is_awaited() and @undos == 0 { "sent" } else { "unknown" }
 }
