@@ -41,7 +41,9 @@ fn serve(address: net.Address, accounts: Accounts) {
     port => Console.line("listening on {address.line_with_port(port)}"),
     connection => talk.handle_connection(edit connection, accounts),
     talk.send_goodbye,
-    background: enforce_deadlines,
+    background: () => {
+      _ = tasks.all(enforce_deadlines, () => waiting.wake_workers_when_due(accounts.service_names))
+    },
   )
   if not has_listened { tasks.quit(1) }
 }

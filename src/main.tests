@@ -1594,11 +1594,32 @@ test "a deferred step is offered as its next attempt once its pause has ended" {
     expect listen("engraver", "NEXT 30\n") == ""
     wait_until(deferred_at + 1_700ms)
     expect listen("engraver") == ""
-    wait_until(deferred_at + 3s)  // A worker that waits notices up to a second later.
+    wait_until(deferred_at + 2s)
     expect listen("engraver") == "DO 7 engrave 2 For Sam"
     expect send("engraver", "CONFIRM DO 7 engrave 2") == "OK"
     expect send("staff", "STATUS 7")
       == "OK 2 completed\nbook printer done -\nengrave engraver done - laser is down"
+  })
+}
+
+test "workers that wait get their messages as the pauses end, whenever they called in" {
+  head_start = each(0ms, 300ms, 600ms)
+  with_server(() => {
+    place_order_of("engrave by engraver; code by keys")
+    receive("engraver", "DO 7 engrave 1")
+    receive("keys", "DO 7 code 1")
+    for service in ["engraver", "keys"] {
+      sign_in("other-{service}", service)
+      begin_waiting("other-{service}")
+    }
+
+    wait(head_start)
+    deferred_at = server_time()
+    expect defer("1 1") == "OK" and send("keys", "DEFER DO 7 code 1 2") == "OK"
+    wait_until(deferred_at + 1s)
+    expect listen("other-engraver") == "DO 7 engrave 2 For Sam" and listen("other-keys") == ""
+    wait_until(deferred_at + 2s)
+    expect listen("other-keys") == "DO 7 code 2 For Sam"
   })
 }
 

@@ -344,6 +344,11 @@ fn State.edit_order(edit self, id: Name, make_edit: fn(edit Order) fails Rejecti
 
 // ## Deadlines and pauses
 
+// When the next deadline or pause ends, of any order's.
+pub fn State.next_due(self) -> Moment? {
+  @orders.all_by(it => it.deadlines.index).limit(1).values().first()?.next_due()
+}
+
 // Runs from when the server begins to listen until it stops.
 pub fn enforce_deadlines() {
   (first_date, first_tick) = (Clock.now(), Clock.monotonic())

@@ -1,5 +1,6 @@
 // The workers that are waiting for a message. Each service has one line, first come, first served.
 import error
+import tasks
 import server/listener
 import server/rules
 import server/saved_state
@@ -7,6 +8,8 @@ import server/waiters
 import ./messages { Message }
 import ./state { database, State }
 import ./words { Name }
+
+const look_ahead = 500ms  // Less than the shortest timeout or pause, so that none is missed.
 
 pub shared port Waiting = Lines { wake, answer }
 
@@ -20,13 +23,33 @@ fn Lines.answer(edit self, query: waiters.Query, available: Size) -> waiters.Rep
   @workers.answer(query, _ => available)
 }
 
-// Call this after a change that may have put one of the order's messages on offer. A deadline
-// can't, so workers notice its effects by themselves, up to a second later.
+// Call this after a change that may have put one of the order's messages on offer.
 pub fn wake_workers(order_id: Name) {
   state = database.state()
   for step in state.order(order_id).steps {
     service = step.definition.service
     Waiting.wake(service, state.count_orders_for(service))
+  }
+}
+
+// The job that ends deadlines and pauses can't wake workers, so this runs beside it and does.
+// Without it, they'd notice by themselves, up to a second later.
+pub fn wake_workers_when_due(services: Set<Name>) {
+  while not tasks.is_canceled() {
+    due = database.state().next_due()
+
+    // A watch slows down every save, so there's only one while a time is near.
+    if due is some(time) and time <= Clock.now() + look_ahead {
+      news = database.watch(state => state.next_due() != due) catch failure {
+        return Log.line("can't watch for deadlines and pauses: {failure}")
+      }
+
+      _ = news.key.wait_until(forever, () => news.is_due())
+      state = database.state()
+      for service in services { Waiting.wake(service, state.count_orders_for(service)) }
+    } else {
+      _ = tasks.sleep(look_ahead)
+    }
   }
 }
 
