@@ -9,7 +9,8 @@ import ./messages { Message }
 import ./state { database, State }
 import ./words { Name }
 
-const look_ahead = 500ms  // Less than the shortest timeout or pause, so that none is missed.
+const shortest_sleep = 20ms  // Time for the job to save what has just come due.
+const longest_sleep = 500ms  // Less than any timeout or pause, so that a new one is seen in time.
 
 pub shared port Waiting = Lines { wake, answer }
 
@@ -33,24 +34,19 @@ pub fn wake_workers(order_id: Name) {
 }
 
 // The job that ends deadlines and pauses can't wake workers, so this runs beside it and does.
-// Without it, they'd notice by themselves, up to a second later.
+// Without it, they'd notice by themselves, up to a second later. It doesn't use `database.watch`,
+// which slows down every save and takes memory that a full server doesn't have.
 pub fn wake_workers_when_due(services: Set<Name>) {
-  while not tasks.is_canceled() {
-    due = database.state().next_due()
-
-    // A watch slows down every save, so there's only one while a time is near.
-    if due is some(time) and time <= Clock.now() + look_ahead {
-      news = database.watch(state => state.next_due() != due) catch failure {
-        return Log.line("can't watch for deadlines and pauses: {failure}")
-      }
-
-      _ = news.key.wait_until(forever, () => news.is_due())
-      state = database.state()
-      for service in services { Waiting.wake(service, state.count_orders_for(service)) }
-    } else {
-      _ = tasks.sleep(look_ahead)
+  while tasks.sleep(time_to_next_look()) is :woke {
+    for service in services {
+      Waiting.wake(service, database.state().count_orders_for(service))
     }
   }
+}
+
+fn time_to_next_look() -> Duration {
+  due = database.state().next_due() else return longest_sleep
+  min(max(due - Clock.now(), shortest_sleep), longest_sleep)
 }
 
 type Taken = message(Message) | failure(error.Error)
