@@ -1857,6 +1857,23 @@ test "through any outages, a pause lasts for just as long as its service asked" 
   })
 }
 
+test "an order in an earlier build's data can be deferred" {
+  with_server(() => {
+    kill()
+    for (name, contents) in data_before_places { scenarios.write_file("data/{name}", contents) }
+    start_again()
+    expect send("staff", "SETTLE a code kept x") == "OK"
+    expect send("keys", "NEXT") == "DO b code 1" and send("keys", "DEFER DO b code 1 10") == "OK"
+
+    kill()
+    start_again()
+    expect send("staff", "STATUS b") == "OK 1 running\ncode keys deferred -"
+    expect send("keys", "NEXT") == "NONE"
+    wait(11s)
+    expect send("keys", "NEXT") == "DO b code 2"
+  })
+}
+
 test "when a late deferral races with a worker that calls in, there's a pause or a new attempt" {
   with_server(() => {
     begin_engraving()

@@ -12,8 +12,8 @@ import ./words { Details, max_note_size, Name, Note }
 
 const page_size = 1_000
 
-// Bytes for a step's deadline, its counts, its place in line, its name as a reason to stop, its
-// order's entry among the stuck ones, and the store's own use.
+// Bytes for a step's deadline, its pause, its counts, its place in line, its name as a reason to
+// stop, its order's entry among the stuck ones, and the store's own use.
 const step_overhead = 192
 
 data OrderIndexes {
