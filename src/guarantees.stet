@@ -36,7 +36,7 @@ pub spec fn is_due(order: Order, at: Int) -> Bool {
   step = order.steps.get(at) else return false
   if step.deadline is not none { return false }
   if order.stop is none {
-    not step.is_confirmed() and every need in step.needs {
+    not step.is_confirmed() and step.paused_until is none and every need in step.needs {
       order.steps.get(need) is some(needed) and needed.is_confirmed()
     }
   } else {
@@ -47,9 +47,16 @@ pub spec fn is_due(order: Order, at: Int) -> Bool {
   }
 }
 
-// No step has a message on offer or a deadline running.
+// When the step's pause ends, if it has one and could still get another DO.
+pub spec fn running_pause(order: Order, step: Step) -> Moment? {
+  if order.stop is not none or step.is_confirmed() { none } else { step.paused_until }
+}
+
+// No step has a message on offer, or a deadline or a pause running.
 pub spec fn is_idle(order: Order) -> Bool {
-  every at, step in order.steps { step.deadline is none and not is_due(order, at) }
+  every at, step in order.steps {
+    step.deadline is none and running_pause(order, step) is none and not is_due(order, at)
+  }
 }
 
 // An order that's going forward is only idle once all of it is confirmed.

@@ -24,9 +24,10 @@ claim never uses Order.hand_out except [commands.run]
 claim never uses Order.record_answer except [commands.run]
 claim never uses Order.settle except [commands.run]
 
-// No request puts off a deadline, or times a message out without its grace.
+// No request puts off a deadline, times a message out without its grace, or cuts a pause short.
 claim never uses Order.give_grace except [enforce_deadlines]
 claim never uses Order.expire except [enforce_deadlines]
+claim never uses Order.end_pauses except [enforce_deadlines]
 
 data Options is cli.Cli {
   listen: net.Address,  // where staff and services connect

@@ -26,6 +26,11 @@ pub table Response.answer(self) -> Answer {
   :deferred(_) => :deferred
 }
 
+claim every response: Response {
+  (response.answer() is :confirmed) == (response is :confirmed)
+    and (response.answer() is :refused) == (response is :refused)
+}
+
 pub fn Message.line(self) -> Text {
   head = "{@id.action.word} {@id.order} {@id.step} {@id.attempt}"
   if @details.is_empty() { head } else { "{head} {@details}" }

@@ -122,6 +122,24 @@ pub type Order {
     }
   }
 
+  // Only a DO is deferred, and a pause only follows the deferral of the latest.
+  claim every step in @steps {
+    step.undo_answer is not some(:deferred)
+      and (step.paused_until is none or step.attempts.last() is some(some(:deferred)))
+  }
+
+  // Only an answer starts a pause, and only its time ends one. A grace leaves it alone.
+  claim every method except [record_answer, answer_perform, end_pauses] {
+    every at, step in old @steps { @steps[at].paused_until == step.paused_until }
+  }
+
+  // No DO is handed out for a step during its pause.
+  claim every method {
+    every at, step in old @steps {
+      step.paused_until is none or @steps[at].attempts.size == step.attempts.size
+    }
+  }
+
   // An order only stops for a good reason, and gives that reason.
   claim every method {
     if old @stop is none and @stop is some(stop) { is_reason_to_stop(self, stop) }
@@ -231,6 +249,7 @@ pub fn Order.new(number: Int, plan_name: Name, plan: Plan, details: Details) -> 
     step.definition == plan.entries[at].definition
       and not step.was_handed_out()
       and step.deadline is none
+      and step.paused_until is none
   }
 
   steps = plan.entries.map(entry => Step { definition: entry.definition, needs: entry.needs })
@@ -368,10 +387,21 @@ pub fn Order.record_answer(
   claim if succeeds {
     every at, step in old @steps {
       is_over = ends_wait(step, id, answer)
-      stops = is_over and old @stop is none and not @steps[at].is_confirmed()
+      stops = is_over and answer is :refused and old @stop is none and not @steps[at].is_confirmed()
       if step.definition.name == id.step {
         @steps[at].deadline == (if is_over { none } else { step.deadline })
           and @stop == (if stops { some(Stop.refused(id.step)) } else { old @stop })
+      }
+    }
+  }
+
+  // A deferral never stops an order.
+  claim if response is :deferred(_) { @stop == old @stop }
+
+  claim if succeeds {
+    every at, step in old @steps {
+      if step.definition.name == id.step {
+        @steps[at].paused_until == pause_after(old self, step, id, response, now)
       }
     }
   }
@@ -389,11 +419,13 @@ pub spec fn can_answer(step: Step, id: MessageId, answer: Answer) -> Bool {
   match id.action {
     :perform => match step.attempts.get(id.attempt - 1) {
       some(some(earlier)) => earlier == answer
-      some(none) => step.undo_attempts == 0 and not step.is_undone()
+      some(none) => step.undo_attempts == 0
+        and not step.is_undone()
+        and (answer is not :deferred or id.attempt < step.definition.max_attempts)
       none => false
     }
-    :undo =>
-      1 <= id.attempt <= step.undo_attempts and (answer is :confirmed or not step.is_undone())
+    :undo => 1 <= id.attempt <= step.undo_attempts
+      and (answer is :confirmed or (answer is :refused and not step.is_undone()))
   }
 }
 
@@ -415,6 +447,20 @@ spec fn ends_wait(step: Step, id: MessageId, answer: Answer) -> Bool {
     :perform => id.attempt == step.attempts.size and step.attempts.last() is some(none)
     :undo => answer is :confirmed
   }
+}
+
+// The first answer to a step's latest DO starts a pause if it's a deferral, the order is running
+// and the step isn't confirmed. No other answer moves one.
+pub spec fn pause_after(
+  order: Order,
+  step: Step,
+  id: MessageId,
+  response: Response,
+  now: Moment,
+) -> Moment? {
+  :deferred(pause) = response else return step.paused_until
+  starts = ends_wait(step, id, :deferred) and order.stop is none and not step.is_confirmed()
+  if starts { now + Duration.from_seconds(pause) } else { step.paused_until }
 }
 
 fn Order.answer_perform(
@@ -476,7 +522,13 @@ pub fn Order.next_due(self) -> Moment? {
     if step.deadline is some(deadline) { result is some(first) and first <= deadline }
   }
 
-  claim result is none or any step in @steps { step.deadline == result }
+  claim every step in @steps {
+    if running_pause(self, step) is some(end) { result is some(first) and first <= end }
+  }
+
+  claim result is none or any step in @steps {
+    step.deadline == result or running_pause(self, step) == result
+  }
 
   @steps.filter_map(step => step.deadline else @end_of_pause(step)).min()
 }
@@ -543,9 +595,24 @@ fn Order.end_of_pause(self, step: Step) -> Moment? {
 
 // Puts the steps whose pauses have run out back on offer.
 pub fn Order.end_pauses(edit self, now: Moment) {
+  claim @stop == old @stop
+  claim every at, step in old @steps {
+    @steps[at]
+      == if has_run_out(old self, step, now) { Step { ..step, paused_until: none } } else { step }
+  }
+
+  // A running order goes on once the pause ends.
+  claim every at, step in old @steps {
+    if has_run_out(old self, step, now) { is_due(self, at) }
+  }
+
   for at in 0..@steps.size {
     if @end_of_pause(@steps[at]) is some(end) and end <= now { @steps[at].paused_until = none }
   }
+}
+
+pub spec fn has_run_out(order: Order, step: Step, now: Moment) -> Bool {
+  running_pause(order, step) is some(end) and end <= now
 }
 
 // ## Canceling
@@ -666,7 +733,7 @@ pub fn Order.phase(self) -> Phase {
       step.undo_answer is some(:confirmed)
         or step.verdicts.has(:undone)
         or (not step.verdicts.has(:done)
-          and every answer in step.attempts { answer is some(:refused) })
+          and every answer in step.attempts { answer is some(:refused | :deferred) })
     })
 
   if @stop is none {

@@ -137,9 +137,12 @@ fn step_line(step: Step, state: Unwinding?) -> Text {
 fn outcome(step: Step) -> Outcome {
   claim (result is :not_sent) == step.attempts.is_empty()
   claim (result is :done) == (step.was_handed_out() and step.is_confirmed())
+  claim (result is :deferred)
+    == (step.attempts.last() is some(some(:deferred)) and not step.is_confirmed())
 
   // A step is never reported as refused while one of its attempts has no answer.
-  claim (result is :sent | :unknown) == (step.attempts.has(none) and not step.is_confirmed())
+  claim (result is :sent | :unknown)
+    == (step.attempts.has(none) and not step.is_confirmed() and result is not :deferred)
   claim if result is :sent | :unknown {
     (result is :sent) == (step.deadline is not none and step.undo_attempts == 0)
   }

@@ -329,10 +329,16 @@ pub fn State.record_answer(
       and every at, step in before.steps {
         if step.definition.name == id.step {
           orders.records(step, after.steps[at], id, response.answer())
+            and after.steps[at].paused_until == orders.pause_after(before, step, id, response, now)
         } else {
           after.steps[at] == step
         }
       }
+  }
+
+  // A deferral never stops an order.
+  claim if response is :deferred(_) {
+    @orders.row(id.order)?.stop == (old @orders.row(id.order))?.stop
   }
 
   @edit_order(id.order, order => order.record_answer(service, id, response, note, now))
@@ -371,13 +377,23 @@ fn expire_order(edit state: State, edit tx: saved_state.Tx, id: Name, started_at
   claim state.orders.row(id) is some(order)
     and every step in order.steps { not orders.is_overdue(step, tx.now) }
 
-  // No service loses time that it still had to answer in, and none gets more than its grace.
+  // No service loses time that it still had to answer in, and none gets more than its grace. A
+  // pause ends at its own time, whenever the server started.
   claim old state.orders.row(id) is some(before)
     and state.orders.row(id) is some(after)
     and every at, step in before.steps {
       deadline = orders.deadline_with_grace(step, started_at)
       is_running = deadline is some(end) and tx.now < end
-      after.steps[at] == Step { ..step, deadline: if is_running { deadline } else { none } }
+      paused_until = if orders.has_run_out(after, step, tx.now) { none } else { step.paused_until }
+      after.steps[at]
+        == Step { ..step, deadline: if is_running { deadline } else { none }, paused_until }
+    }
+
+  // A running order goes on once a pause ends.
+  claim old state.orders.row(id) is some(before)
+    and state.orders.row(id) is some(after)
+    and every at, step in before.steps {
+      if orders.has_run_out(after, step, tx.now) { orders.is_due(after, at) }
     }
 
   // The order only fails if a message has timed out.
