@@ -2,7 +2,8 @@
 
 A TCP server that sends the steps of an order to different services and, after a failure or a
 cancellation, sends them undo messages in reverse order. Staff define the steps, and services call
-in for their messages and confirm or refuse them. Everything is on disk before it's acknowledged.
+in for their messages and confirm, refuse or defer them. Everything is on disk before it's
+acknowledged.
 
 ## Running it
 `stet build` writes the program to tmp/main. Each token is `name:token`. Use long random ones.
@@ -83,11 +84,22 @@ Nothing is saved, so the order's id stays free. Orders that were already placed 
 | `NEXT [seconds]` | Get `DO order step attempt details`, the same with `UNDO`, or `NONE`. It waits for as long as you say, up to an hour |
 | `CONFIRM DO order step attempt [note]` | Say that it's done, by repeating the message's first four words. The note is for staff, and has up to 256 bytes |
 | `REFUSE DO order step attempt [note]` | Say that this attempt did nothing. That fails the order |
+| `DEFER DO order step attempt seconds [note]` | Say that this attempt did nothing, and ask for the step again in 1 to 86,400 seconds |
 | `CONFIRM UNDO …`, `REFUSE UNDO …` | Answer an UNDO. It's offered again after each timeout, until it's confirmed or staff settle the step |
 
 **What a service has to do.** A message can come more than once, so act once for each order and
 step. An UNDO can come for a step that you never saw, so confirm that too. Remember each UNDO, and
 don't carry out a DO for that step afterward, since a slow worker may still be holding one.
+
+**Deferring a step.** A deferral ends the DO's deadline and starts a pause, and the order keeps
+running. Then the step is offered as its next attempt, so the last attempt that the plan allows gets
+`ERR last_attempt`, unless one of a refusal's errors applies.
+- There's no pause if the order has stopped or the step is confirmed. If a later attempt has been
+  handed out, the answer and its note are only recorded.
+- It's final. A repeat gets `OK` and changes nothing, whatever its seconds.
+- If the order stops, nothing waits for the pause, and the step gets no UNDO. **But if an earlier
+  attempt has no answer, the step is still possibly done.** It shows as `deferred`, and is undone,
+  kept, stuck or settled as if it were `unknown`.
 
 **Which message comes next.** Each service has a line, with the oldest order first. Handing out an
 UNDO sends that step's next UNDO to the back, as if it belonged to an order placed at that moment.
@@ -98,7 +110,8 @@ step's first UNDO, keeps its order's place. Places survive a restart.
 the server stopped. It's five minutes from when the server begins to listen, or the step's timeout
 if that's shorter. The message times out at its own deadline or at the end of its grace, whichever
 is later. Until then it's out as usual, so it isn't offered again, and no attempt is added or given
-back. A timeout that took effect before the stop stands.
+back. A timeout that took effect before the stop stands. A restart neither lengthens nor shortens a
+pause.
 
 **A server that's up but can't save gives no grace.** Its deadlines keep running while it turns
 answers away, so a disk that stays full past a step's last deadline can fail a good order.
@@ -107,8 +120,9 @@ answers away, so a disk that stays full past a step's last deadline can fail a g
 `partly_unwound`, which means that a step that's irreversible, or that staff have kept, may be in
 effect and all that can be undone has been. The last three are followed by the reason (`canceled`,
 `refused:step` or `unanswered:step`) and the counts. A step's line has its name, its service, its
-outcome (`not_sent`, `sent`, `unknown`, `done` or `refused`), its undo (`-`, `to_undo`, `undo_sent`,
-`undo_refused`, `undone` or `kept`) and its latest note.
+outcome (`not_sent`, `sent`, `unknown`, `done`, `refused` or `deferred`), its undo (`-`, `to_undo`,
+`undo_sent`, `undo_refused`, `undone` or `kept`) and its latest note. A step is `deferred` from its
+latest DO's deferral until its next DO, unless it's `done`.
 
 **Errors.** An error is `ERR word`, and src/rejection.stet explains most of the words. `try_later`
 can also mean that the server has no room or can't write, `busy` that it has too many connections,
@@ -141,7 +155,7 @@ it. Otherwise the error is the first of these that applies:
 - `relied_on`: it's `undone`, and a step that relied on this one may be in effect.
 
 ## What's proved
-These hold for every plan, and for any sequence of hand-outs, answers, timeouts, graces,
+These hold for every plan, and for any sequence of hand-outs, answers, timeouts, graces, pauses,
 cancellations and verdicts. Wherever they say confirmed or undone, a verdict counts. They're about
 calls that return, so they don't rule out a panic. They assume that the store works as its authors
 say.
@@ -170,13 +184,23 @@ can still get `ERR try_later` from a server that has no room.
 
 **Answers** (orders.stet, state.stet)
 - An answer is accepted exactly when it's from the step's own service, is to a message that was
-  handed out, doesn't contradict a final answer and isn't too late. It's recorded as given, for that
-  message, and changes no other step. A step's UNDOs share one answer, and confirming one after a
-  verdict of `undone` is only a repeat.
+  handed out, doesn't contradict a final answer, isn't too late, and doesn't defer an UNDO or the
+  last attempt. It's recorded as given, for that message, and changes no other step. A step's UNDOs
+  share one answer, and confirming one after a verdict of `undone` is only a repeat.
 - A DO's answer is final, and so is a confirmed UNDO. A DO counts as possibly done from the moment
   that it's handed out, and only its own service's answers, or a verdict of `undone`, can clear it.
 - A step that has a note is never left without one.
 - *Only tested:* which error a rejected answer gets, and that the note is the latest one.
+
+**Deferrals** (orders.stet, state.stet)
+- A deferral never stops an order. It starts a pause of its seconds exactly when it's the first
+  answer to the step's latest DO, the order is running and the step isn't confirmed. No other answer
+  moves a pause, and nor does a grace.
+- No DO is offered or handed out for a step during its pause, and a pause holds up no UNDO.
+- The background job can find each running order's earliest pause, and ends just the pauses whose
+  time has come. Each of those steps is then on offer, unless the order has stopped.
+- *Only tested:* that the job runs when a pause is due, that a deferral is given the current time,
+  and that a repeat leaves the note alone.
 
 **Verdicts** (orders.stet, guarantees.stet, state.stet, commands.stet)
 - A verdict is accepted exactly when it's a repeat, or when none of the errors above applies. A
@@ -189,8 +213,8 @@ can still get `ERR try_later` from a server that has no room.
   stuck.
 
 **Deadlines and failures** (orders.stet, guarantees.stet, state.stet)
-- An order has a message on offer or a deadline running until it's completed, or until all that's
-  left of it has to be kept. Of a canceled order, nothing is left unless staff keep a step.
+- An order has a message on offer, or a deadline or a pause running, until it's completed, or until
+  all that's left of it has to be kept. Of a canceled order, nothing is left unless staff keep a step.
 - A hand-out starts a deadline of the step's timeout. Only a grace puts that off, and it changes
   nothing else. The background job can find each order's earliest deadline, and times out just the
   messages whose deadline and grace have both ended.
@@ -216,8 +240,8 @@ can still get `ERR try_later` from a server that has no room.
 - An order that hasn't stopped is `completed` if all of its steps are confirmed, and otherwise
   `running`. One that has stopped is never either of those.
 - An order is `unwound` exactly when it has stopped and each step was never handed out, had all of
-  its attempts refused with no verdict of `done`, or is undone. One that's `partly_unwound` has
-  nothing left to undo, and something kept.
+  its attempts refused or deferred with no verdict of `done`, or is undone. One that's
+  `partly_unwound` has nothing left to undo, and something kept.
 - The `kept` steps are exactly those that may be in effect and are irreversible or settled as
   `kept`, and all that they rely on. `undone`, `kept` and `left` count the steps that are undone,
   kept, and otherwise possibly in effect. Each step's outcome and undo agree with its record.
@@ -227,7 +251,7 @@ can still get `ERR try_later` from a server that has no room.
 - A request runs as the client that signed in on its connection, with the role and the name that a
   token was found under. Only staff define, place, cancel, settle or list orders, or get their
   status or verdicts, and a service takes and answers messages only under its own name. Nothing else
-  changes the store, except for deadlines.
+  changes the store, except for deadlines and pauses.
 - *Only tested:* reading the tokens at startup, that the token that's checked is the one that was
   sent, and that no token is logged, saved or sent back.
 
@@ -240,10 +264,10 @@ can still get `ERR try_later` from a server that has no room.
 
 ## What's tested
 - **src/main.tests** runs the real server on a simulated network, disk and clock. It races clients
-  against each other and against a deadline, cuts the power at each write, and times the grace after
-  random outages. Its random runs have up to three orders and three services, with verdicts and with
-  restarts that may take a token away. They compare each reply, status and list of stuck orders with
-  the plain version in **src/model.tests**.
+  against each other and against a deadline, cuts the power at each write, and times graces and pauses
+  through random outages. Its random runs have up to three orders and three services, with deferrals,
+  verdicts and restarts that may take a token away. They compare each reply, status and list of stuck
+  orders with the plain version in **src/model.tests**.
 - **test/before-places** and **test/before-verdicts** are data folders from earlier builds, which
   main.tests starts on.
 - **src/orders.tests** runs one order against unreliable services, without verdicts, and judges it
@@ -254,13 +278,15 @@ can still get `ERR try_later` from a server that has no room.
   **test/stuck.py** does that through refused undos and a restart.
 - **test/verdicts.py** gives an order the most verdicts that it can have, fills the memory with
   verdicts, and times `ORDERS stuck` among 100,000 orders.
+- **test/deferrals.py** pauses every step of a full server, and kills it. **slow/most_deferrals.py**
+  defers each step of the largest orders 99 times. That takes minutes, so it's run by hand.
 
 No test covers slowing down a public address that guesses short tokens.
 
 ## How it's built
 - **orders.stet** has the rules for one order, over **steps.stet**, **plans.stet** and
   **verdicts.stet**.
-- **state.stet** has the saved tables and their indexes, and enforces deadlines.
+- **state.stet** has the saved tables and their indexes, and enforces deadlines and pauses.
 - **talk.stet** handles a connection, with **access.stet** to sign in, **protocol.stet** to parse,
   **commands.stet** to act and **report.stet** to write a status.
 - **waiting.stet** keeps the workers that are waiting in line.

@@ -15,7 +15,7 @@ pub data Definition {
   after: List<Name> = [],  // The steps that it relies on.
   is_irreversible: Bool = false,
   timeout: TimeoutSeconds = 60,    // How long its service has to answer a message.
-  max_attempts: AttemptLimit = 3,  // How many DOs may go unanswered before the order fails.
+  max_attempts: AttemptLimit = 3,  // How many DOs it can get.
 }
 
 // `needs` has the positions of the steps in `definition.after`.
