@@ -156,23 +156,29 @@ it. Otherwise the error is the first of these that applies:
 
 ## What's proved
 These hold for every plan, and for any sequence of hand-outs, answers, timeouts, graces, pauses,
-cancellations and verdicts. Wherever they say confirmed or undone, a verdict counts. They're about
-calls that return, so they don't rule out a panic. They assume that the store works as its authors
-say.
+cancellations and verdicts. They go by what services and staff have told the server, and wherever
+they say confirmed or undone, a verdict counts.
 
-The proofs are about what the rules decide and what's saved. That a valid request reaches those
-rules with its own arguments, and that the client is sent the right reply, is only tested. So is
-leaving enough memory for orders to finish. Where a line below says that something is accepted, it
-can still get `ERR try_later` from a server that has no room.
+The proofs are about what the rules decide and what's saved. All of them share these gaps:
+- **They don't say that a change can be saved.** On a server that's short of memory or can't write,
+  whatever is called accepted below can get `ERR try_later`, and a deadline or a pause can end late.
+  An answer that's turned away doesn't count, so a good order can fail. The memory that's set aside
+  doesn't always prevent that (see REVIEWS.md).
+- **Timing is only tested.** A deadline or a pause ends when a background job gets to it, which can
+  take seconds after an outage. Later orders can be served meanwhile. No proof says that the job runs
+  on time, or that the rules are given the right time for a hand-out, a deferral or the server's start.
+- **Requests and replies are only tested:** that a valid request reaches the rules with its own
+  arguments, and that the client is sent the right reply.
+- They don't rule out a panic, and they assume that the store works as its authors say.
 
 **Plans** (plans.stet, orders.stet, state.stet)
-- A plan is accepted exactly when it has 1 to 64 steps, each with its own name and after the steps
-  that it names. A new order gets that plan's steps and options, and each step relies on just the
-  ones that it names. None of that changes for the life of the order.
+- A plan is well formed exactly when it has 1 to 64 steps, each with its own name and after the steps
+  that it names. A new order gets the saved plan's steps and options, and each step relies on just
+  the ones that it names. None of that changes for the life of the order.
 - A new order is accepted exactly when its plan exists and each of that plan's services has a token.
   One that's refused changes nothing.
-- *The proofs start from the parsed steps, and from a list of the services that have tokens.*
-  Reading the line, passing the right list, and checking a `PLAN` against it are only tested.
+- *Only tested:* knowing which services have tokens, refusing a `PLAN` that names one without, and
+  that a saved plan stays as it is until staff replace it.
 
 **Doing and undoing** (orders.stet, guarantees.stet)
 - A step is handed out only after the steps that it relies on are confirmed, and never after the
@@ -193,19 +199,18 @@ can still get `ERR try_later` from a server that has no room.
 - *Only tested:* which error a rejected answer gets, and that the note is the latest one.
 
 **Deferrals** (orders.stet, state.stet)
-- A deferral never stops an order. It starts a pause of its seconds exactly when it's the first
-  answer to the step's latest DO, the order is running and the step isn't confirmed. No other answer
-  moves a pause, and nor does a grace.
+- A deferral never stops an order, though its DO still counts as one of the step's attempts.
+- It starts a pause of its seconds exactly when it's the first answer to the step's latest DO, the
+  order is running and the step isn't confirmed. No other answer moves a pause, and nor does a grace.
 - No DO is offered or handed out for a step during its pause, and a pause holds up no UNDO.
 - The background job can find each running order's earliest pause, and ends just the pauses whose
   time has come. Each of those steps is then on offer, unless the order has stopped.
-- *Only tested:* that the job runs when a pause is due, that a deferral is given the current time,
-  and that a repeat leaves the note alone.
+- *Only tested:* that a repeat leaves the note alone.
 
 **Verdicts** (orders.stet, guarantees.stet, state.stet, commands.stet)
-- A verdict is accepted exactly when it's a repeat, or when none of the errors above applies. A
-  repeat leaves the order as it was. Any other goes last on the record, and changes only its own
-  step's verdicts and, for `undone` and `kept`, that step's deadline.
+- A verdict is accepted exactly when it's a repeat, or when none of the errors under "Settling a stuck
+  order" applies. A repeat leaves the order as it was. Any other goes last on the record, and changes
+  only its own step's verdicts and, for `undone` and `kept`, that step's deadline.
 - No verdict gets a step undone while a step that relied on it, through any chain, may be in effect.
 - Once a step is settled as undone or kept, no more messages are handed out for it.
 - Every verdict stays on record, unaltered, under the name that its sender signed in with.
@@ -221,9 +226,7 @@ can still get `ERR try_later` from a server that has no room.
 - No step gets more DOs than its `attempts`. An order stops exactly when it's canceled, or when a
   step that isn't confirmed has its latest DO refused or its last one expire. Its reason names such
   a step.
-- *Only tested:* that the background job runs when a deadline is due and is given the time of the
-  start, and that a hand-out is given the current time. No proof says that an order ends, since a
-  service may never call in.
+- No proof says that an order ends, since a service may never call in.
 
 **Messages** (orders.stet, state.stet)
 - A service is only handed one of its own messages that's on offer, with that order's details and
@@ -242,9 +245,11 @@ can still get `ERR try_later` from a server that has no room.
 - An order is `unwound` exactly when it has stopped and each step was never handed out, had all of
   its attempts refused or deferred with no verdict of `done`, or is undone. One that's
   `partly_unwound` has nothing left to undo, and something kept.
-- The `kept` steps are exactly those that may be in effect and are irreversible or settled as
-  `kept`, and all that they rely on. `undone`, `kept` and `left` count the steps that are undone,
-  kept, and otherwise possibly in effect. Each step's outcome and undo agree with its record.
+- In a stopped order, the `kept` steps are exactly those that may be in effect and are irreversible
+  or settled as `kept`, and all that they rely on. `undone`, `kept` and `left` count the steps that
+  are undone, kept, and otherwise possibly in effect.
+- Each step's outcome and undo agree with its record. A step that shows as `refused` has no
+  unanswered attempt, but one that shows as `deferred` may have.
 - *Only tested:* putting those values into text, and `ORDERS`.
 
 **Access** (main.stet, talk.stet, access.stet, commands.stet)
