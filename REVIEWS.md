@@ -82,3 +82,70 @@ Two more come from the server library, and neither page mentions them:
 - A plan in which each of 64 steps relies on all before it, and one that names a step 8,000 times.
 - A log that's emptied, removed or has a flipped bit, a folder that's replaced while in use or reached
   through a link, a second server on the same data, and a process that's frozen past a deadline.
+
+## 2027-01-08, a second review, of 162b8a3
+The code is the same as above, so this looks elsewhere. Everything was seen on the built server.
+Disk errors, a slow disk and clock changes were faked in that one process's system calls.
+
+### Bugs, worst first
+Both need unusual input.
+
+**4. A batch of `NEXT`s can get its DOs after their deadlines, so good orders fail.**
+- *Input.* Send `PLAN p s0 by keys timeout 1 attempts 1; …; s63 by keys timeout 1 attempts 1`, and
+  place 200 orders. Each of 32 workers sends 400 `NEXT` lines in one write, and confirms each message
+  as it reads it, on a second connection.
+- *Right answer.* A DO reaches its worker with about its whole timeout left. README.md calls that
+  "the seconds that its service has to answer", and doesn't rule out batches, which its own tests use.
+- *What it did.* In three runs, the workers waited 0.9 to 1.3 seconds for their first reply, with
+  the deadlines already running. **No order completed,** and 163 to 186 had failed as `unanswered` by
+  the end of the batches. With batches of 1 or 20, the first reply took 60 ms at most, and all 200
+  completed. They also did at the default timeout.
+- *One worker is enough on a slow disk.* With 10 ms added to each sync, 800 orders of one step with
+  `timeout 5 attempts 1`, and 800 `NEXT`s, the first reply took 13.5 seconds. By then 307 orders had
+  failed, and the same batch held 306 of their UNDOs.
+
+**5. A server that has just filled up with very large orders resets its workers' connections.** This
+is minor, since the plan is contrived, and it cleared once the clerks stopped.
+- *Input.* Start with `STET_MEMORY=48M`. Send `PLAN p a by keys; b by keys after a,a,…,a`, with 8,000
+  `a`s, and `ORDER first p`. Then 16 clerks place orders on it until each is turned away, and leave.
+  At once, keys sends `NEXT`, and staff send `CANCEL first`.
+- *Right answer.* `DO first a 1` and `OK`, since NOTES.md says that a full server lets its orders
+  finish or unwind. At worst, README.md allows `ERR try_later`.
+- *What it did.* In five runs of five, it reset both connections with no reply, and it logs
+  `task stopped: Memory`. A small order behind `first` was held up too. `NEXT` worked 3 seconds later,
+  though one `CANCEL` was still reset. Unlike bug 1, this needs no waiting workers. It didn't happen
+  with one or two clerks, with 4,000 `a`s, or at `96M`.
+
+### For the owner to decide
+Nothing rules these out, but each could hurt a user.
+- **A parcel that shipped can be reported as `unwound`, though the warehouse said so.** After a
+  mistaken `SETTLE 1 ship undone never left`, `CONFIRM DO 1 ship 1 tracking 99` gets `too_late`. It's
+  in no status, list or log, and the book is undone.
+- **A step that's done twice leaves no sign.** An irreversible step has three attempts by default.
+  The warehouse confirmed two, with different tracking numbers, and the status shows only the second.
+- **A lost DO with a long timeout holds up a cancellation for all of it.** An engraver sent `NEXT`
+  and hung up, on a step with a week's timeout. After `CANCEL`, no UNDO is offered, `undone` and `kept`
+  get `still_out`, and the order isn't in `ORDERS stuck`.
+- **An answer waits behind a `NEXT` on the same connection.** With `timeout 2 attempts 1`, a worker
+  took a DO, sent `NEXT 5`, and confirmed 0.1 seconds later. The order failed as `unanswered`, the
+  `NEXT` got the UNDO, and the confirmation got `too_late`. README.md doesn't warn of this.
+- **A clock that's put forward just after a start takes away the grace,** as when a machine boots
+  and then sets its time. A jump of ten minutes failed an order two seconds into its minute of grace.
+  A jump back of 30 seconds stretched a pause of 3 seconds to 33, though it began after the jump.
+- **Placing a canceled order again gets `OK` and does nothing,** even if its plan has been replaced
+  since. Staff who cancel an order to mend its plan could think that it's running again.
+- **Pasted details can be refused for a reason that staff can't see.** A Hebrew name that ends in an
+  invisible right-to-left mark just gets `malformed`.
+
+### Tried, with no fault found
+- 3,000 random orders with 16 unreliable workers, and four clerks giving random verdicts, through 24
+  kills and shutdowns. The record held exactly the 4,093 verdicts that got `OK`, no message came
+  twice, all that a kept step relied on was kept, and every order ended.
+- A disk that's full for up to 140 seconds, and writes or syncs that fail. A failed sync got
+  `maybe_saved`, nothing that got `try_later` was saved, and work went on within a second of the cure.
+- Filling 48 MB with up to 340,000 orders, in five ordinary or dense shapes, and restarting at that
+  limit. Also 370 clerks racing for the last of the memory, which let in more orders than one clerk
+  gets (131 against 77), though they all finished.
+- A full server's data from the build before `DEFER`, and a deploy by `STET_TAKE_OVER` under load.
+- 64 waiting workers woken in turn by one order, a `NEXT` that outlasts the five idle minutes, lines
+  at the size limit with either ending, huge attempt numbers, and a dozen odd settings for tokens.
