@@ -15,6 +15,10 @@ def token_of(name):
     return f"{name}-0123456789abcdef"
 
 
+def auth_line(name):
+    return f"AUTH {'STAFF' if name == 'staff' else 'SERVICE'} {token_of(name)}"
+
+
 @contextlib.contextmanager
 def running_server(folder, max_files=None, services=SERVICES, staff_name="ann", **settings):
     env = dict(os.environ, **settings, STAFF_TOKENS=f"{staff_name}:{token_of('staff')}",
@@ -35,7 +39,7 @@ class Client:
         self.socket = socket.create_connection(("127.0.0.1", PORT), timeout=60)
         self.lines = self.socket.makefile(encoding="utf-8")
         if name:
-            self.expect(f"AUTH {'STAFF' if name == 'staff' else 'SERVICE'} {token_of(name)}", "OK")
+            self.expect(auth_line(name), "OK")
 
     def ask(self, request):
         self.socket.sendall(request.encode() + b"\n")
@@ -97,3 +101,12 @@ def list_orders(phase):
     while page := staff.ask_for_lines(f"ORDERS {phase} {orders[-1] if orders else ''}")[1]:
         orders += page
     return orders
+
+
+def sign_in_until_busy(name):
+    """Returns as many more clients as the server lets in."""
+    clients = [Client()]
+    while (reply := clients[-1].ask(auth_line(name))) == "OK":
+        clients.append(Client())
+    assert reply == "ERR busy", reply
+    return clients[:-1]
