@@ -2,9 +2,10 @@
 """Checks that a full server sees its orders through, however many clients it has let in."""
 import itertools
 
-from harness import Client, running_server, sign_in_until_busy
+from harness import Client, fill, running_server, sign_in_until_busy
 
 DETAILS, NOTE = "d" * 4096, "n" * 256
+LONGEST_PLAN = "a by keys; b by keys after " + ",".join(["a"] * 8_000)
 
 
 def check_answers_while_many_workers_wait():
@@ -36,4 +37,15 @@ def check_answers_while_many_workers_wait():
         assert staff.ask_for_lines("STATUS q")[0] == "OK 64 unwound canceled undone=64 left=0 kept=0"
 
 
+def check_workers_just_after_clerks_have_filled_the_server():
+    with running_server("clerks", STET_MEMORY="48M"):
+        staff, keys = Client("staff"), Client("keys")
+        staff.expect(f"PLAN p {LONGEST_PLAN}", "OK")
+        staff.expect("ORDER first p", "OK")
+        assert fill("ORDER", "", "p")
+        keys.expect("NEXT", "DO first a 1")
+        staff.expect("CANCEL first", "OK")
+
+
+check_workers_just_after_clerks_have_filled_the_server()
 check_answers_while_many_workers_wait()
