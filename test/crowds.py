@@ -1,11 +1,27 @@
 #!/usr/bin/env python3
 """Checks that a full server sees its orders through, however many clients it has let in."""
 import itertools
+import time
 
-from harness import Client, fill, running_server, sign_in_until_busy
+from harness import Client, fill, running_server, side_by_side, sign_in_until_busy
 
 DETAILS, NOTE = "d" * 4096, "n" * 256
 LONGEST_PLAN = "a by keys; b by keys after " + ",".join(["a"] * 8_000)
+WIDE_PLAN = "; ".join(f"s{i} by keys" for i in range(64))
+
+# An order can have many steps to change at once, take much memory to copy, or both.
+PLANS = {"wide": WIDE_PLAN, "long": LONGEST_PLAN, "both": WIDE_PLAN + " after " + ",".join(["s0"] * 5_000)}
+
+# Each way that a client can hold memory: what it signs in as, and what it sends without reading.
+CROWDS = {
+    "waiting": ("engraver", "NEXT 600\n"),
+    "queued": ("engraver", ("NEXT 600".ljust(16_000) + "\n") * 20),
+    "unfinished": ("engraver", "NEXT".ljust(16_000)),
+    "plans": ("staff", f"PLAN more {LONGEST_PLAN}\n" * 20),
+    "statuses": ("staff", "STATUS settled\n" * 20_000),
+    "verdicts": ("staff", "VERDICTS settled\n" * 20_000),
+    "lists": ("staff", "ORDERS unwound\n" * 20_000),
+}
 
 
 def check_answers_while_many_workers_wait():
@@ -47,5 +63,96 @@ def check_workers_just_after_clerks_have_filled_the_server():
         staff.expect("CANCEL first", "OK")
 
 
+def place_an_order_on_each_plan(staff):
+    for name, plan in PLANS.items():
+        staff.expect(f"PLAN {name} {plan}", "OK")
+        staff.expect(f"ORDER {name} {name} {DETAILS}", "OK")
+    return list(PLANS)
+
+
+def make_the_longest_replies(staff):
+    printer, steps = Client("printer"), [f"{i:064}" for i in range(64)]
+    staff.expect("PLAN p " + ";".join(f"{step} by printer" for step in steps), "OK")
+    staff.expect("ORDER settled p", "OK")
+    printer.ask_all(["NEXT"] * 64)
+    staff.expect("CANCEL settled", "OK")
+    for verdict, step in itertools.product(["done", "kept", "undone"], steps):
+        staff.expect(f"SETTLE settled {step} {verdict} {NOTE}", "OK")
+        printer.expect(f"REFUSE DO settled {step} 1 {NOTE}", "OK")
+
+    staff.expect("PLAN p a by printer", "OK")
+    requests = [request for i in range(1_000) for request in [f"ORDER {i:064} p", f"CANCEL {i:064}"]]
+    assert set(staff.ask_all(requests)) == {"OK"}
+
+
+def see_through(orders, staff, workers):
+    """The orders complete and then unwind, with no request refused and no connection lost."""
+    def work(number):
+        while (reply := workers[number].ask("NEXT")) != "NONE":
+            assert reply.startswith(("DO ", "UNDO ")), reply
+            workers[number].expect(f"CONFIRM {' '.join(reply.split()[:4])} {NOTE}", "OK")
+
+    def phases():
+        return {staff.ask_for_lines(f"STATUS {order}")[0].split()[2] for order in orders}
+
+    side_by_side(work, len(workers))
+    assert phases() == {"completed"}
+    assert set(staff.ask_all([f"CANCEL {order}" for order in orders])) == {"OK"}
+    side_by_side(work, len(workers))
+    assert phases() == {"unwound"}
+
+
+def fill_with_plans():
+    """Nothing is set aside for a plan, so this leaves the least memory unused."""
+    fill("PLAN", "long", LONGEST_PLAN)
+    fill("PLAN", "wide", WIDE_PLAN)
+
+
+def check_a_crowd_on_a_full_server(kind):
+    with running_server(f"crowd-{kind}", staff_name="%" * 255, STET_MEMORY="48M"):
+        staff, workers = Client("staff"), [Client("keys") for _ in range(6)]
+        make_the_longest_replies(staff)
+        orders = place_an_order_on_each_plan(staff)
+        fill_with_plans()
+        name, requests = CROWDS[kind]
+        crowd = sign_in_until_busy(name)
+        for client in crowd:
+            client.socket.setblocking(False)
+            client.socket.send(requests.encode())
+        time.sleep(0.5)
+        see_through(orders, staff, workers)
+
+
+def check_every_connection_working_on_a_full_server():
+    with running_server("working", STET_MEMORY="48M"):
+        staff = Client("staff")
+        orders = place_an_order_on_each_plan(staff)
+        fill_with_plans()
+        see_through(orders, staff, sign_in_until_busy("keys"))
+
+
+def check_every_clerk_racing_for_the_last_memory(command, plan):
+    def add(clerk):
+        added = []
+        while (reply := clerks[clerk].ask(f"{command} {clerk}-{len(added)} {rest}")) == "OK":
+            added.append(f"{clerk}-{len(added)}")
+        assert reply == "ERR try_later", reply
+        return added
+
+    rest = plan if command == "ORDER" else PLANS[plan]
+    with running_server(f"race-{command}-{plan}", STET_MEMORY="48M"):
+        staff, workers = Client("staff"), [Client("keys") for _ in range(16)]
+        orders = place_an_order_on_each_plan(staff)
+        clerks = sign_in_until_busy("staff")
+        added = [name for names in side_by_side(add, len(clerks)) for name in names]
+        assert added
+        see_through(orders + (added if command == "ORDER" else []), staff, workers)
+
+
 check_workers_just_after_clerks_have_filled_the_server()
 check_answers_while_many_workers_wait()
+check_every_connection_working_on_a_full_server()
+for kind in CROWDS:
+    check_a_crowd_on_a_full_server(kind)
+for command, plan in itertools.product(["PLAN", "ORDER"], PLANS):
+    check_every_clerk_racing_for_the_last_memory(command, plan)
