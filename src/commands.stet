@@ -1,6 +1,4 @@
 // Carries out requests. One that changes something returns only once that's on disk.
-import error
-import server/config
 import server/listener
 import server/rules
 import server/saved_state
@@ -9,6 +7,7 @@ import ./orders { Order }
 import ./protocol { Request, ServiceRequest, StaffRequest }
 import ./rejection { Rejection }
 import ./report
+import ./room
 import ./state { database, State }
 import ./verdicts { Settlement }
 import ./waiting
@@ -61,13 +60,13 @@ fn run_for_staff(accounts: Accounts, staff_name: Str, request: StaffRequest) -> 
   match request {
     :define_plan(name, plan) => {
       plan.check_services(with_tokens)
-      check_room()
+      room.check()
       database.change(rules.no_caller(), (state, _) => state.define_plan(name, plan))
       "OK"
     }
     :place_order(id, plan, details) => {
       if not database.state().has_order(id) {
-        check_room() catch no_room {
+        room.check() catch no_room {
           // Staff aren't told to try later if more room wouldn't help.
           if database.state().plan(plan) is some(found) { found.check_services(with_tokens) }
           fail no_room
@@ -92,7 +91,7 @@ fn run_for_staff(accounts: Accounts, staff_name: Str, request: StaffRequest) -> 
 }
 
 fn settle(id: Name, settlement: Settlement) -> Text {
-  check_room() catch no_room {
+  room.check() catch no_room {
     // A verdict that's rejected, or is a repeat, needs no room.
     order = database.state().order(id)
     if order.step_to_settle(settlement.step, settlement.verdict) is not none { fail no_room }
@@ -101,14 +100,6 @@ fn settle(id: Name, settlement: Settlement) -> Text {
   database.change(rules.no_caller(), (state, _) => state.settle(id, settlement))
   waiting.wake_workers(id)
   "OK"
-}
-
-// Orders grow as they're answered, by far more than the store's own reserve, so a new plan, order
-// or verdict mustn't take the memory that they'll need.
-fn check_room() {
-  if not config.has_memory_for_growth(database.state().reserved_bytes()) {
-    fail error.new(507, "the memory that's left is set aside for orders that can still change")
-  }
 }
 
 fn run_for_service(

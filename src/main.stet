@@ -10,6 +10,7 @@ import server/saved_state
 import ./access { Accounts }
 import ./commands
 import ./orders { Order }
+import ./room { Room }
 import ./state { database, enforce_deadlines }
 import ./talk
 import ./waiting { Waiting }
@@ -56,7 +57,9 @@ fn main() {
   options = cli.read<Options>("undo-queue")
   accounts = Accounts.from_env()
   folder: Path = options.data?.path() else "data"
-  with saved_state.Store = database.open_in(folder), Waiting = waiting.new() {
+  with saved_state.Store = database.open_in(folder),
+      Waiting = waiting.new(),
+      Room = room.new(talk.options.effective_max_connections()) {
     database.upkeep().run(() => serve(options.listen, accounts))
   }
 }
