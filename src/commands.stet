@@ -8,7 +8,7 @@ import ./protocol { Request, ServiceRequest, StaffRequest }
 import ./rejection { Rejection }
 import ./report
 import ./room
-import ./state { database, State }
+import ./state { database, room_to_add, room_to_settle, State }
 import ./verdicts { Settlement }
 import ./waiting
 import ./words { Name }
@@ -60,17 +60,16 @@ fn run_for_staff(accounts: Accounts, staff_name: Str, request: StaffRequest) -> 
   match request {
     :define_plan(name, plan) => {
       plan.check_services(with_tokens)
-      room.check()
+      _admission = room.admit(room_to_add(plan)) else fail room.shortage()
       database.change(rules.no_caller(), (state, _) => state.define_plan(name, plan))
       "OK"
     }
     :place_order(id, plan, details) => {
-      if not database.state().has_order(id) {
-        room.check() catch no_room {
-          // Staff aren't told to try later if more room wouldn't help.
-          if database.state().plan(plan) is some(found) { found.check_services(with_tokens) }
-          fail no_room
-        }
+      admission = room.admit(database.state().room_to_order(plan))
+      if admission is none and not database.state().has_order(id) {
+        // Staff aren't told to try later if more room wouldn't help.
+        if database.state().plan(plan) is some(found) { found.check_services(with_tokens) }
+        fail room.shortage()
       }
 
       database.change(
@@ -91,10 +90,13 @@ fn run_for_staff(accounts: Accounts, staff_name: Str, request: StaffRequest) -> 
 }
 
 fn settle(id: Name, settlement: Settlement) -> Text {
-  room.check() catch no_room {
+  admission = room.admit(room_to_settle)
+  if admission is none {
     // A verdict that's rejected, or is a repeat, needs no room.
     order = database.state().order(id)
-    if order.step_to_settle(settlement.step, settlement.verdict) is not none { fail no_room }
+    if order.step_to_settle(settlement.step, settlement.verdict) is not none {
+      fail room.shortage()
+    }
   }
 
   database.change(rules.no_caller(), (state, _) => state.settle(id, settlement))

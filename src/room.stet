@@ -11,18 +11,42 @@ const connection_size = 160 << 10
 // Copies of the largest order, for the one request at a time that's working on it.
 const working_size = 2 << 20
 
-pub shared port Room = Budget { set_aside }
+pub shared port Room = Budget { set_aside, add, remove }
 
-pub type Budget { max_connections: Int }
+// `admitted` has the size of each plan, order or verdict that's been let in but isn't saved yet.
+pub type Budget { max_connections: Int, admitted: List<Size> = [] }
+
+// Keep this until the change has ended, so that others can't be given the same memory.
+pub unique type Admission { size: Size } cleanup Room.remove(size)
 
 pub fn new(max_connections: Int) -> Budget { Budget { max_connections } }
 
-fn Budget.set_aside(self) -> Int { @max_connections * connection_size + working_size }
+fn Budget.set_aside(self) -> Int {
+  // Each counts as the largest, since an order may get a plan that was admitted just before it.
+  being_saved = @admitted.size * (@admitted.max() else 0)
+  @max_connections * connection_size + working_size + being_saved
+}
+
+fn Budget.add(edit self, size: Size) -> Admission {
+  @admitted.push(size)
+  Admission { size }
+}
+
+fn Budget.remove(edit self, size: Size) {
+  _ = @admitted.swap_remove(@admitted.find(size) else panic("an admission is only removed once"))
+}
 
 // A new plan, order or verdict mustn't take the memory that the orders will need as they're
-// answered, or that their workers will need to call in.
-pub fn check() {
+// answered, or that their workers will need to call in. Returns none if it would.
+pub fn admit(size: Size) -> Admission? {
+  admission = Room.add(size)
   if not config.has_memory_for_growth(database.state().reserved_bytes() + Room.set_aside()) {
-    fail error.new(507, "the memory that's left is set aside for clients and their orders")
+    return none
   }
+
+  admission
+}
+
+pub fn shortage() -> error.Error {
+  error.new(507, "the memory that's left is set aside for clients and their orders")
 }

@@ -72,6 +72,14 @@ fn room_to_grow(id: Name, order: Order) -> Size {
   2 * growth  // A large row can take twice its size in memory.
 }
 
+// A generous estimate of the bytes that it takes to save this plan, or an order on it with the
+// longest details and its room to grow.
+pub fn room_to_add(plan: Plan) -> Size {
+  16_384 + plan.entries.sum(entry => 3_072 + 3 * entry.definition.size_of_needs())
+}
+
+pub const room_to_settle = 2_048  // The same for a verdict.
+
 pub spec fn has_offer_for(order: Order, service: Name) -> Bool {
   has_offer_before(order, order.steps.size, service)
 }
@@ -221,6 +229,9 @@ pub fn State.settle(edit self, id: Name, settlement: Settlement) {
 }
 
 pub fn State.plan(self, name: Name) -> Plan? { @plans.get(name) }
+
+// An order that has no plan is rejected, so it takes no room.
+pub fn State.room_to_order(self, plan: Name) -> Size { @plans.read(plan, room_to_add) else 0 }
 
 pub fn State.order(self, id: Name) -> Order { @orders.get(id) else fail Rejection.unknown_order }
 
