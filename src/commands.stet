@@ -99,7 +99,10 @@ fn settle(id: Name, settlement: Settlement) -> Text {
     }
   }
 
-  database.change(rules.no_caller(), (state, _) => state.settle(id, settlement))
+  room.for_change(() => {
+    database.change(rules.no_caller(), (state, _) => state.settle(id, settlement))
+  })
+
   waiting.wake_workers(id)
   "OK"
 }
@@ -123,10 +126,10 @@ fn run_for_service(
 
 // A server that has no room for new orders still lets the ones that it has finish or unwind.
 fn change_order(id: Name, apply: pure fn(edit State, Moment) fails Rejection uses nothing) -> Text {
-  database.change(rules.no_caller(), (state, tx) => {
+  room.for_change(() => database.change(rules.no_caller(), (state, tx) => {
     tx.allow_when_full()
     apply(edit state, tx.now)
-  })
+  }))
 
   waiting.wake_workers(id)
   "OK"

@@ -2,7 +2,10 @@
 // README.md has the figures. Past 75% of the limit, the runtime kills requests and the store
 // refuses answers.
 import error
+import runtime
+import system
 import server/config
+import server/slots
 import ./state { database }
 
 // A connection's task, the input that it has read ahead, its replies, and an ordinary change.
@@ -10,6 +13,10 @@ const connection_size = 160 << 10
 
 // Copies of the largest order, for the one request at a time that's working on it.
 const working_size = 2 << 20
+
+// There's a slot for each this many bytes of the limit. Each takes up to about 500 KB, so together
+// they fit between the 70% that new orders can fill and the 75% at which requests are killed.
+const limit_per_slot = 12 << 20
 
 pub shared port Room = Budget { set_aside, add, remove }
 
@@ -49,4 +56,20 @@ pub fn admit(size: Size) -> Admission? {
 
 pub fn shortage() -> error.Error {
   error.new(507, "the memory that's left is set aside for clients and their orders")
+}
+
+// Each change keeps a copy of its order until it's on disk. A connection only has room for an
+// ordinary one, so changes take turns while there's a larger one that they might be to.
+pub fn for_change<R, E>(change: fn() -> R fails E | error.Error) -> R fails E | error.Error {
+  if database.state().has_large_orders() { in_slot("changes", change) } else { change() }
+}
+
+fn in_slot<R, E>(kind: Str, work: fn() -> R fails E | error.Error) -> R fails E | error.Error {
+  slots.run_when_free(kind, slot_count, forever, work)
+    else fail error.new(503, "the server is stopping")
+}
+
+fn slot_count() -> Int? {
+  limit = runtime.read(:memory_limit) else return system.no_limit
+  max(limit / limit_per_slot, 1)
 }

@@ -23,6 +23,7 @@ data OrderIndexes {
   deadlines: store.Due,           // When each order's next deadline or pause ends.
   phases: store.Index<Text>,      // Each entry's amount is the order's room to grow.
   stuck: store.Index<Bool>,       // Only the orders that are stuck have an entry.
+  large: store.Index<Bool>,       // Only the large orders have an entry.
 }
 
 OrderIndexes is store.Indexes<Name, Order> {
@@ -42,6 +43,7 @@ OrderIndexes is store.Indexes<Name, Order> {
     @phases.add_amount(order.phase().name, room_to_grow(id, order))
     @deadlines.add(order.next_due())
     if order.is_stuck() { @stuck.add(true) }
+    if is_large(order) { @large.add(true) }
     for at, step in order.steps {
       invariant every service: Name {
         @offered_to.has(service)
@@ -70,6 +72,13 @@ fn room_to_grow(id: Name, order: Order) -> Size {
   })
 
   2 * growth  // A large row can take twice its size in memory.
+}
+
+// Whether a copy of the order takes more memory than a connection has for it.
+fn is_large(order: Order) -> Bool {
+  needs = order.steps.sum(step => step.definition.size_of_needs())
+  verdicts = order.settlements.sum(given => given.staff_name.size + given.reason.size + 160)
+  needs + verdicts > 16_384
 }
 
 // A generous estimate of the bytes that it takes to save this plan, or an order on it with the
@@ -241,6 +250,8 @@ pub fn State.has_order(self, id: Name) -> Bool { @orders.has(id) }
 pub fn State.reserved_bytes(self) -> Int {
   Phase.all.sum(phase => @orders.sum_by(it => it.phases, phase.name))
 }
+
+pub fn State.has_large_orders(self) -> Bool { @orders.count_by(it => it.large, true) > 0 }
 
 // Returns one page of ids, in ascending order.
 pub fn State.orders_in(self, phase: Phase, after: Name?) -> List<Name> {

@@ -6,6 +6,7 @@ import server/rules
 import server/saved_state
 import server/waiters
 import ./messages { Message }
+import ./room
 import ./state { database, State }
 import ./words { Name }
 
@@ -78,10 +79,10 @@ fn take_message(service: Name) -> Taken? {
     any saved_state.Database<State>.change<Message?>(_, _) returned saved { saved == message }
   }
 
-  message = database.change(rules.no_caller(), (state, tx) => {
+  message = room.for_change(() => database.change(rules.no_caller(), (state, tx) => {
     tx.allow_when_full()
     state.take_message(service, tx.now)
-  }) catch failure {
+  })) catch failure {
     return :failure(failure)
   }
 

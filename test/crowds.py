@@ -1,9 +1,10 @@
 #!/usr/bin/env python3
 """Checks that a full server sees its orders through, however many clients it has let in."""
 import itertools
+import socket
 import time
 
-from harness import Client, fill, running_server, side_by_side, sign_in_until_busy
+from harness import Client, fill, list_orders, running_server, side_by_side, sign_in_until_busy
 
 DETAILS, NOTE = "d" * 4096, "n" * 256
 LONGEST_PLAN = "a by keys; b by keys after " + ",".join(["a"] * 8_000)
@@ -85,12 +86,16 @@ def make_the_longest_replies(staff):
     assert set(staff.ask_all(requests)) == {"OK"}
 
 
+def confirmation_of(message):
+    assert message.startswith(("DO ", "UNDO ")), message
+    return f"CONFIRM {' '.join(message.split()[:4])} {NOTE}"
+
+
 def see_through(orders, staff, workers):
     """The orders complete and then unwind, with no request refused and no connection lost."""
     def work(number):
         while (reply := workers[number].ask("NEXT")) != "NONE":
-            assert reply.startswith(("DO ", "UNDO ")), reply
-            workers[number].expect(f"CONFIRM {' '.join(reply.split()[:4])} {NOTE}", "OK")
+            workers[number].expect(confirmation_of(reply), "OK")
 
     def phases():
         return {staff.ask_for_lines(f"STATUS {order}")[0].split()[2] for order in orders}
@@ -121,6 +126,7 @@ def check_a_crowd_on_a_full_server(kind):
             client.socket.send(requests.encode())
         time.sleep(0.5)
         see_through(orders, staff, workers)
+        assert not any(client.socket.getsockopt(socket.SOL_SOCKET, socket.SO_ERROR) for client in crowd)
 
 
 def check_every_connection_working_on_a_full_server():
@@ -128,7 +134,28 @@ def check_every_connection_working_on_a_full_server():
         staff = Client("staff")
         orders = place_an_order_on_each_plan(staff)
         fill_with_plans()
-        see_through(orders, staff, sign_in_until_busy("keys"))
+        workers = sign_in_until_busy("keys")
+        while messages := [reply for worker in workers if (reply := worker.ask("NEXT")) != "NONE"]:
+            for worker, message in zip(workers, messages):
+                worker.socket.sendall(f"{confirmation_of(message)}\n".encode())
+            assert {worker.lines.readline() for worker in workers[:len(messages)]} == {"OK\n"}
+        see_through(orders, staff, workers)
+
+
+def check_every_large_order_timing_out_on_a_full_server():
+    with running_server("timeouts", STET_MEMORY="48M"):
+        staff, keys = Client("staff"), Client("keys")
+        staff.expect("PLAN p " + LONGEST_PLAN.replace(";", " timeout 3 attempts 1;"), "OK")
+        orders = fill("ORDER", "", "p")
+        fill_with_plans()
+        assert "NONE" not in keys.ask_all(["NEXT"] * len(orders))
+
+    # The restart gives them all the same deadline.
+    with running_server("timeouts", STET_MEMORY="48M"):
+        keys = Client("keys")
+        for _ in orders:
+            keys.expect(confirmation_of(keys.ask("NEXT 30")), "OK")
+        assert list_orders("unwound") == sorted(orders)
 
 
 def check_every_clerk_racing_for_the_last_memory(command, plan):
@@ -152,6 +179,7 @@ def check_every_clerk_racing_for_the_last_memory(command, plan):
 check_workers_just_after_clerks_have_filled_the_server()
 check_answers_while_many_workers_wait()
 check_every_connection_working_on_a_full_server()
+check_every_large_order_timing_out_on_a_full_server()
 for kind in CROWDS:
     check_a_crowd_on_a_full_server(kind)
 for command, plan in itertools.product(["PLAN", "ORDER"], PLANS):
