@@ -64,6 +64,12 @@ pub fn for_change<R, E>(change: fn() -> R fails E | error.Error) -> R fails E | 
   if database.state().has_large_orders() { in_slot("changes", change) } else { change() }
 }
 
+// A list can take more memory than a connection has for it, and keeps it until the client has read
+// it. So `reply` has to both build it and send it.
+pub fn for_list<R, E>(reply: fn() -> R fails E | error.Error) -> R fails E | error.Error {
+  in_slot("lists", reply)
+}
+
 fn in_slot<R, E>(kind: Str, work: fn() -> R fails E | error.Error) -> R fails E | error.Error {
   slots.run_when_free(kind, slot_count, forever, work)
     else fail error.new(503, "the server is stopping")

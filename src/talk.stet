@@ -2,10 +2,11 @@
 import error
 import net
 import server/listener
-import ./access { Accounts }
+import ./access { Accounts, Caller }
 import ./commands
-import ./protocol
+import ./protocol { Request }
 import ./rejection { Rejection }
+import ./room
 
 const max_line_size = 16_384
 
@@ -35,8 +36,8 @@ pub fn handle_connection(edit connection: listener.Connection, accounts: Account
   loop {
     connection.mark_idle()
     line = connection.read_line(max_line_size)
-    reply = commands.run(edit connection, accounts, caller, protocol.parse(line)) catch e {
-      match e {
+    respond(edit connection, accounts, caller, line) catch e {
+      reply = match e {
         // The client may be speaking another protocol, so its later lines mustn't run as commands.
         Rejection(:unknown_command) => return connection.send("ERR unknown_command\n")
         Rejection(reason) => "ERR {reason.name}"
@@ -46,10 +47,29 @@ pub fn handle_connection(edit connection: listener.Connection, accounts: Account
           if failure.had_no_effect() { "ERR try_later" } else { "ERR maybe_saved" }
         }
       }
-    }
 
-    connection.send("{reply}\n")
+      connection.send("{reply}\n")
+    }
   }
+}
+
+fn respond(edit connection: listener.Connection, accounts: Accounts, caller: Caller, line: [u8]) {
+  request = protocol.parse(line)
+  if request is :staff(:verdicts(_) | :list(_, _) | :list_stuck(_)) {
+    room.for_list(() => run_and_reply(edit connection, accounts, caller, request))
+  } else {
+    run_and_reply(edit connection, accounts, caller, request)
+  }
+}
+
+fn run_and_reply(
+  edit connection: listener.Connection,
+  accounts: Accounts,
+  caller: Caller,
+  request: Request,
+) {
+  reply = commands.run(edit connection, accounts, caller, request)
+  connection.send("{reply}\n")
 }
 
 pub fn send_goodbye(socket: net.Conn, reason: listener.EndReason) {

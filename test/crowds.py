@@ -1,9 +1,12 @@
 #!/usr/bin/env python3
 """Checks that a full server sees its orders through, however many clients it has let in."""
 import itertools
+import multiprocessing
 import socket
 import time
+from functools import partial
 
+import harness
 from harness import Client, fill, list_orders, running_server, side_by_side, sign_in_until_busy
 
 DETAILS, NOTE = "d" * 4096, "n" * 256
@@ -107,10 +110,11 @@ def see_through(orders, staff, workers):
     assert phases() == {"unwound"}
 
 
-def fill_with_plans():
+def fill_with_plans(staff):
     """Nothing is set aside for a plan, so this leaves the least memory unused."""
-    fill("PLAN", "long", LONGEST_PLAN)
-    fill("PLAN", "wide", WIDE_PLAN)
+    for name in ["long", "wide"]:
+        replies = (staff.ask(f"PLAN {name}{number} {PLANS[name]}") for number in itertools.count())
+        assert next(reply for reply in replies if reply != "OK") == "ERR try_later"
 
 
 def check_a_crowd_on_a_full_server(kind):
@@ -118,13 +122,13 @@ def check_a_crowd_on_a_full_server(kind):
         staff, workers = Client("staff"), [Client("keys") for _ in range(6)]
         make_the_longest_replies(staff)
         orders = place_an_order_on_each_plan(staff)
-        fill_with_plans()
+        fill_with_plans(staff)
         name, requests = CROWDS[kind]
         crowd = sign_in_until_busy(name)
         for client in crowd:
             client.socket.setblocking(False)
             client.socket.send(requests.encode())
-        time.sleep(0.5)
+        time.sleep(3)  # Time for the unread replies to back up.
         see_through(orders, staff, workers)
         assert not any(client.socket.getsockopt(socket.SOL_SOCKET, socket.SO_ERROR) for client in crowd)
 
@@ -133,7 +137,7 @@ def check_every_connection_working_on_a_full_server():
     with running_server("working", STET_MEMORY="48M"):
         staff = Client("staff")
         orders = place_an_order_on_each_plan(staff)
-        fill_with_plans()
+        fill_with_plans(staff)
         workers = sign_in_until_busy("keys")
         while messages := [reply for worker in workers if (reply := worker.ask("NEXT")) != "NONE"]:
             for worker, message in zip(workers, messages):
@@ -147,7 +151,7 @@ def check_every_large_order_timing_out_on_a_full_server():
         staff, keys = Client("staff"), Client("keys")
         staff.expect("PLAN p " + LONGEST_PLAN.replace(";", " timeout 3 attempts 1;"), "OK")
         orders = fill("ORDER", "", "p")
-        fill_with_plans()
+        fill_with_plans(staff)
         assert "NONE" not in keys.ask_all(["NEXT"] * len(orders))
 
     # The restart gives them all the same deadline.
@@ -176,11 +180,21 @@ def check_every_clerk_racing_for_the_last_memory(command, plan):
         see_through(orders + (added if command == "ORDER" else []), staff, workers)
 
 
+def run_checks(port, checks):
+    harness.PORT = port
+    for check in checks:
+        check()
+
+
 check_workers_just_after_clerks_have_filled_the_server()
 check_answers_while_many_workers_wait()
-check_every_connection_working_on_a_full_server()
-check_every_large_order_timing_out_on_a_full_server()
-for kind in CROWDS:
-    check_a_crowd_on_a_full_server(kind)
-for command, plan in itertools.product(["PLAN", "ORDER"], PLANS):
-    check_every_clerk_racing_for_the_last_memory(command, plan)
+
+CHECKS = [
+    check_every_connection_working_on_a_full_server,
+    check_every_large_order_timing_out_on_a_full_server,
+    *(partial(check_a_crowd_on_a_full_server, kind) for kind in CROWDS),
+    *(partial(check_every_clerk_racing_for_the_last_memory, command, plan)
+      for command in ["PLAN", "ORDER"] for plan in PLANS),
+]
+with multiprocessing.get_context("fork").Pool(3) as processes:
+    processes.starmap(run_checks, [(harness.PORT + i, CHECKS[i::3]) for i in range(3)])
