@@ -375,6 +375,35 @@ test "a shutdown doesn't wait for a worker that's waiting" {
   })
 }
 
+// ## Answers behind a NEXT
+
+test "an answer that's sent behind a waiting NEXT is in time" {
+  with_server(() => {
+    expect send("staff", "PLAN p a by keys timeout 2 attempts 1") == "OK"
+    expect send("staff", "ORDER 1 p") == "OK" and send("keys", "NEXT") == "DO 1 a 1"
+    expect write_bytes("keys", "NEXT 5\n", 100ms).bytes().is_empty()
+    expect listen("keys", "CONFIRM DO 1 a 1\n") == "NONE\nOK"
+    wait(3s)
+    expect send("staff", "STATUS 1") == "OK 1 completed\na keys done -"
+  })
+}
+
+test "any answer ends the wait of each NEXT ahead of it, and another NEXT doesn't" {
+  with_server(() => {
+    expect send("staff", "PLAN p a by keys") == "OK"
+    for id in [1, 2] { expect send("staff", "ORDER {id} p") == "OK" }
+    expect send("keys", "NEXT") == "DO 1 a 1"
+    expect listen("keys", "NEXT 30\nNEXT 30\nDEFER DO 1 a 1 600\n") == "DO 2 a 1\nNONE\nOK"
+    expect listen("keys", "NEXT 30\nREFUSE DO 9 a 1\n") == "NONE\nERR unknown_order"
+
+    since = checkpoint()
+    expect send("keys", "NEXT 2\nNEXT 2") == "NONE"
+    expect 2_000 <= checkpoint().at - since.at < 2_300
+    expect write_bytes("keys", "", 10s).bytes() == "NONE\n"
+    expect 4_000 <= checkpoint().at - since.at < 4_300
+  })
+}
+
 // ## Undoing steps
 
 test "after a refusal, each step is undone once the steps that relied on it are" {
