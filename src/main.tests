@@ -2,7 +2,7 @@
 import tasks
 import server/scenarios {
   checkpoint, close, count_writes_containing, kill, main_host, move_clock, power_loss, send_sigterm,
-  set_disk_fault, start, wait, write_bytes,
+  set_disk_fault, start, wait, write_bytes, write_bytes_until,
 }
 import ./model { Model }
 
@@ -401,6 +401,136 @@ test "any answer ends the wait of each NEXT ahead of it, and another NEXT doesn'
     expect 2_000 <= checkpoint().at - since.at < 2_300
     expect write_bytes("keys", "", 10s).bytes() == "NONE\n"
     expect 4_000 <= checkpoint().at - since.at < 4_300
+  })
+}
+
+// What a worker can send, and its reply. A NEXT gets that if there's no message.
+table Line      | text: Str                | reply: Str          | is_answer: Bool {
+  next_at_once  | "NEXT"                   | "NONE"              | false
+  next_for_long | "NEXT 3600"              | "NONE"              | false
+  confirmation  | "CONFIRM DO none a 1"    | "ERR unknown_order" | true
+  refusal       | "  REFUSE UNDO none a 1" | "ERR unknown_order" | true
+  deferral      | "DEFER DO none a 1 5"    | "ERR unknown_order" | true
+  bare_word     | "CONFIRM\r"              | "ERR malformed"     | true
+  later_word    | "NEXT CONFIRM"           | "ERR malformed"     | false
+  staff_request | "STATUS REFUSE"          | "ERR denied"        | false
+}
+
+// The worker stays silent for `seconds` after sending the line, but before sending its ending.
+type Move = send(List<Line>) | send_slowly(line: Line, seconds: u8) | place_order
+type Moves = List<Move> where it.size <= 12
+
+// What a worker has sent and had no reply to, and the orders whose DOs are on offer to it.
+data Pipeline { lines: Deque<Line> = Deque(), offers: Deque<Int> = Deque() }
+
+// Returns the replies that are due. Only a long NEXT with no answer behind it may hold any up.
+fn Pipeline.take_replies(edit self) -> Text {
+  var replies = List<Text>()
+  while @lines.first() is some(line) {
+    if line is :next_at_once | :next_for_long and @offers.pop_front() is some(id) {
+      replies.push("DO {id} a 1")
+    } else if line is :next_for_long and not @lines.any(other => other.is_answer) {
+      break
+    } else {
+      replies.push(line.reply)
+    }
+
+    @lines.pop_front()
+  }
+
+  replies.join("\n")
+}
+
+test "whatever a worker sends, and however slowly, only a NEXT with no answer behind it waits" (
+  moves: Moves,
+) {
+  with_server(() => {
+    expect send("staff", "PLAN p a by keys timeout 100000") == "OK"
+    var pipeline = Pipeline {}
+    for number, move in [Move.send([:next_for_long])] + moves {
+      var ending = ""
+      match move {
+        :send(lines) => for line in lines.first_items(5) {
+          ending.add("{line.text}\n")
+          pipeline.lines.push_back(line)
+        }
+        :send_slowly(line, seconds) => {
+          expect listen("keys", line.text) == ""
+
+          // Unless a NEXT is waiting, a line has to arrive within 30 seconds.
+          if not pipeline.lines.is_empty() { wait(Duration.from_seconds(seconds), jumps: 2) }
+          ending = "\n"
+          pipeline.lines.push_back(line)
+        }
+        :place_order => {
+          expect send_afresh("staff", "ORDER {number} p") == "OK"
+          pipeline.offers.push_back(number)
+        }
+      }
+
+      expect listen("keys", ending) == pipeline.take_replies()
+    }
+  })
+}
+
+test "a worker keeps its turn whatever else it sends, and gives it up for an answer" {
+  with_order(() => {
+    receive("printer", "DO 7 book 1")
+    for worker in ["answering", "first", "second"] {
+      sign_in(worker, "printer")
+      begin_waiting(worker)
+    }
+
+    expect listen("first", "NEXT 100\nCONFIRM DO 7 bo") == ""
+    expect listen("answering", "CONFIRM DO 7 book 1\nNEXT 100\n") == "NONE\nOK"
+    for id, worker in ["first", "second", "answering", "first"] {
+      expect send("staff", "ORDER {id} deluxe") == "OK"
+      expect listen(worker) == "DO {id} book 1"
+    }
+  })
+}
+
+test "an answer counts even if its worker leaves at once, and a NEXT behind it takes nothing" {
+  with_order(() => {
+    receive("printer", "DO 7 book 1")
+    begin_waiting("printer")
+    _ = write_bytes("printer", "CONFIRM DO 7 book 1\nNEXT 100\n", 0s)
+    close("printer")
+    expect send("engraver", "NEXT 1") == "DO 7 engrave 1 For Sam"
+    expect send("staff", "ORDER 8 deluxe") == "OK"
+    expect send_afresh("printer", "NEXT") == "DO 8 book 1"
+  })
+}
+
+test "an answer is seen if it ends within 64 KB of the NEXT" {
+  with_order(() => {
+    receive("printer", "DO 7 book 1")
+    begin_waiting("printer")
+    requests = ["NEXT 100", "NEXT 100", "NEXT 100", "CONFIRM DO 7 book 1"]
+    padded = requests.map(request => request.pad_end(16_383) + "\n").join("")
+    expect listen("printer", padded) == "NONE\nNONE\nNONE\nNONE\nOK"
+  })
+}
+
+test "on a slow disk, an answer isn't held up while the workers ahead of its NEXT take their turns" {
+  with_order(() => {
+    receive("printer", "DO 7 book 1")
+    steps = List.filled_by(9, at => "s{at} by printer")
+    expect send("staff", "PLAN wide {steps.join(";")}") == "OK"
+    workers = List.filled_by(8, at => "worker{at}")
+    for worker in workers { sign_in(worker, "printer") }
+    for worker in workers + ["printer"] { begin_waiting(worker) }
+
+    set_disk_fault(:slow(200ms))
+    expect send("staff", "ORDER 8 wide") == "OK"
+    reply = write_bytes_until(
+      "printer",
+      "CONFIRM DO 7 book 1\n",
+      900ms,
+      it => it.bytes().ends_with("OK\n"),
+    )
+    expect reply.bytes() == "DO 8 s8 1\nOK\n"
+    for at, worker in workers { expect listen(worker) == "DO 8 s{at} 1" }
   })
 }
 
