@@ -45,6 +45,15 @@ pub fn parse(line: [u8]) -> Request {
   request
 }
 
+// Whether a whole line of the input begins with an answer's word, whatever the rest of it says.
+pub fn has_answer(input: [u8]) -> Bool {
+  end = input.find_last('\n') else return false
+  input[..end].split('\n').any(line => {
+    word = (line.strip_suffix("\r") else line).trim_start().cut(' ').0
+    word == "CONFIRM" or word == "REFUSE" or word == "DEFER"
+  })
+}
+
 // Reads steps such as "book by printer; ship by warehouse after book irreversible".
 fn parse_plan(text: Str) -> Plan {
   Plan(text.split(';').list().map(step => parse_definition(step)))

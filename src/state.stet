@@ -19,7 +19,7 @@ const step_overhead = 192
 data OrderIndexes {
   // The services that have a message waiting, each with that message's place in line.
   offers: store.Index<(Name, Int)>,
-  offered_to: store.Index<Name>,  // The same services, for counting.
+  offered_to: store.Index<Name>,  // The same services, each with its number of messages.
   deadlines: store.Due,           // When each order's next deadline or pause ends.
   phases: store.Index<Text>,      // Each entry's amount is the order's room to grow.
   stuck: store.Index<Bool>,       // Only the orders that are stuck have an entry.
@@ -57,7 +57,7 @@ OrderIndexes is store.Indexes<Name, Order> {
 
       if order.offer(at) is none { continue }
       @offers.add((step.definition.service, order.place_of(at)))
-      @offered_to.add(step.definition.service)
+      @offered_to.add_amount(step.definition.service, 1)
     }
   }
 }
@@ -268,10 +268,14 @@ pub fn State.stuck_orders(self, after: Name?) -> List<Name> {
 // ## Services
 
 // How many orders have a message waiting for the service.
-pub fn State.count_orders_for(self, service: Name) -> Size {
+fn State.count_orders_for(self, service: Name) -> Size {
   claim (result > 0) == any _, order in @orders.contents() { has_offer_for(order, service) }
 
   @orders.count_by(it => it.offered_to, service)
+}
+
+pub fn State.count_messages_for(self, service: Name) -> Size {
+  @orders.sum_by(it => it.offered_to, service)
 }
 
 // Hands out the first message in the service's line that's on offer.
