@@ -534,6 +534,39 @@ test "on a slow disk, an answer isn't held up while the workers ahead of its NEX
   })
 }
 
+// ## Batches
+
+// Sends the requests in one write. Returns the replies, each with when it was read, in ms from
+// then.
+fn time_replies(connection: Str, requests: [Text]) -> List<(Text, Int)> {
+  since = checkpoint()
+  var unsent = requests.join("\n") + "\n", replies = List<(Text, Int)>()
+  while replies.size < requests.size {
+    arrived = write_bytes(connection, replace(edit unsent, ""), 100ms).bytes().utf8_lossy()
+    at = checkpoint().at - since.at
+    expect at < 60_000
+    for line in arrived.lines() { replies.push((line, at)) }
+  }
+
+  replies
+}
+
+test "on a slow disk, a batch of 800 NEXTs gets each DO as it's handed out" {
+  set_time_limit(120s)
+  with_server(() => {
+    expect send("staff", "PLAN p a by keys") == "OK"
+    orders = time_replies("staff", List.filled_by(800, at => "ORDER {at + 1} p"))
+    expect orders.all(((reply, _)) => reply == "OK")
+
+    set_disk_fault(:slow(10ms))
+    var before = 0
+    for at, (reply, time) in time_replies("keys", List.filled(800, "NEXT")) {
+      expect reply == "DO {at + 1} a 1" and time - before < 500
+      before = time
+    }
+  })
+}
+
 // ## Undoing steps
 
 test "after a refusal, each step is undone once the steps that relied on it are" {
