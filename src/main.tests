@@ -567,6 +567,52 @@ test "on a slow disk, a batch of 800 NEXTs gets each DO as it's handed out" {
   })
 }
 
+type Batched = next | next_and_wait | confirmation | mistake
+type Batch = List<Batched> where 1 <= it.size <= 6
+
+test "whatever is behind it in a batch, a DO or an UNDO is sent as soon as it's saved" (
+  batch: Batch,
+  are_undos: Bool,
+) {
+  with_server(() => {
+    expect send("staff", "PLAN p a by keys; b by keys") == "OK"
+    for id in 0..batch.size {
+      expect send("staff", "ORDER {id} p") == "OK"
+      for step in ["a", "b"] { expect send("keys", "NEXT") == "DO {id} {step} 1" }
+    }
+
+    // Each order is left with step a to confirm, and a message on offer.
+    for id in 0..batch.size {
+      if are_undos {
+        expect send("keys", "CONFIRM DO {id} b 1") == "OK" and send("staff", "CANCEL {id}") == "OK"
+      } else {
+        expect send("keys", "DEFER DO {id} b 1 1") == "OK"
+      }
+    }
+
+    wait(2s)
+    var requests = List<Text>()
+    for id, request in batch {
+      requests.push(match request {
+        :next => "NEXT"
+        :next_and_wait => "NEXT 5"
+        :confirmation => "CONFIRM DO {id} a 1"
+        :mistake => "NEXT week"
+      })
+    }
+
+    set_disk_fault(:slow(1s), optional: true)
+    var saves = 0
+    for at, (reply, time) in time_replies("keys", requests) {
+      if batch[at] is not :mistake { saves += 1 }
+      if batch[at] is :next | :next_and_wait {
+        expect reply.starts_with(if are_undos { "UNDO " } else { "DO " })
+        expect time < 1_000 * saves + 500
+      }
+    }
+  })
+}
+
 // ## Undoing steps
 
 test "after a refusal, each step is undone once the steps that relied on it are" {
