@@ -3,6 +3,7 @@ import server/listener
 import server/rules
 import server/saved_state
 import ./access { Accounts, Caller }
+import ./messages { Message }
 import ./orders { Order }
 import ./protocol { Request, ServiceRequest, StaffRequest }
 import ./rejection { Rejection }
@@ -13,13 +14,14 @@ import ./verdicts { Settlement }
 import ./waiting
 import ./words { Name }
 
-// Returns the reply.
+pub type Reply = text(Text) | message(Message)
+
 pub fn run(
   edit connection: listener.Connection,
   accounts: Accounts,
   caller: Caller,
   request: Request,
-) -> Text {
+) -> Reply {
   // Only staff define, place, cancel, settle and look at orders.
   claim if caller is not :staff(_) {
     State.define_plan never called
@@ -43,7 +45,7 @@ pub fn run(
   claim before Order.record_answer(_, service, _, _, _, _) { caller == :service(service) }
 
   match (caller, request) {
-    (:staff(name), :staff(command)) => run_for_staff(accounts, name, command)
+    (:staff(name), :staff(command)) => :text(run_for_staff(accounts, name, command))
     (:service(service), :service(command)) => run_for_service(edit connection, service, command)
     (:staff(_), :service(_)) | (:service(_), :staff(_)) => fail Rejection.denied
   }
@@ -111,16 +113,17 @@ fn run_for_service(
   edit connection: listener.Connection,
   service: Name,
   request: ServiceRequest,
-) -> Text {
+) -> Reply {
   claim if succeeds and request is :answer(_, _, _) { saved_state.Database.change returned _ }
 
   match request {
     :next(wait) => {
       message = waiting.next_message(edit connection, service, Duration.from_seconds(wait))
-      message?.line() else "NONE"
+      if message is some(taken) { :message(taken) } else { :text("NONE") }
     }
-    :answer(id, response, note) =>
-      change_order(id.order, (state, now) => state.record_answer(service, id, response, note, now))
+    :answer(id, response, note) => :text(change_order(id.order, (state, now) => {
+      state.record_answer(service, id, response, note, now)
+    }))
   }
 }
 

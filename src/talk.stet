@@ -68,8 +68,18 @@ fn run_and_reply(
   caller: Caller,
   request: Request,
 ) {
-  reply = commands.run(edit connection, accounts, caller, request)
-  connection.send("{reply}\n")
+  // `send` holds a reply back while more requests are queued, but a message's deadline is running.
+  claim if succeeds {
+    after commands.run returned :message(_) { listener.Connection.flush returned _ }
+  }
+
+  match commands.run(edit connection, accounts, caller, request) {
+    :text(text) => connection.send("{text}\n")
+    :message(message) => {
+      connection.send("{message.line()}\n")
+      connection.flush()
+    }
+  }
 }
 
 pub fn send_goodbye(socket: net.Conn, reason: listener.EndReason) {
