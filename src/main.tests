@@ -185,6 +185,42 @@ test "the server doesn't start if a service has a staff token, or a name that no
   })
 }
 
+test "a token is the rest of the line, so it can have spaces in it" {
+  with_server(() => {
+    start([
+      "SERVICE_TOKENS=printer:correct horse battery staple",
+      "STAFF_TOKENS=ann:two  spaces in this token",
+    ])
+    for request in ["AUTH STAFF two  spaces in this token", "PLAN p b by printer", "ORDER 1 p"] {
+      expect send("ann", request) == "OK"
+    }
+
+    expect send("worker", "AUTH SERVICE correct horse battery staple") == "OK"
+    expect send("worker", "NEXT") == "DO 1 b 1"
+    expect send("other", "AUTH SERVICE correct horse battery staple ") == "OK"
+
+    for line in [
+      "AUTH SERVICE correct"[..],
+      "AUTH SERVICE correct horse battery staple too",
+      "AUTH STAFF correct horse battery staple",
+      "AUTH STAFF two spaces in this token",
+    ] {
+      expect send("stranger", line) == "ERR denied"
+      close("stranger")
+    }
+  })
+}
+
+test "the server doesn't start with a token that's too long to be sent" {
+  with_server(() => {
+    kill()
+    since = checkpoint()
+    start(["SERVICE_TOKENS=printer:{"t".repeat(16_380)}"])
+    expect since.exit_codes() == [2]
+    expect since.was_logged("SERVICE_TOKENS") and not since.was_logged("tttttttt")
+  })
+}
+
 // ## Plans
 
 test "staff define a plan, and are told what's wrong with a bad one" {
