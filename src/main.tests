@@ -1,4 +1,5 @@
 // These tests run the real main on a simulated network, disk and clock.
+import json
 import tasks
 import server/scenarios {
   checkpoint, close, count_writes_containing, kill, main_host, move_clock, power_loss, send_sigterm,
@@ -218,6 +219,69 @@ test "the server doesn't start with a token that's too long to be sent" {
     start(["SERVICE_TOKENS=printer:{"t".repeat(16_380)}"])
     expect since.exit_codes() == [2]
     expect since.was_logged("SERVICE_TOKENS") and not since.was_logged("tttttttt")
+  })
+}
+
+// A piece of a token. `fits_a_list` says whether it can be written in `name:token` form.
+table Piece       | text: Str | is_allowed: Bool | fits_a_list: Bool {
+  word            | "STAFF"   | true             | true
+  space           | " "       | true             | true
+  colon           | ":"       | true             | true
+  backslash       | "\\"      | true             | true
+  accent          | "é"       | true             | true
+  wide_space      | "\u{a0}"  | true             | true
+  comma           | ","       | true             | false
+  quote           | "\""      | true             | false
+  tab             | "\t"      | false            | true
+  line_feed       | "\n"      | false            | true
+  carriage_return | "\r"      | false            | true
+}
+
+// How far past the longest line that can be sent a token's AUTH is made to run.
+type Excess = Int where -2 <= it <= 2
+
+test "every token that the server starts with signs in, and only one that couldn't is refused" (
+  pieces: List<Piece>,
+  excess: Excess?,
+  is_staff: Bool,
+  prefers_json: Bool,
+) {
+  (role, setting) = if is_staff { ("STAFF", "STAFF_TOKENS") } else { ("SERVICE", "SERVICE_TOKENS") }
+  ending = pieces.first_items(4)
+  var token: Text = "secret-0123456789" + ending.map(piece => piece.text).join("")
+  if excess is some(bytes) {
+    token = "t".repeat(16_384 + bytes - "AUTH {role} {token}".size) + token
+  }
+
+  other = token_of("other")
+  value = if prefers_json or not ending.all(piece => piece.fits_a_list) {
+    json.encode(Map.of_pairs([(other, "other"), (token, "printer")]))
+  } else {
+    "other:{other},printer:{token}"
+  }
+
+  can_be_sent = ending.all(piece => piece.is_allowed)
+    and token == token.trim()
+    and "AUTH {role} {token}".size <= 16_384
+
+  with_server(() => {
+    kill()
+    since = checkpoint()
+    start(["{setting}={value}"])
+    if can_be_sent or since.exit_codes().is_empty() {
+      expect send("new", "AUTH {role} {token}") == "OK"
+    } else {
+      expect since.exit_codes() == [2] and since.was_logged(setting)
+    }
+
+    expect not since.was_logged("secret-")
+  })
+}
+
+test "the words of an AUTH can have any white space around them" {
+  gap = each("  ", "\t", " \r\u{c}")
+  with_server(() => {
+    expect send("new", "{gap}AUTH{gap}SERVICE{gap}{token_of("keys")}{gap}") == "OK"
   })
 }
 
