@@ -1,8 +1,10 @@
 // Who a client is. Staff and services each have tokens, which are read at startup.
+import json
 import net
 import settings
 import server/auth_throttle
 import server/config
+import ./protocol { max_line_size }
 import ./rejection { Rejection }
 import ./words { Name }
 
@@ -15,8 +17,8 @@ pub type Accounts {
 }
 
 pub fn Accounts.from_env() -> Accounts {
-  staff = config.tokens_from_env("STAFF_TOKENS")
-  services = config.tokens_from_env("SERVICE_TOKENS")
+  staff = read_tokens("STAFF_TOKENS", "AUTH STAFF ")
+  services = read_tokens("SERVICE_TOKENS", "AUTH SERVICE ")
   if staff.overlaps(services) {
     fail settings.invalid("SERVICE_TOKENS", "it shares a token with STAFF_TOKENS")
   }
@@ -27,6 +29,29 @@ pub fn Accounts.from_env() -> Accounts {
   })
 
   Accounts { staff, services, service_names: Set.of(names) }
+}
+
+// The library refuses a token with a control character in it or a space at either end. That leaves
+// one reason that a token couldn't be sent, which is that it doesn't fit on a line.
+fn read_tokens(setting: Literal, line_start: Str) -> config.Tokens {
+  tokens = config.tokens_from_env(setting)
+  value = settings.secret(setting) else panic("it has just been read")
+  max_size = max_line_size - line_start.size
+  if token_sizes(value.expose()).any(size => size > max_size) {
+    fail settings.invalid(setting, "it has a token of over {max_size} bytes, which can't be sent")
+  }
+
+  tokens
+}
+
+// A `config.Tokens` only keeps hashes, so this goes back to the setting that it was read from.
+fn token_sizes(value: Str) -> List<Size> {
+  if not value.trim_start().starts_with("\{") {
+    return value.split(',').map(pair => (pair.cut(':').1 else panic("it's name:token")).size)
+  }
+
+  names = json.decode<Map<Text, Text>>(value) catch _ { panic("it maps each token to a name") }
+  names.map((token, _) => token.size)
 }
 
 // `line` is the first that the client sent.
@@ -41,12 +66,21 @@ pub fn Accounts.sign_in(self, socket: net.Conn, line: [u8]) -> Caller {
     }
   }
 
-  match line.utf8_lossy().words().list() {
-    ["AUTH", "STAFF", token] => :staff(owner_of(token, socket, @staff))
-    ["AUTH", "SERVICE", token] =>
+  text = line.utf8_lossy()
+  (command, rest) = cut_word(text.trim())
+  (role, token) = cut_word(rest)
+  match (command, role) {
+    ("AUTH", "STAFF") => :staff(owner_of(token, socket, @staff))
+    ("AUTH", "SERVICE") =>
       :service(Name.of(owner_of(token, socket, @services)) else panic("from_env checks the names"))
     else => fail Rejection.denied
   }
+}
+
+// Returns the first word, and what follows the white space after it.
+fn cut_word(text: Str) -> (Str, Str) {
+  end = text.bytes.find_where(byte => byte.is_space()) else text.size
+  (text[..end], text[end..].trim_start())
 }
 
 fn owner_of(token: Str, socket: net.Conn, tokens: config.Tokens) -> Text {

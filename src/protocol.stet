@@ -6,6 +6,8 @@ import ./rejection { Rejection }
 import ./verdicts { Verdict }
 import ./words { Details, Name, Note }
 
+pub const max_line_size = 16_384
+
 pub type WaitSeconds = Int where 0 <= it <= 3_600
 
 pub type Request = staff(StaffRequest) | service(ServiceRequest)

@@ -4,11 +4,9 @@ import net
 import server/listener
 import ./access { Accounts, Caller }
 import ./commands
-import ./protocol { Request }
+import ./protocol { max_line_size, Request }
 import ./rejection { Rejection }
 import ./room
-
-const max_line_size = 16_384
 
 pub const options: listener.Options = listener.Options {
   idle_timeout: 5m,
