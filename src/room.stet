@@ -14,6 +14,9 @@ const connection_size = 160 << 10
 // Copies of the largest order, for the one request at a time that's working on it.
 const working_size = 2 << 20
 
+// The program's own code counts toward the limit, beyond an eighth of it.
+const code_size = 6 << 20
+
 // There's a slot for each this many bytes of the limit. Each takes up to about 500 KB, so together
 // they fit between the 70% that new orders can fill and the 75% at which requests are killed.
 const limit_per_slot = 12 << 20
@@ -47,11 +50,13 @@ fn Budget.remove(edit self, size: Size) {
 // answered, or that their workers will need to call in. Returns none if it would.
 pub fn admit(size: Size) -> Admission? {
   admission = Room.add(size)
-  if not config.has_memory_for_growth(database.state().reserved_bytes() + Room.set_aside()) {
-    return none
-  }
+  needed = database.state().reserved_bytes() + Room.set_aside() + room_for_code()
+  if config.has_memory_for_growth(needed) { admission } else { none }
+}
 
-  admission
+fn room_for_code() -> Int {
+  limit = runtime.read(:memory_limit) else return 0
+  max(code_size - limit / 8, 0)
 }
 
 pub fn shortage() -> error.Error {

@@ -117,8 +117,8 @@ def fill_with_plans(staff):
         assert next(reply for reply in replies if reply != "OK") == "ERR try_later"
 
 
-def check_a_crowd_on_a_full_server(kind):
-    with running_server(f"crowd-{kind}", staff_name="%" * 255, STET_MEMORY="48M"):
+def check_a_crowd_on_a_full_server(kind, memory="48M"):
+    with running_server(f"crowd-{kind}-{memory}", staff_name="%" * 255, STET_MEMORY=memory):
         staff, workers = Client("staff"), [Client("keys") for _ in range(6)]
         make_the_longest_replies(staff)
         orders = place_an_order_on_each_plan(staff)
@@ -193,6 +193,7 @@ CHECKS = [
     check_every_connection_working_on_a_full_server,
     check_every_large_order_timing_out_on_a_full_server,
     *(partial(check_a_crowd_on_a_full_server, kind) for kind in CROWDS),
+    partial(check_a_crowd_on_a_full_server, "queued", "24M"),
     *(partial(check_every_clerk_racing_for_the_last_memory, command, plan)
       for command in ["PLAN", "ORDER"] for plan in PLANS),
 ]
