@@ -1,6 +1,7 @@
 #!/usr/bin/env python3
 """Checks the built server for what a simulation can't show: real sockets, a real kill, the largest
 requests and too many connections."""
+import socket
 import time
 from concurrent.futures import ThreadPoolExecutor
 
@@ -68,6 +69,27 @@ def check_many_workers(orders=500, workers_per_service=10):
         assert not undone or undone.index("UNDO engrave") < undone.index("UNDO book")
 
 
+def check_an_answer_behind_the_most_nexts():
+    with running_server("behind"):
+        staff, keys = Client("staff"), Client("keys")
+        staff.expect("PLAN p a by keys", "OK")
+        staff.expect("ORDER 1 p", "OK")
+        keys.expect("NEXT", "DO 1 a 1")
+        assert keys.ask_all(["NEXT 90"] * 8_190 + ["CONFIRM DO 1 a 1"]) == ["NONE"] * 8_190 + ["OK"]
+
+
+def check_a_worker_that_answers_and_stops_sending():
+    """Its answer counts, and the NEXT behind that doesn't wait, since it has left."""
+    with running_server("half-closed"):
+        staff, keys = Client("staff"), Client("keys")
+        staff.expect("PLAN p a by keys", "OK")
+        staff.expect("ORDER 1 p", "OK")
+        keys.expect("NEXT", "DO 1 a 1")
+        keys.socket.sendall(b"NEXT 90\nCONFIRM DO 1 a 1\nNEXT 90\n")
+        keys.socket.shutdown(socket.SHUT_WR)
+        assert keys.lines.read() == "NONE\nOK\n"
+
+
 def check_too_many_connections():
     """A newcomer is told that the server is busy, and those who had signed in carry on."""
     with running_server("crowded", max_files=128):
@@ -85,4 +107,6 @@ def check_too_many_connections():
 
 check_largest_order_across_a_kill()
 check_many_workers()
+check_an_answer_behind_the_most_nexts()
+check_a_worker_that_answers_and_stops_sending()
 check_too_many_connections()
