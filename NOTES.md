@@ -1,10 +1,7 @@
 # Notes
 
 ## Open questions
-- The ticket for `DEFER` says that a deferred step has nothing to undo. But if an earlier attempt
-  timed out, that one may have been carried out, and rule 3 comes first. So such a step is still
-  possibly done: it gets an UNDO or is kept, and it can be stuck or settled as if it were `unknown`.
-  Its outcome shows as `deferred`, as the ticket says. Should it show as `unknown` instead?
+None.
 
 ## Rules that must always hold
 Wherever a rule on this page says confirmed or undone, a verdict from staff counts.
@@ -34,10 +31,15 @@ Wherever a rule on this page says confirmed or undone, a verdict from staff coun
 15. Every verdict stays on record, unaltered, under the name of the staff member who gave it.
 16. A step isn't offered as a DO during its pause, and a running order goes on once the pause ends.
 17. A deferral never stops an order.
+18. A server that's short of memory lets the orders that it has accepted finish or unwind, however
+    many clients it has let in. No signed-in client loses its connection because clerks filled it.
+19. A message is sent as soon as it's handed out, and a waiting `NEXT` holds up no answer.
+20. Every token that the server starts with can sign in.
 
 ## Other rules that a user would notice
 - Messages that share their order's place in line come in the plan's order.
-- A service's waiting workers are served in turn.
+- A service's waiting workers are served in turn. One whose wait is over gives those ahead of it up
+  to a second to take their messages, in case one is left for it.
 - In data saved before UNDOs were sent back, one keeps its order's place until it's next handed out.
 - A message waits without a deadline for its service to call in, even if the service's token has
   been removed. Its order stays `running` or `unwinding` meanwhile.
@@ -79,9 +81,11 @@ Wherever a rule on this page says confirmed or undone, a verdict from staff coun
 - Orders are kept for good, so a server that runs for long enough stops taking new ones until it has
   more memory.
 - An order's id is never free again. Sending the same order again gets `OK` and changes nothing.
-- A server that's short of memory refuses new plans, orders and verdicts, and lets its orders finish
-  or unwind. It sets memory aside for each order that can still change, which includes a completed
-  one that could be canceled.
+- Memory is set aside for each order that can still change, which includes a completed one that
+  could be canceled. Near the limit, a plan, order or verdict can be refused only because others are
+  being saved, and be accepted a moment later.
+- Staff who don't read a long list keep its turn for up to a minute, so enough of them hold up
+  everyone's `ORDERS` and `VERDICTS`.
 - On a full disk, new plans, orders and verdicts are refused first. Other changes use a small
   reserve, and then get `try_later` too, until there's space.
 - A `SETTLE` that's a repeat, or that would be rejected anyway, gets its usual reply even from a
@@ -90,6 +94,8 @@ Wherever a rule on this page says confirmed or undone, a verdict from staff coun
   that's short of memory.
 - A token of under 16 bytes only gets a warning at startup. Only guesses that short, from a public
   address, are slowed down, so long random tokens are the only defence.
+- A token such as `HTTP/1.1` makes its `AUTH` look like a web browser's request, which is closed with
+  no reply. It signs in if the line begins with a space.
 - Staff and services share one pool of connections, so either can leave the other with `busy`.
 - A step shows one note. A later one takes its place, but an answer without a note leaves it, and
   so does the repeat of a final answer.

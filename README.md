@@ -6,17 +6,35 @@ in for their messages and confirm, refuse or defer them. Everything is on disk b
 acknowledged.
 
 ## Running it
-`stet build` writes the program to tmp/main. Each token is `name:token`. Use long random ones.
+`stet build` writes the program to tmp/main. Each token is `name:token`. Use long random ones. The
+server exits with code 2 if one could never sign in, because it has a control character, has a space
+at either end, or is over 16,371 bytes (16,373 for staff).
 
     export STAFF_TOKENS=ann:staff-0123456789abcdef
     export SERVICE_TOKENS=printer:printer-0123456789abcdef,keys:keys-0123456789abcdef,engraver:engraver-0123456789abcdef,warehouse:warehouse-0123456789abcdef
     tmp/main --listen 127.0.0.1:7000 --data data
 
-There's no TLS, so keep it on a private network. Orders are kept for good, in memory as well as on
-disk. 100,000 like the one below took about 40 MB. While an order can still change, about 1 KB more
-is set aside for each of its steps. New plans, orders and verdicts get `ERR try_later` once all of
-that comes to 70% of the memory limit. That's `STET_MEMORY` (as in `2G`), or else all that the
-machine has.
+There's no TLS, so keep it on a private network.
+
+**Memory.** The limit is `STET_MEMORY` (as in `2G`), or else all that the machine has. Orders are kept
+for good, in memory as well as on disk. 100,000 like the one below took about 40 MB. New plans, orders
+and verdicts get `ERR try_later` once they'd bring the data, and all that's set aside, to 70% of the
+limit. So a full server still hands out its messages, and saves answers, timeouts and cancellations.
+
+| Set aside for | How much |
+|-|-|
+| An order that can still change | About 1 KB for each step |
+| Connections, whether or not they're open | 160 KB each. One is allowed for each 768 KB of the limit, if there are enough file descriptors, and the next gets `ERR busy` |
+| Working on the largest order | 2 MB |
+| The program's code, if the limit is under 48 MB | 6 MB, less an eighth of the limit |
+
+So 48 MB allows 64 connections and leaves 21.6 MB for plans and orders, and 1 GB allows 1,365 and
+leaves about 500 MB. For each 12 MB of the limit, one reply to `ORDERS` or `VERDICTS` is sent at a time,
+and the others wait. Changes take turns in the same way once any order is very large, with some 300
+names after `after` in all, or 16 KB of verdicts.
+
+Data that was saved under a higher limit, or by a build that set less aside, may already be past
+these figures. If so, raise the limit, or a very large order may not have room to finish.
 
 ## An order that fails
 Each name is a connection of its own, and the server's replies are indented.
@@ -55,7 +73,8 @@ Each name is a connection of its own, and the server's replies are indented.
 
 ## The protocol
 A request is one line of UTF-8, of up to 16 KB. The first is `AUTH STAFF token` or
-`AUTH SERVICE token`. A name has 1 to 64 letters, digits, `-`, `_` or `.`.
+`AUTH SERVICE token`. The token is the rest of the line, without the spaces at either end, and any
+inside it have to match exactly. A name has 1 to 64 letters, digits, `-`, `_` or `.`.
 
 | Staff send | To |
 |-|-|
@@ -81,7 +100,7 @@ Nothing is saved, so the order's id stays free. Orders that were already placed 
 
 | A service sends | To |
 |-|-|
-| `NEXT [seconds]` | Get `DO order step attempt details`, the same with `UNDO`, or `NONE`. It waits for as long as you say, up to an hour |
+| `NEXT [seconds]` | Get `DO order step attempt details`, the same with `UNDO`, or `NONE`. It waits for as long as you say, up to an hour, unless an answer comes behind it |
 | `CONFIRM DO order step attempt [note]` | Say that it's done, by repeating the message's first four words. The note is for staff, and has up to 256 bytes |
 | `REFUSE DO order step attempt [note]` | Say that this attempt did nothing. That fails the order |
 | `DEFER DO order step attempt seconds [note]` | Say that this attempt did nothing, and ask for the step again in 1 to 86,400 seconds |
@@ -90,6 +109,14 @@ Nothing is saved, so the order's id stays free. Orders that were already placed 
 **What a service has to do.** A message can come more than once, so act once for each order and
 step. An UNDO can come for a step that you never saw, so confirm that too. Remember each UNDO, and
 don't carry out a DO for that step afterward, since a slow worker may still be holding one.
+
+**Sending without waiting for replies.** Replies keep the order of their requests, and a DO or an
+UNDO is sent as soon as its hand-out is saved. A `NEXT` stops waiting once an answer has arrived
+behind it on its connection, even behind other `NEXT`s. It gets a message if there's one for it, and
+otherwise `NONE`. An answer here is a whole line whose first word is `CONFIRM`, `REFUSE` or `DEFER`,
+even if it's then rejected. **The answer has to end within 64 KB of the `NEXT`,** which is some 8,000
+lines of `NEXT 30`, or it may not be seen. Each `NEXT` ahead of it that gets a message still takes one
+save.
 
 **Deferring a step.** A deferral ends the DO's deadline and starts a pause, and the order keeps
 running. Then the step is offered as its next attempt, so the last attempt that the plan allows gets
@@ -162,8 +189,8 @@ they say confirmed or undone, a verdict counts.
 The proofs are about what the rules decide and what's saved. All of them share these gaps:
 - **They don't say that a change can be saved.** On a server that's short of memory or can't write,
   whatever is called accepted below can get `ERR try_later`, and a deadline or a pause can end late.
-  An answer that's turned away doesn't count, so a good order can fail. The memory that's set aside
-  doesn't always prevent that (see REVIEWS.md).
+  An answer that's turned away doesn't count, so a good order can fail. That enough memory is set
+  aside to prevent this is only tested.
 - **Timing is only tested.** A deadline or a pause ends when a background job gets to it, which can
   take seconds after an outage. Later orders can be served meanwhile. No proof says that the job runs
   on time, or that the rules are given the right time for a hand-out, a deferral or the server's start.
@@ -238,6 +265,7 @@ The proofs are about what the rules decide and what's saved. All of them share t
 - *Checked on every call:* that the index finds the order that it has counted.
 - *Only tested:* that the first in line is served first, so that every message gets its turn, and
   that `NEXT` looks for a message whenever there is one, which includes waking the workers that wait.
+  So are serving those workers in turn, ending a wait for an answer, and sending a message at once.
 
 **Status** (orders.stet, guarantees.stet, report.stet)
 - An order that hasn't stopped is `completed` if all of its steps are confirmed, and otherwise
@@ -257,8 +285,8 @@ The proofs are about what the rules decide and what's saved. All of them share t
   token was found under. Only staff define, place, cancel, settle or list orders, or get their
   status or verdicts, and a service takes and answers messages only under its own name. Nothing else
   changes the store, except for deadlines and pauses.
-- *Only tested:* reading the tokens at startup, that the token that's checked is the one that was
-  sent, and that no token is logged, saved or sent back.
+- *Only tested:* reading the tokens at startup, that each can sign in, that the token that's checked
+  is the one that was sent, and that no token is logged, saved or sent back.
 
 **Saving** (state.stet, commands.stet, waiting.stet)
 - No change removes a saved order, alters what was ordered, a final answer or a verdict, or forgets
@@ -272,15 +300,18 @@ The proofs are about what the rules decide and what's saved. All of them share t
   against each other and against a deadline, cuts the power at each write, and times graces and pauses
   through random outages. Its random runs have up to three orders and three services, with deferrals,
   verdicts and restarts that may take a token away. They compare each reply, status and list of stuck
-  orders with the plain version in **src/model.tests**.
+  orders with the plain version in **src/model.tests**. It also draws tokens, batches of requests on a
+  slow disk, and what a worker sends behind a waiting `NEXT`.
 - **test/before-places** and **test/before-verdicts** are data folders from earlier builds, which
   main.tests starts on.
 - **src/orders.tests** runs one order against unreliable services, without verdicts, and judges it
   by what they really did.
-- **test/run.py** runs the built server with the largest order, many workers and too many
-  connections.
+- **test/run.py** runs the built server with the largest order, many workers, an answer behind
+  8,190 `NEXT`s, and too many connections.
 - **test/memory.py** fills the built server's memory, and has every order finish and unwind.
   **test/stuck.py** does that through refused undos and a restart.
+- **test/crowds.py** does it with the largest orders and every connection in use, by workers that work
+  or wait, staff who don't read their replies, or clerks who race for the last of the memory.
 - **test/verdicts.py** gives an order the most verdicts that it can have, fills the memory with
   verdicts, and times `ORDERS stuck` among 100,000 orders.
 - **test/deferrals.py** pauses every step of a full server, and kills it. **slow/most_deferrals.py**
@@ -295,3 +326,4 @@ No test covers slowing down a public address that guesses short tokens.
 - **talk.stet** handles a connection, with **access.stet** to sign in, **protocol.stet** to parse,
   **commands.stet** to act and **report.stet** to write a status.
 - **waiting.stet** keeps the workers that are waiting in line.
+- **room.stet** shares out the memory.

@@ -1,4 +1,6 @@
 # Reviews
+Bugs 1, 2, 4 and 5 have since been fixed, as has the answer that waits behind a `NEXT`. The owner has
+decided that the rest stays as it is.
 
 ## 2027-01-08, of a4aceb9
 Everything here was seen on the built server.
