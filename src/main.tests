@@ -6,96 +6,14 @@ import server/scenarios {
   set_disk_fault, start, wait, write_bytes, write_bytes_until,
 }
 import ./model { Model }
+import ./scenes/helpers {
+  begin_waiting, confirm, confirm_all_but_shipping, data_before_places, data_before_verdicts,
+  deluxe, Ending, expect_no_messages, listen, Outages, place_order_of, receive, refuse, Seconds,
+  send, send_afresh, server_time, services, settle, sign_in, start_again, stop_by, summary,
+  token_of, wait_until, with_order, with_server,
+}
 
 with scenarios
-
-const deluxe = "PLAN deluxe book by printer; code by keys; engrave by engraver after book; "
-  + "ship by warehouse after engrave,code irreversible"
-
-// "print" begins another service's name, so an index that matched by prefix would mix them up.
-const services: List<Text> = ["printer", "print", "keys", "engraver", "warehouse"]
-
-fn token_of(name: Str) -> Text { "{name}-0123456789abcdef" }
-
-fn tokens_for(names: [Text]) -> Text {
-  "SERVICE_TOKENS=" + names.map(name => "{name}:{token_of(name)}").join(",")
-}
-
-// Starts the server, with a connection that's signed in for "staff", who is ann, and for each
-// service.
-fn with_server(scenario: fn()) {
-  staff_tokens = "STAFF_TOKENS=ann:{token_of("staff")},bob:{token_of("bob")}"
-  service_tokens = tokens_for(services)
-  scenarios.run(
-    main,
-    settings: ["--listen", "127.0.0.1:8090", staff_tokens, service_tokens],
-    () => {
-      sign_everyone_in()
-      scenario()
-    },
-  )
-}
-
-// The same, with the deluxe plan defined, and order 7 placed on it.
-fn with_order(scenario: fn()) {
-  with_server(() => {
-    expect send("staff", deluxe) == "OK"
-    expect send("staff", "ORDER 7 deluxe For Sam") == "OK"
-    scenario()
-  })
-}
-
-fn sign_everyone_in(with_tokens: [Text] = services) {
-  sign_in("staff", "staff")
-  for service in with_tokens { sign_in(service, service) }
-}
-
-fn start_again(with_tokens: [Text] = services) {
-  start([tokens_for(with_tokens)])
-  reconnect_everyone(with_tokens)
-}
-
-fn reconnect_everyone(with_tokens: [Text] = services) {
-  for name in ["staff"] + with_tokens { close(name) }
-  sign_everyone_in(with_tokens)
-}
-
-fn sign_in(connection: Str, name: Str) {
-  role = if name is "staff" | "bob" { "STAFF" } else { "SERVICE" }
-  expect send(connection, "AUTH {role} {token_of(name)}") == "OK"
-}
-
-// Sends a request on the named connection, which stays open. Returns the reply, which is empty if
-// there wasn't one.
-fn send(connection: Str, request: Str) -> Text {
-  write_bytes(connection, "{request}\n", 10s).bytes().utf8_lossy().trim_end()
-}
-
-// Has the service take its next message, which has to be this one of order 7's.
-fn receive(service: Str, message: Str) { expect send(service, "NEXT") == "{message} For Sam" }
-
-fn confirm(service: Str, message: Str) {
-  receive(service, message)
-  expect send(service, "CONFIRM {message}") == "OK"
-}
-
-fn refuse(service: Str, message: Str) {
-  receive(service, message)
-  expect send(service, "REFUSE {message}") == "OK"
-}
-
-fn confirm_all_but_shipping() {
-  confirm("printer", "DO 7 book 1")
-  confirm("keys", "DO 7 code 1")
-  confirm("engraver", "DO 7 engrave 1")
-}
-
-fn expect_no_messages() {
-  for service in services { expect send(service, "NEXT") == "NONE" }
-}
-
-// The first line of order 7's status.
-fn summary() -> Text { send("staff", "STATUS 7").cut('\n').0 }
 
 // ## Connections
 
@@ -412,13 +330,6 @@ test "when two workers of a service call in at once, only one gets the message" 
 }
 
 // ## Waiting for a message
-
-// Returns what arrives on the connection in the next fifth of a second.
-fn listen(connection: Str, after_sending: Str = "") -> Text {
-  write_bytes(connection, after_sending, 200ms).bytes().utf8_lossy().trim_end()
-}
-
-fn begin_waiting(connection: Str) { expect listen(connection, "NEXT 100\n") == "" }
 
 test "a worker that waits gets a message as soon as an order, an answer or a cancellation makes one" {
   with_order(() => {
@@ -841,10 +752,6 @@ test "thirty undos that keep being refused don't keep a new order waiting" {
   })
 }
 
-// Saved by a build that didn't send undos back. On `code by keys timeout 1`, order a was confirmed
-// and canceled, b was placed, and then a's first UNDO was handed out and timed out.
-const data_before_places = embed "../test/before-places/"
-
 test "in an earlier build's data, an undo keeps its order's place until it's next handed out" {
   with_server(() => {
     kill()
@@ -1206,14 +1113,6 @@ test "a message isn't sent if its hand-out can't be saved" {
   })
 }
 
-// Opens a new connection, since a fault may have ended the usual one.
-fn send_afresh(name: Str, request: Str) -> Text {
-  sign_in("{name}-again", name)
-  reply = send("{name}-again", request)
-  close("{name}-again")
-  reply
-}
-
 // `simulate` runs this many times, with a crash, a power loss or a bad disk at each write in turn.
 test "whatever fails, an order is never both shipped and canceled" {
   with_order(() => {
@@ -1300,23 +1199,6 @@ test "whatever fails as a deadline passes, the step is undone" {
 }
 
 // ## The grace after a start
-
-fn place_order_of(steps: Str) {
-  expect send("staff", "PLAN p {steps}") == "OK"
-  expect send("staff", "ORDER 7 p For Sam") == "OK"
-}
-
-fn server_time() -> Moment { Moment.from_ms(checkpoint().at) }
-
-// After a long wait, everyone needs a new connection, since the server closes silent ones.
-fn wait_until(time: Moment) {
-  if time - server_time() > 4m {
-    wait(time - server_time() - 1s)
-    reconnect_everyone()
-  }
-
-  if time > server_time() { wait(time - server_time()) }
-}
 
 // The server is down when the deadline of the only attempt at shipping passes. Returns when it
 // started again.
@@ -1476,24 +1358,6 @@ test "whatever fails as a grace is saved, the service can still answer" {
   })
 }
 
-type Ending = kill | power_loss | shutdown
-
-fn stop_by(ending: Ending) {
-  match ending {
-    :kill => kill()
-    :power_loss => power_loss()
-    :shutdown => send_sigterm()
-  }
-}
-
-// These fall on both sides of the five minutes that a grace can last.
-type Seconds = Int where 1 <= it <= 900
-type Percent = Int where 0 <= it <= 100
-
-// It begins when `after` percent of the time that was left to answer has gone.
-data Outage { after: Percent, ending: Ending, lasts: Seconds }
-type Outages = List<Outage> where it.size <= 3
-
 test "through any outages, a service has its whole timeout and its whole grace, and no longer" (
   timeout: Seconds,
   is_undo: Bool,
@@ -1592,11 +1456,6 @@ test "an order isn't stuck while it's running, or while its irreversible step is
   })
 }
 
-// Saved by a build that had no verdicts. Each order has one step, by keys. The first UNDO of `code`
-// is awaited in order "out", was refused in "refused", and timed out in "silent". The DO of the
-// irreversible `ship` timed out in "lost".
-const data_before_verdicts = embed "../test/before-verdicts/"
-
 test "staff can deal with the stuck orders in an earlier build's data" {
   with_server(() => {
     kill()
@@ -1616,10 +1475,6 @@ test "staff can deal with the stuck orders in an earlier build's data" {
 }
 
 // ## Verdicts
-
-fn settle(step_verdict_and_reason: Str) -> Text {
-  send("staff", "SETTLE 7 {step_verdict_and_reason}")
-}
 
 test "a verdict has to come from staff, and be about a step that was handed out" {
   with_server(() => {
