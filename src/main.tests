@@ -8,9 +8,9 @@ import server/scenarios {
 import ./model { Model }
 import ./scenes/helpers {
   begin_waiting, confirm, confirm_all_but_shipping, data_before_places, data_before_verdicts,
-  deluxe, Ending, expect_no_messages, listen, Outages, place_order_of, receive, refuse, Seconds,
-  send, send_afresh, server_time, services, settle, sign_in, start_again, stop_by, summary,
-  token_of, wait_until, with_order, with_server,
+  deluxe, Ending, expect_no_messages, listen, lose_the_parcel, Outages, place_order_of, receive,
+  refuse, Seconds, send, send_afresh, server_time, services, settle, sign_in, start_again,
+  start_again_on, stop_by, summary, token_of, wait_until, with_order, with_server,
 }
 
 with scenarios
@@ -754,9 +754,7 @@ test "thirty undos that keep being refused don't keep a new order waiting" {
 
 test "in an earlier build's data, an undo keeps its order's place until it's next handed out" {
   with_server(() => {
-    kill()
-    for (name, contents) in data_before_places { scenarios.write_file("data/{name}", contents) }
-    start_again()
+    start_again_on(data_before_places)
     expect send("keys", "NEXT") == "UNDO a code 2"
 
     expect send("staff", "ORDER c p") == "OK"
@@ -875,10 +873,7 @@ test "a late confirmation counts, but an undo still waits for the attempt that's
 
 test "an undo that gets no answer is offered again, past the step's limit on attempts" {
   with_server(() => {
-    for request in ["PLAN quick code by keys timeout 5 attempts 1", "ORDER 7 quick For Sam"] {
-      expect send("staff", request) == "OK"
-    }
-
+    place_order_of("code by keys timeout 5 attempts 1")
     for message in ["DO 7 code 1", "UNDO 7 code 1", "UNDO 7 code 2", "UNDO 7 code 3"] {
       receive("keys", message)
       wait(6s)
@@ -891,10 +886,7 @@ test "an undo that gets no answer is offered again, past the step's limit on att
 
 test "when a confirmation races with the last deadline, the step is done either way" {
   with_server(() => {
-    for request in ["PLAN quick code by keys timeout 2 attempts 1", "ORDER 7 quick For Sam"] {
-      expect send("staff", request) == "OK"
-    }
-
+    place_order_of("code by keys timeout 2 attempts 1")
     receive("keys", "DO 7 code 1")
     wait(each(1_800ms, 1_900ms, 2_000ms))
     expect simulate(only: [], () => send("keys", "CONFIRM DO 7 code 1")) == "OK"
@@ -945,10 +937,7 @@ test "once an irreversible step is handed out, cancellation is refused, whatever
 
 test "a completed order can be canceled if all of it can be undone" {
   with_server(() => {
-    for request in ["PLAN basic code by keys", "ORDER 7 basic For Sam"] {
-      expect send("staff", request) == "OK"
-    }
-
+    place_order_of("code by keys")
     confirm("keys", "DO 7 code 1")
     expect summary() == "OK 1 completed"
     expect send("staff", "CANCEL 7") == "OK"
@@ -1009,20 +998,18 @@ test "a note outlasts the confirmation of a second attempt that has none" {
 }
 
 // Leaves order 7 as far unwound as it can be, while nobody knows whether it was shipped.
-fn lose_the_shipment() {
-  plan = "PLAN risky book by printer; code by keys; engrave by engraver after book; "
-    + "ship by warehouse after engrave irreversible attempts 1"
-  for request in [plan[..], "ORDER 7 risky For Sam"] { expect send("staff", request) == "OK" }
-  confirm_all_but_shipping()
-  receive("warehouse", "DO 7 ship 1")
-  wait(61s)
+fn lose_the_parcel_and_undo_the_code() {
+  lose_the_parcel(
+    other_steps: "book by printer; code by keys; engrave by engraver after book",
+    shipping_relies_on: "engrave",
+  )
   expect summary() == "OK 4 unwinding unanswered:ship undone=0 left=1 kept=3"
   confirm("keys", "UNDO 7 code 1")
 }
 
 test "an irreversible step that may have happened is kept, with all that it relied on" {
   with_server(() => {
-    lose_the_shipment()
+    lose_the_parcel_and_undo_the_code()
     expect_no_messages()
     expect send("staff", "STATUS 7") == """
       OK 4 partly_unwound unanswered:ship undone=1 left=0 kept=3
@@ -1036,7 +1023,7 @@ test "an irreversible step that may have happened is kept, with all that it reli
 
 test "unwinding goes on if an irreversible step turns out not to have happened" {
   with_server(() => {
-    lose_the_shipment()
+    lose_the_parcel_and_undo_the_code()
     expect send("warehouse", "REFUSE DO 7 ship 1") == "OK"
     confirm("engraver", "UNDO 7 engrave 1")
     confirm("printer", "UNDO 7 book 1")
@@ -1046,8 +1033,8 @@ test "unwinding goes on if an irreversible step turns out not to have happened" 
 
 test "staff can find the orders that are in a phase" {
   with_server(() => {
-    lose_the_shipment()
-    for id in ["c", "a", "b"] { expect send("staff", "ORDER {id} risky") == "OK" }
+    lose_the_parcel_and_undo_the_code()
+    for id in ["c", "a", "b"] { expect send("staff", "ORDER {id} p") == "OK" }
     expect send("staff", "ORDERS partly_unwound") == "OK 1\n7"
     expect send("staff", "ORDERS running") == "OK 3\na\nb\nc"
     expect send("staff", "ORDERS running a") == "OK 2\nb\nc"
@@ -1187,10 +1174,7 @@ test "whatever fails, a step that a service was sent is undone if the order is c
 
 test "whatever fails as a deadline passes, the step is undone" {
   with_server(() => {
-    for request in ["PLAN quick code by keys timeout 2 attempts 1", "ORDER 7 quick For Sam"] {
-      expect send("staff", request) == "OK"
-    }
-
+    place_order_of("code by keys timeout 2 attempts 1")
     receive("keys", "DO 7 code 1")
     simulate(() => wait(3s))
     wait(2m)
@@ -1402,18 +1386,6 @@ fn redeem_the_code() {
   expect send("keys", "REFUSE UNDO 7 code 1 redeemed") == "OK"
 }
 
-// The order fails because the only attempt at shipping times out.
-fn lose_the_parcel() {
-  place_order_of(
-    "book by printer; code by keys; "
-      + "ship by warehouse after book,code irreversible timeout 2 attempts 1"
-  )
-  confirm("printer", "DO 7 book 1")
-  confirm("keys", "DO 7 code 1")
-  receive("warehouse", "DO 7 ship 1")
-  wait(3s)
-}
-
 test "an order is stuck from when an undo is refused until one is confirmed" {
   with_server(() => {
     redeem_the_code()
@@ -1458,9 +1430,7 @@ test "an order isn't stuck while it's running, or while its irreversible step is
 
 test "staff can deal with the stuck orders in an earlier build's data" {
   with_server(() => {
-    kill()
-    for (name, contents) in data_before_verdicts { scenarios.write_file("data/{name}", contents) }
-    start_again()
+    start_again_on(data_before_verdicts)
     expect send("staff", "ORDERS stuck") == "OK 3\nlost\nrefused\nsilent"
     expect send("staff", "VERDICTS lost") == "OK 0"
     expect send("staff", "SETTLE lost ship done phoned") == "OK"
@@ -2052,9 +2022,7 @@ test "through any outages, a pause lasts for just as long as its service asked" 
 
 test "an order in an earlier build's data can be deferred" {
   with_server(() => {
-    kill()
-    for (name, contents) in data_before_places { scenarios.write_file("data/{name}", contents) }
-    start_again()
+    start_again_on(data_before_places)
     expect send("staff", "SETTLE a code kept x") == "OK"
     expect send("keys", "NEXT") == "DO b code 1" and send("keys", "DEFER DO b code 1 10") == "OK"
 

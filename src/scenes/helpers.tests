@@ -150,6 +150,23 @@ pub fn confirm_all_but_shipping() {
   confirm("engraver", "DO 7 engrave 1")
 }
 
+// Places the order with `ship` after the other steps, and confirms those. Then it fails, because
+// the only attempt at shipping times out.
+pub fn lose_the_parcel(
+  other_steps: Str = "book by printer; code by keys",
+  shipping_relies_on: Str = "book,code",
+) {
+  shipping = "ship by warehouse after {shipping_relies_on} irreversible timeout 2 attempts 1"
+  place_order_of("{other_steps}; {shipping}")
+  for step in other_steps.split(';') {
+    [name, "by", service, ..] = step.words().list() else panic("that's how a step begins")
+    confirm(service, "DO 7 {name} 1")
+  }
+
+  receive("warehouse", "DO 7 ship 1")
+  wait(3s)
+}
+
 pub fn settle(step_verdict_and_reason: Str) -> Text {
   send("staff", "SETTLE 7 {step_verdict_and_reason}")
 }
@@ -167,3 +184,9 @@ pub const data_before_places = embed "../../test/before-places/"
 // is awaited in order "out", was refused in "refused", and timed out in "silent". The DO of the
 // irreversible `ship` timed out in "lost".
 pub const data_before_verdicts = embed "../../test/before-verdicts/"
+
+pub fn start_again_on(files: [(Str, [u8])]) {
+  kill()
+  for (name, contents) in files { scenarios.write_file("data/{name}", contents) }
+  start_again()
+}
