@@ -1,7 +1,7 @@
-// A slow, plain version of the server, which main.tests compares with the real one. It follows
-// README.md and NOTES.md, and imports none of the server's code, so that one slip can't change
-// both. Time passes in whole turns, and the grace after a start is much shorter than one. A pause
-// ends with the turn that it began in.
+// A slow, plain version of the server, which scenes/random_runs.tests compares with the real one.
+// It follows README.md and NOTES.md, and imports none of the server's code, so that one slip can't
+// change both. Time passes in whole turns, and the grace after a start is much shorter than one. A
+// pause ends with the turn that it began in.
 
 pub data Step {
   name: Text,
