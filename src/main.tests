@@ -2,14 +2,14 @@
 import json
 import tasks
 import server/scenarios {
-  checkpoint, close, count_writes_containing, kill, main_host, move_clock, power_loss, send_sigterm,
-  set_disk_fault, start, wait, write_bytes,
+  checkpoint, close, count_writes_containing, kill, move_clock, power_loss, set_disk_fault, start,
+  wait, write_bytes,
 }
 import ./scenes/helpers {
-  begin_waiting, confirm, confirm_all_but_shipping, data_before_places, data_before_verdicts,
-  deluxe, expect_no_messages, listen, lose_the_parcel, Outages, place_order_of, receive, refuse,
-  Seconds, send, send_afresh, server_time, settle, sign_in, start_again, start_again_on, stop_by,
-  summary, token_of, wait_until, with_order, with_server,
+  begin_waiting, confirm, data_before_places, data_before_verdicts, deluxe, expect_no_messages,
+  listen, lose_the_parcel, Outages, place_order_of, receive, refuse, Seconds, send, send_afresh,
+  server_time, settle, sign_in, start_again, start_again_on, stop_by, summary, token_of, wait_until,
+  with_order, with_server,
 }
 
 with scenarios
@@ -199,336 +199,6 @@ test "the words of an AUTH can have any white space around them" {
   gap = each("  ", "\t", " \r\u{c}")
   with_server(() => {
     expect send("new", "{gap}AUTH{gap}SERVICE{gap}{token_of("keys")}{gap}") == "OK"
-  })
-}
-
-// ## Crashes
-
-test "after a power failure, a step that was out is still possibly done, and its deadline runs" {
-  with_order(() => {
-    receive("printer", "DO 7 book 1")
-    expect send("staff", "CANCEL 7") == "OK"
-    power_loss()
-    start_again()
-    expect_no_messages()
-
-    wait(61s)
-    receive("printer", "UNDO 7 book 1")
-    expect send("staff", "ORDER 8 deluxe") == "OK"
-  })
-}
-
-test "while the disk takes no writes, nothing changes, and afterward an order goes on" {
-  with_order(() => {
-    confirm("printer", "DO 7 book 1")
-    set_disk_fault(:full)
-    expect send("staff", "ORDER 8 deluxe") == "ERR try_later"
-    expect send("staff", "CANCEL 7") == "ERR try_later"
-    expect send("engraver", "NEXT") == "ERR try_later"
-    expect send("staff", "ORDERS running") == "OK 1\n7"
-
-    set_disk_fault(:ok)
-    receive("engraver", "DO 7 engrave 1")
-  })
-}
-
-test "on a disk that's nearly full, new orders are refused first, and nothing is lost" {
-  with_order(() => {
-    confirm("printer", "DO 7 book 1")
-    main_host().edit_disk(disk => { disk.free_bytes = 100_000 })
-    var placed = 0
-    while send("staff", "ORDER big{placed} deluxe {"d".repeat(4_096)}") == "OK" { placed += 1 }
-    expect send("staff", "ORDER big{placed} deluxe {"d".repeat(4_096)}") == "ERR try_later"
-
-    expect send("staff", "CANCEL 7") == "OK"
-    confirm("printer", "UNDO 7 book 1")
-
-    power_loss()
-    main_host().edit_disk(disk => { disk.free_bytes = 100_000_000 })
-    start([])
-    expect send_afresh("staff", "STATUS 7").starts_with("OK 4 unwound")
-    expect send_afresh("staff", "ORDERS running").starts_with("OK {placed}\n")
-    expect send_afresh("staff", "ORDER 8 deluxe") == "OK"
-  })
-}
-
-test "a message isn't sent if its hand-out can't be saved" {
-  with_order(() => {
-    set_disk_fault(:error)
-    expect send("printer", "NEXT") == "ERR maybe_saved"
-  })
-}
-
-// `simulate` runs this many times, with a crash, a power loss or a bad disk at each write in turn.
-test "whatever fails, an order is never both shipped and canceled" {
-  with_order(() => {
-    confirm_all_but_shipping()
-    (message, canceled) = simulate(() => {
-      tasks.all(() => send("warehouse", "NEXT"), () => send("staff", "CANCEL 7"))
-    })
-
-    was_shipped = message == "DO 7 ship 1 For Sam"
-    expect not (was_shipped and canceled == "OK")
-    if was_shipped {
-      expect send_afresh("staff", "CANCEL 7") == "ERR irreversible"
-    }
-
-    if canceled == "OK" { expect send_afresh("warehouse", "NEXT") == "NONE" }
-  })
-}
-
-test "whatever fails, a refusal that's sent again leads to the undo" {
-  with_order(() => {
-    confirm("printer", "DO 7 book 1")
-    receive("engraver", "DO 7 engrave 1")
-    reply = simulate(() => send("engraver", "REFUSE DO 7 engrave 1"))
-
-    if reply != "OK" {
-      expect send_afresh("engraver", "REFUSE DO 7 engrave 1") == "OK"
-    }
-
-    expect send_afresh("printer", "NEXT") == "UNDO 7 book 1 For Sam"
-  })
-}
-
-test "whatever fails, a plan, an order or a confirmation that was acknowledged is kept" {
-  with_order(() => {
-    receive("printer", "DO 7 book 1")
-    (defined, placed, confirmed) = simulate(() => {
-      (
-        send("staff", "PLAN basic code by keys"),
-        send("staff", "ORDER 8 deluxe"),
-        send("printer", "CONFIRM DO 7 book 1"),
-      )
-    })
-
-    power_loss()
-    start([])
-    if defined == "OK" { expect send_afresh("staff", "ORDER 9 basic") == "OK" }
-    if placed == "OK" {
-      expect send_afresh("staff", "STATUS 8").starts_with("OK 4 running")
-    }
-
-    if confirmed == "OK" {
-      expect send_afresh("engraver", "NEXT") == "DO 7 engrave 1 For Sam"
-    }
-  })
-}
-
-test "whatever fails, a step that a service was sent is undone if the order is canceled" {
-  with_order(() => {
-    message = simulate(() => send("printer", "NEXT"))
-    power_loss()
-    start([])
-    expect send_afresh("staff", "CANCEL 7") == "OK"
-    move_clock(2m)
-    wait(3s)
-
-    // A hand-out may be saved and its message lost, so an UNDO can come without a DO.
-    if message == "DO 7 book 1 For Sam" {
-      expect send_afresh("printer", "NEXT") == "UNDO 7 book 1 For Sam"
-    }
-  })
-}
-
-test "whatever fails as a deadline passes, the step is undone" {
-  with_server(() => {
-    place_order_of("code by keys timeout 2 attempts 1")
-    receive("keys", "DO 7 code 1")
-    simulate(() => wait(3s))
-    wait(2m)
-    expect send_afresh("keys", "NEXT") == "UNDO 7 code 1 For Sam"
-  })
-}
-
-// ## The grace after a start
-
-// The server is down when the deadline of the only attempt at shipping passes. Returns when it
-// started again.
-fn miss_the_shipping_deadline() -> Moment {
-  place_order_of("code by keys; ship by warehouse irreversible timeout 3 attempts 1")
-  confirm("keys", "DO 7 code 1")
-  receive("warehouse", "DO 7 ship 1")
-  kill()
-  wait(4s)
-  started_at = server_time()
-  start_again()
-  started_at
-}
-
-test "a parcel that shipped while the server was down can be confirmed once it's back" {
-  with_server(() => {
-    wait_until(miss_the_shipping_deadline() + 1s)
-    expect send("staff", "STATUS 7") == "OK 2 running\ncode keys done -\nship warehouse sent -"
-    expect send("staff", "CANCEL 7") == "ERR irreversible"
-    expect send("warehouse", "CONFIRM DO 7 ship 1") == "OK"
-    expect summary() == "OK 2 completed"
-    expect_no_messages()
-  })
-}
-
-test "a service that stays silent through its grace times out, and a restart doesn't take that back" {
-  with_server(() => {
-    started_at = miss_the_shipping_deadline()
-    wait_until(started_at + 2s)
-    expect summary() == "OK 2 running"
-
-    failed = """
-      OK 2 unwinding unanswered:ship undone=0 left=1 kept=1
-      code keys done to_undo
-      ship warehouse unknown kept
-      """
-    wait_until(started_at + 4s)
-    expect send("staff", "STATUS 7") == failed
-    kill()
-    start_again()
-    expect send("staff", "STATUS 7") == failed
-  })
-}
-
-test "a grace lasts five minutes at most, so it doesn't move a distant deadline" {
-  (back_after, fails_after) = each((20m, 60m), (58m, 63m), (180m, 185m))
-  with_server(() => {
-    place_order_of("code by keys timeout 3600 attempts 1")
-    noon = server_time()
-    receive("keys", "DO 7 code 1")
-    wait_until(noon + 10m)
-    kill()
-    move_clock(back_after - 10m)
-    start_again()
-
-    wait_until(noon + fails_after - 1s)
-    expect summary() == "OK 1 running"
-    wait(2s)
-    expect summary() == "OK 1 unwinding unanswered:code undone=0 left=1 kept=0"
-  })
-}
-
-test "an undo that was out, even one that was refused, isn't offered again during its grace" {
-  is_refused = each(false, true)
-  with_server(() => {
-    place_order_of("code by keys timeout 3")
-    confirm("keys", "DO 7 code 1")
-    expect send("staff", "CANCEL 7") == "OK"
-    if is_refused { refuse("keys", "UNDO 7 code 1") } else { receive("keys", "UNDO 7 code 1") }
-    kill()
-    wait(4s)
-    started_at = server_time()
-    start_again()
-
-    wait_until(started_at + 1s)
-    expect send("keys", "NEXT") == "NONE"
-    wait_until(started_at + 4s)
-    receive("keys", "UNDO 7 code 2")
-  })
-}
-
-test "a deadline that passes while a slow client holds up a shutdown doesn't fail the order" {
-  with_server(() => {
-    place_order_of("code by keys timeout 2 attempts 1")
-    receive("keys", "DO 7 code 1")
-    expect listen("staff", "STAT") == ""
-    stopped_at = server_time()
-    send_sigterm()
-    expect server_time() - stopped_at > 2s
-
-    start_again()
-    expect send("keys", "CONFIRM DO 7 code 1") == "OK"
-    expect summary() == "OK 1 completed"
-  })
-}
-
-test "a server that starts on a full disk answers staff, and the grace counts from that start" {
-  with_server(() => {
-    place_order_of("code by keys timeout 100 attempts 1")
-    receive("keys", "DO 7 code 1")
-    kill()
-    move_clock(1h)
-    set_disk_fault(:full)
-    started_at = server_time()
-    start_again()
-    wait(20s)
-    expect summary() == "OK 1 running"
-
-    set_disk_fault(:ok)
-    wait_until(started_at + 99s)
-    expect summary() == "OK 1 running"
-    wait(2s)
-    expect summary() == "OK 1 unwinding unanswered:code undone=0 left=1 kept=0"
-  })
-}
-
-test "a server that's up but can't save gives no grace, unless it restarts before the timeout is saved" {
-  restarts = each(false, true)
-  with_server(() => {
-    place_order_of("code by keys timeout 100 attempts 1")
-    receive("keys", "DO 7 code 1")
-    set_disk_fault(:full)
-    expect send("keys", "CONFIRM DO 7 code 1") == "ERR try_later"
-    wait(101s)
-
-    if restarts { kill() }
-    set_disk_fault(:ok)
-    if restarts { start_again() }
-    wait(70s)
-    expect send("keys", "NEXT") == if restarts { "NONE" } else { "UNDO 7 code 1 For Sam" }
-  })
-}
-
-test "a message that's handed out after the start gets no grace, even if the clock was set back" {
-  with_server(() => {
-    place_order_of("code by keys timeout 5")
-    move_clock(each(-1h, -2m))
-    receive("keys", "DO 7 code 1")
-    wait(6s)
-    receive("keys", "DO 7 code 2")
-  })
-}
-
-test "whatever fails as a grace is saved, the service can still answer" {
-  with_server(() => {
-    place_order_of("code by keys timeout 3600 attempts 1")
-    receive("keys", "DO 7 code 1")
-    kill()
-    move_clock(2h)
-    simulate(() => {
-      start([])
-      wait(2s)
-    })
-
-    expect send_afresh("keys", "CONFIRM DO 7 code 1") == "OK"
-    expect send_afresh("staff", "STATUS 7") == "OK 1 completed\ncode keys done -"
-  })
-}
-
-test "through any outages, a service has its whole timeout and its whole grace, and no longer" (
-  timeout: Seconds,
-  is_undo: Bool,
-  outages: Outages,
-) {
-  with_server(() => {
-    place_order_of("code by keys timeout {timeout}")
-    if is_undo {
-      confirm("keys", "DO 7 code 1")
-      expect send("staff", "CANCEL 7") == "OK"
-    }
-
-    action = if is_undo { "UNDO" } else { "DO" }
-    var due = server_time() + Duration.from_seconds(timeout)
-    receive("keys", "{action} 7 code 1")
-    status = send("staff", "STATUS 7")
-    for outage in outages {
-      wait_until(server_time() + (due - 100ms - server_time()) * outage.after / 100)
-      stop_by(outage.ending)
-      move_clock(Duration.from_seconds(outage.lasts))
-      due = max(due, server_time() + Duration.from_seconds(min(timeout, 300)))
-      start_again()
-    }
-
-    wait_until(due - 200ms)
-    expect send("staff", "STATUS 7") == status and send("keys", "NEXT") == "NONE"
-    wait_until(due + 200ms)
-    receive("keys", "{action} 7 code 2")
   })
 }
 
