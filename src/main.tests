@@ -2,15 +2,51 @@
 // disk and clock, as do the tests in scenes/, which has a file for each other subject.
 import json
 import server/scenarios {
-  checkpoint, close, count_writes_containing, kill, start, wait, write_bytes,
+  checkpoint, close, count_writes_containing, kill, run_command, start, wait, write_bytes,
 }
 import ./scenes/helpers {
-  confirm, deluxe, receive, send, sign_in, token_of, with_order, with_server,
+  confirm, deluxe, receive, send, send_afresh, sign_in, token_of, with_order, with_server,
 }
 
 with scenarios
 
+// ## Starting
+
+test "a second server on the same data exits with code 3, and the first carries on" {
+  with_server(() => {
+    expect send("staff", "PLAN p a by keys") == "OK"
+    second = run_command("--listen 127.0.0.1:8091")
+    expect second.exit_code == 3 and not (second.stdout + second.stderr).contains("listening")
+    expect send("staff", "ORDER 1 p") == "OK"
+  })
+}
+
 // ## Connections
+
+test "a line can end in a carriage return too, and one that isn't UTF-8 is only rejected" {
+  with_server(() => {
+    for request in ["PLAN p a by keys\r", "ORDER 1 p For Sam\r"] {
+      expect send("staff", request) == "OK"
+    }
+
+    reply = write_bytes("staff", concat(["ORDER 2 p ", [0xFF], "\n"]), 1s)
+    expect reply.bytes() == "ERR malformed\n" and not reply.is_closed()
+    expect send("staff", "STATUS 2") == "ERR unknown_order"
+    expect write_bytes("keys", "NEXT\r\n", 1s).bytes() == "DO 1 a 1 For Sam\n"
+  })
+}
+
+test "an empty line isn't a command, and nor is one in lower case" {
+  (sender, line) = each(("keys", ""), ("staff", "status 1"))
+  with_server(() => {
+    for request in ["PLAN p a by keys", "ORDER 1 p For Sam"] {
+      expect send("staff", request) == "OK"
+    }
+
+    reply = write_bytes(sender, "{line}\n", 1s)
+    expect reply.bytes() == "ERR unknown_command\n" and reply.is_closed()
+  })
+}
 
 test "a line that isn't a command closes the connection, and the lines after it aren't run" {
   with_server(() => {
@@ -86,6 +122,21 @@ test "only a step's own service takes or answers its messages" {
     receive("printer", "DO 7 book 1")
     for other in ["staff", "keys"] { expect send(other, "CONFIRM DO 7 book 1") == "ERR denied" }
     expect send("engraver", "NEXT") == "NONE"
+  })
+}
+
+test "a service can have two tokens, and either answers a message that the other took" {
+  with_server(() => {
+    start(["SERVICE_TOKENS=keys:old-0123456789abcdef,keys:new-0123456789abcdef"])
+    expect send("first", "AUTH SERVICE old-0123456789abcdef") == "OK"
+    expect send("second", "AUTH SERVICE new-0123456789abcdef") == "OK"
+    for request in ["PLAN p a by keys", "ORDER 1 p"] {
+      expect send_afresh("staff", request) == "OK"
+    }
+
+    expect send("first", "NEXT") == "DO 1 a 1" and send("second", "NEXT") == "NONE"
+    expect send("second", "CONFIRM DO 1 a 1") == "OK"
+    expect send_afresh("staff", "STATUS 1") == "OK 1 completed\na keys done -"
   })
 }
 

@@ -114,6 +114,19 @@ test "a service gets the oldest order's messages first, however many it has ther
   })
 }
 
+test "a plan, a step or an order can be named with one of the protocol's own words" {
+  with_server(() => {
+    expect send("staff", "PLAN stuck by by keys; after by keys after by") == "OK"
+    expect send("staff", "ORDER stuck stuck") == "OK"
+    expect send("keys", "NEXT") == "DO stuck by 1" and send("keys", "NEXT") == "NONE"
+    expect send("keys", "CONFIRM DO stuck by 1") == "OK"
+    expect send("keys", "NEXT") == "DO stuck after 1"
+
+    expect send("staff", "ORDERS running") == "OK 1\nstuck"
+    for list in ["stuck", "running stuck"] { expect send("staff", "ORDERS {list}") == "OK 0" }
+  })
+}
+
 test "an answer can be repeated, but can't come before its message" {
   with_order(() => {
     expect send("printer", "CONFIRM DO 7 book 1") == "ERR not_sent"

@@ -302,3 +302,15 @@ test "staff can find the orders that are in a phase" {
     expect send("staff", "ORDERS lost") == "ERR malformed"
   })
 }
+
+test "a list is in the order of its ids' bytes, and can begin after an id that no order has" {
+  with_server(() => {
+    expect send("staff", "PLAN p a by keys") == "OK"
+    for id in ["9", "b", "10", "B"] { expect send("staff", "ORDER {id} p") == "OK" }
+    expect send("staff", "ORDERS running") == "OK 4\n10\n9\nB\nb"
+    expect send("staff", "ORDERS running 5") == "OK 3\n9\nB\nb"
+    for request in ["ORDERS running 9 b", "ORDERS"] {
+      expect send("staff", request) == "ERR malformed"
+    }
+  })
+}

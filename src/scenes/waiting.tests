@@ -3,7 +3,8 @@ import server/scenarios {
   checkpoint, close, send_sigterm, set_disk_fault, wait, write_bytes, write_bytes_until,
 }
 import ./helpers {
-  begin_waiting, deluxe, listen, receive, send, send_afresh, sign_in, with_order, with_server,
+  begin_waiting, deluxe, listen, receive, send, send_afresh, sign_in, token_of, with_order,
+  with_server,
 }
 
 with scenarios
@@ -91,6 +92,16 @@ test "any answer ends the wait of each NEXT ahead of it, and another NEXT doesn'
     expect 2_000 <= checkpoint().at - since.at < 2_300
     expect write_bytes("keys", "", 10s).bytes() == "NONE\n"
     expect 4_000 <= checkpoint().at - since.at < 4_300
+  })
+}
+
+test "a tab can end a word of an AUTH but not of an answer, so such a line doesn't end a wait" {
+  with_server(() => {
+    expect send("worker", "AUTH\tSERVICE\t{token_of("keys")}") == "OK"
+    since = checkpoint()
+    reply = write_bytes("worker", "NEXT 2\nCONFIRM\tDO 1 a 1\n", 10s)
+    expect 2_000 <= checkpoint().at - since.at < 2_300
+    expect reply.bytes() == "NONE\nERR unknown_command\n" and reply.is_closed()
   })
 }
 
