@@ -5,9 +5,8 @@ import os
 import sys
 
 sys.path.insert(0, os.path.join(os.path.dirname(__file__), "..", "test"))
-from harness import Client, cancel, fill, list_orders, running_server, side_by_side
-
-NOTE = "n" * 256
+from harness import (LONGEST_DETAILS, LONGEST_NOTE, Client, cancel, fill, list_orders,
+                     running_server, side_by_side)
 
 
 def check_the_most_deferrals_across_a_kill():
@@ -19,7 +18,7 @@ def check_the_most_deferrals_across_a_kill():
                 keys.expect(f"DEFER {message} 1", "ERR last_attempt")
                 keys.expect(f"CONFIRM {message}", "OK")
             else:
-                keys.expect(f"DEFER {message} 1 {NOTE}", "OK")
+                keys.expect(f"DEFER {message} 1 {LONGEST_NOTE}", "OK")
 
     with running_server("most-deferrals", STET_MEMORY="48M"):
         staff = Client("staff")
@@ -27,7 +26,7 @@ def check_the_most_deferrals_across_a_kill():
         staff.expect(f"PLAN p {steps}", "OK")
         orders = [f"{i:064}" for i in range(10)]
         for order in orders:
-            staff.expect(f"ORDER {order} p {'d' * 4096}", "OK")
+            staff.expect(f"ORDER {order} p {LONGEST_DETAILS}", "OK")
         fill("PLAN", "", steps)
         side_by_side(defer_all_but_the_last)
 

@@ -1,15 +1,14 @@
 #!/usr/bin/env python3
 """Checks that a full server sees its orders through, however many clients it has let in."""
 import itertools
-import multiprocessing
 import socket
 import time
 from functools import partial
 
-import harness
-from harness import Client, fill, list_orders, running_server, side_by_side, sign_in_until_busy
+from harness import (LONGEST_DETAILS, LONGEST_NOTE, Client, add_until_refused, fill,
+                     give_the_most_verdicts, list_orders, run_checks, running_server, side_by_side,
+                     sign_in_until_busy)
 
-DETAILS, NOTE = "d" * 4096, "n" * 256
 LONGEST_PLAN = "a by keys; b by keys after " + ",".join(["a"] * 8_000)
 WIDE_PLAN = "; ".join(f"s{i} by keys" for i in range(64))
 
@@ -31,18 +30,18 @@ CROWDS = {
 def check_answers_while_many_workers_wait():
     def confirm_each_step(action):
         for step in range(64):
-            printer.expect("NEXT", f"{action} q s{step} 1 {DETAILS}")
-            printer.expect(f"CONFIRM {action} q s{step} 1 {NOTE}", "OK")
+            printer.expect("NEXT", f"{action} q s{step} 1 {LONGEST_DETAILS}")
+            printer.expect(f"CONFIRM {action} q s{step} 1 {LONGEST_NOTE}", "OK")
 
     with running_server("waiting", STET_MEMORY="48M"):
         staff, keys, printer = Client("staff"), Client("keys"), Client("printer")
         staff.expect("PLAN q " + "; ".join(f"s{i} by printer timeout 2" for i in range(64)), "OK")
-        staff.expect(f"ORDER q q {DETAILS}", "OK")
+        staff.expect(f"ORDER q q {LONGEST_DETAILS}", "OK")
         staff.expect("PLAN p a by keys irreversible", "OK")
         for order in itertools.count():
-            if (reply := staff.ask(f"ORDER {order} p {DETAILS[:4000]}")) != "OK":
+            if (reply := staff.ask(f"ORDER {order} p {LONGEST_DETAILS[:4000]}")) != "OK":
                 break
-            keys.expect("NEXT", f"DO {order} a 1 {DETAILS[:4000]}")
+            keys.expect("NEXT", f"DO {order} a 1 {LONGEST_DETAILS[:4000]}")
             keys.expect(f"CONFIRM DO {order} a 1", "OK")
         assert reply == "ERR try_later" and order > 1_000, (reply, order)
 
@@ -70,20 +69,12 @@ def check_workers_just_after_clerks_have_filled_the_server():
 def place_an_order_on_each_plan(staff):
     for name, plan in PLANS.items():
         staff.expect(f"PLAN {name} {plan}", "OK")
-        staff.expect(f"ORDER {name} {name} {DETAILS}", "OK")
+        staff.expect(f"ORDER {name} {name} {LONGEST_DETAILS}", "OK")
     return list(PLANS)
 
 
 def make_the_longest_replies(staff):
-    printer, steps = Client("printer"), [f"{i:064}" for i in range(64)]
-    staff.expect("PLAN p " + ";".join(f"{step} by printer" for step in steps), "OK")
-    staff.expect("ORDER settled p", "OK")
-    printer.ask_all(["NEXT"] * 64)
-    staff.expect("CANCEL settled", "OK")
-    for verdict, step in itertools.product(["done", "kept", "undone"], steps):
-        staff.expect(f"SETTLE settled {step} {verdict} {NOTE}", "OK")
-        printer.expect(f"REFUSE DO settled {step} 1 {NOTE}", "OK")
-
+    give_the_most_verdicts(staff, "settled")
     staff.expect("PLAN p a by printer", "OK")
     requests = [request for i in range(1_000) for request in [f"ORDER {i:064} p", f"CANCEL {i:064}"]]
     assert set(staff.ask_all(requests)) == {"OK"}
@@ -91,7 +82,7 @@ def make_the_longest_replies(staff):
 
 def confirmation_of(message):
     assert message.startswith(("DO ", "UNDO ")), message
-    return f"CONFIRM {' '.join(message.split()[:4])} {NOTE}"
+    return f"CONFIRM {' '.join(message.split()[:4])} {LONGEST_NOTE}"
 
 
 def see_through(orders, staff, workers):
@@ -113,8 +104,7 @@ def see_through(orders, staff, workers):
 def fill_with_plans(staff):
     """Nothing is set aside for a plan, so this leaves the least memory unused."""
     for name in ["long", "wide"]:
-        replies = (staff.ask(f"PLAN {name}{number} {PLANS[name]}") for number in itertools.count())
-        assert next(reply for reply in replies if reply != "OK") == "ERR try_later"
+        add_until_refused(staff, "PLAN", name, PLANS[name])
 
 
 def check_a_crowd_on_a_full_server(kind, memory="48M"):
@@ -163,39 +153,23 @@ def check_every_large_order_timing_out_on_a_full_server():
 
 
 def check_every_clerk_racing_for_the_last_memory(command, plan):
-    def add(clerk):
-        added = []
-        while (reply := clerks[clerk].ask(f"{command} {clerk}-{len(added)} {rest}")) == "OK":
-            added.append(f"{clerk}-{len(added)}")
-        assert reply == "ERR try_later", reply
-        return added
-
     rest = plan if command == "ORDER" else PLANS[plan]
     with running_server(f"race-{command}-{plan}", STET_MEMORY="48M"):
         staff, workers = Client("staff"), [Client("keys") for _ in range(16)]
         orders = place_an_order_on_each_plan(staff)
         clerks = sign_in_until_busy("staff")
-        added = [name for names in side_by_side(add, len(clerks)) for name in names]
+        added = fill(command, "", rest, clerks)
         assert added
         see_through(orders + (added if command == "ORDER" else []), staff, workers)
 
 
-def run_checks(port, checks):
-    harness.PORT = port
-    for check in checks:
-        check()
-
-
-check_workers_just_after_clerks_have_filled_the_server()
-check_answers_while_many_workers_wait()
-
-CHECKS = [
+run_checks([
+    check_workers_just_after_clerks_have_filled_the_server,
+    check_answers_while_many_workers_wait,
     check_every_connection_working_on_a_full_server,
     check_every_large_order_timing_out_on_a_full_server,
     *(partial(check_a_crowd_on_a_full_server, kind) for kind in CROWDS),
     partial(check_a_crowd_on_a_full_server, "queued", "24M"),
     *(partial(check_every_clerk_racing_for_the_last_memory, command, plan)
       for command in ["PLAN", "ORDER"] for plan in PLANS),
-]
-with multiprocessing.get_context("fork").Pool(3) as processes:
-    processes.starmap(run_checks, [(harness.PORT + i, CHECKS[i::3]) for i in range(3)])
+], at_once=3)

@@ -1,10 +1,7 @@
 #!/usr/bin/env python3
 """Checks that a full server has room to pause every step, and that its orders go on afterward."""
-import time
-
-from harness import Client, cancel, confirm_everything, fill, list_orders, running_server, side_by_side
-
-NOTE = "n" * 256
+from harness import (LONGEST_NOTE, Client, cancel, confirm_everything, fill, list_orders,
+                     repeat_until, running_server, side_by_side)
 
 
 def check_pauses_across_a_kill_when_memory_is_short():
@@ -15,7 +12,7 @@ def check_pauses_across_a_kill_when_memory_is_short():
         while (message := keys.ask("NEXT")) != "NONE":
             _, order, _, attempt = message.split()
             if attempt == "1":
-                keys.expect(f"DEFER {message} {1 if order in brief else 86_400} {NOTE}", "OK")
+                keys.expect(f"DEFER {message} {1 if order in brief else 86_400} {LONGEST_NOTE}", "OK")
             else:
                 assert order in brief, message
                 keys.expect(f"CONFIRM {message}", "OK")
@@ -29,10 +26,8 @@ def check_pauses_across_a_kill_when_memory_is_short():
         side_by_side(defer_first_attempts)
 
     with running_server("paused", STET_MEMORY="48M"):
-        give_up_at = time.monotonic() + 120
-        while len(list_orders("completed")) < len(brief):
-            assert time.monotonic() < give_up_at, "the orders didn't go on"
-            confirm_everything("")
+        repeat_until(lambda: len(list_orders("completed")) >= len(brief),
+                     lambda: confirm_everything(""), "the orders didn't go on")
         assert len(long) > 100 and list_orders("running") == sorted(long)
         cancel(long)
         assert list_orders("unwound") == sorted(long) and Client("keys").ask("NEXT") == "NONE"

@@ -1,14 +1,18 @@
 """Starts the built server and talks to it. The test runner sets PROGRAM and PORT."""
 import contextlib
+import multiprocessing
 import os
 import socket
 import subprocess
+import time
 from concurrent.futures import ThreadPoolExecutor
 
 PORT = int(os.environ["PORT"])
 SERVICES = ["printer", "keys", "engraver", "warehouse"]
 DELUXE = ("PLAN deluxe book by printer; code by keys; engrave by engraver after book; "
           "ship by warehouse after engrave,code irreversible")
+LONGEST_DETAILS = "d" * 4096
+LONGEST_NOTE = "n" * 256
 
 
 def token_of(name):
@@ -63,16 +67,42 @@ def side_by_side(task, count=16):
         return list(pool.map(task, range(count)))
 
 
-def fill(command, prefix, rest):
-    """Staff add plans or orders side by side until each is refused. Returns the accepted names."""
-    def add(clerk):
-        staff, added = Client("staff"), []
-        while (reply := staff.ask(f"{command} {prefix}{clerk}-{len(added)} {rest}")) == "OK":
-            added.append(f"{prefix}{clerk}-{len(added)}")
-        assert reply == "ERR try_later", reply
-        return added
+def run_checks(checks, at_once):
+    """Shares the checks among that many processes, each with a port of its own for its servers."""
+    with multiprocessing.get_context("fork").Pool(at_once) as processes:
+        processes.starmap(run_on_port, [(PORT + i, checks[i::at_once]) for i in range(at_once)])
 
-    return [name for added in side_by_side(add) for name in added]
+
+def run_on_port(port, checks):
+    global PORT
+    PORT = port
+    for check in checks:
+        check()
+
+
+def repeat_until(is_done, work, complaint):
+    give_up_at = time.monotonic() + 120
+    while not is_done():
+        assert time.monotonic() < give_up_at, complaint
+        work()
+
+
+def add_until_refused(staff, command, prefix, rest):
+    """Adds plans or orders, named by the prefix and a count from 0. Returns the accepted names."""
+    added = []
+    while (reply := staff.ask(f"{command} {prefix}{len(added)} {rest}")) == "OK":
+        added.append(f"{prefix}{len(added)}")
+    assert reply == "ERR try_later", reply
+    return added
+
+
+def fill(command, prefix, rest, clerks=None):
+    """The same, by clerks side by side. If none are given, 16 sign in, and each leaves when it's refused."""
+    def add(number):
+        clerk = Client("staff") if clerks is None else clerks[number]
+        return add_until_refused(clerk, command, f"{prefix}{number}-", rest)
+
+    return [name for added in side_by_side(add, 16 if clerks is None else len(clerks)) for name in added]
 
 
 def cancel(orders):
@@ -94,6 +124,20 @@ def confirm_everything(note):
 
     while any(side_by_side(work)):
         pass
+
+
+def give_the_most_verdicts(staff, order):
+    """Places the order, and settles each of its 64 steps in all three ways. Returns (step, verdict) pairs."""
+    printer, steps = Client("printer"), [f"{i:064}" for i in range(64)]
+    staff.expect("PLAN p " + ";".join(f"{step} by printer timeout 3600" for step in steps), "OK")
+    staff.expect(f"ORDER {order} p {LONGEST_DETAILS}", "OK")
+    assert all(reply.startswith("DO") for reply in printer.ask_all(["NEXT"] * 64))
+    staff.expect(f"CANCEL {order}", "OK")
+    verdicts = [(step, verdict) for verdict in ["done", "kept", "undone"] for step in steps]
+    for step, verdict in verdicts:
+        staff.expect(f"SETTLE {order} {step} {verdict} {LONGEST_NOTE}", "OK")
+        printer.expect(f"REFUSE DO {order} {step} 1 {LONGEST_NOTE}", "OK")
+    return verdicts
 
 
 def list_orders(phase):

@@ -5,31 +5,32 @@ import socket
 import time
 from concurrent.futures import ThreadPoolExecutor
 
-from harness import DELUXE, SERVICES, Client, running_server, token_of
+from harness import (DELUXE, LONGEST_NOTE, SERVICES, Client, list_orders, repeat_until,
+                     running_server, sign_in_until_busy)
 
 
 def check_largest_order_across_a_kill():
     names = [f"{i:02}".ljust(64, "s") for i in range(64)]
     steps = [f"{name} by keys" + (f" after {','.join(names[max(i - 2, 0):i])}" if i else "")
              for i, name in enumerate(names)]
-    order, details, note = "o" * 64, "é" * 2048, "n" * 256
+    order, details = "o" * 64, "é" * 2048
     with running_server("largest"):
         staff, keys = Client("staff"), Client("keys")
         staff.expect(("PLAN long " + "; ".join(steps)).ljust(16384), "OK")
         staff.expect(f"ORDER {order} long {details}", "OK")
         for name in names:
             keys.expect("NEXT", f"DO {order} {name} 1 {details}")
-            keys.expect(f"CONFIRM DO {order} {name} 1 {note}", "OK")
+            keys.expect(f"CONFIRM DO {order} {name} 1 {LONGEST_NOTE}", "OK")
         staff.expect(f"CANCEL {order}", "OK")
 
     with running_server("largest") as server:
         staff, keys = Client("staff"), Client("keys")
         for name in reversed(names):
             keys.expect("NEXT", f"UNDO {order} {name} 1 {details}")
-            keys.expect(f"CONFIRM UNDO {order} {name} 1 {note}", "OK")
+            keys.expect(f"CONFIRM UNDO {order} {name} 1 {LONGEST_NOTE}", "OK")
         assert staff.ask_for_lines(f"STATUS {order}") == (
             "OK 64 unwound canceled undone=64 left=0 kept=0",
-            [f"{name} keys done undone {note}" for name in names])
+            [f"{name} keys done undone {LONGEST_NOTE}" for name in names])
         server.terminate()
         assert server.wait(10) == 0
 
@@ -53,10 +54,8 @@ def check_many_workers(orders=500, workers_per_service=10):
             staff.expect(DELUXE, "OK")
             for order in seen:
                 staff.expect(f"ORDER {order} deluxe", "OK")
-            give_up_at = time.monotonic() + 120
-            while any(staff.ask_for_lines(f"ORDERS {phase}")[1] for phase in ["running", "unwinding"]):
-                assert time.monotonic() < give_up_at, "the orders didn't settle"
-                time.sleep(0.1)
+            repeat_until(lambda: not list_orders("running") and not list_orders("unwinding"),
+                         lambda: time.sleep(0.1), "the orders didn't settle")
             server.terminate()
             for worker in workers:
                 worker.result()
@@ -93,13 +92,8 @@ def check_a_worker_that_answers_and_stops_sending():
 def check_too_many_connections():
     """A newcomer is told that the server is busy, and those who had signed in carry on."""
     with running_server("crowded", max_files=128):
-        staff, workers = Client("staff"), []
-        while True:
-            workers.append(Client())
-            reply = workers[-1].ask(f"AUTH SERVICE {token_of('keys')}")
-            if reply != "OK":
-                break
-        assert reply == "ERR busy" and 10 < len(workers) < 128, (reply, len(workers))
+        staff, workers = Client("staff"), sign_in_until_busy("keys")
+        assert 10 <= len(workers) < 127, len(workers)
         staff.expect(DELUXE, "OK")
         staff.expect("ORDER 7 deluxe", "OK")
         workers[0].expect("NEXT", "DO 7 code 1")

@@ -2,7 +2,8 @@
 """Checks that a full server has room for the undos that it sends back, and for their graces."""
 import time
 
-from harness import Client, cancel, confirm_everything, fill, list_orders, running_server, side_by_side
+from harness import (LONGEST_NOTE, Client, cancel, confirm_everything, fill, list_orders,
+                     repeat_until, running_server, side_by_side)
 
 
 def check_stuck_undos_across_a_restart_when_memory_is_short():
@@ -10,7 +11,7 @@ def check_stuck_undos_across_a_restart_when_memory_is_short():
     def refuse_first_undos(_):
         keys = Client("keys")
         while (message := keys.ask("NEXT")).endswith(" 1"):
-            keys.expect(f"REFUSE {message} {'n' * 256}", "OK")
+            keys.expect(f"REFUSE {message} {LONGEST_NOTE}", "OK")
         assert not message.startswith("ERR"), message
 
     with running_server("stuck", STET_MEMORY="48M"):
@@ -24,10 +25,8 @@ def check_stuck_undos_across_a_restart_when_memory_is_short():
 
     with running_server("stuck", STET_MEMORY="48M"):
         time.sleep(4)
-        give_up_at = time.monotonic() + 120
-        while list_orders("unwinding"):
-            assert time.monotonic() < give_up_at, "the orders didn't unwind"
-            confirm_everything("")
+        repeat_until(lambda: not list_orders("unwinding"),
+                     lambda: confirm_everything(""), "the orders didn't unwind")
         assert len(orders) > 100 and list_orders("unwound") == sorted(orders)
 
 

@@ -3,27 +3,20 @@
 them, and with a few stuck orders among 100,000."""
 import time
 
-from harness import Client, cancel, confirm_everything, list_orders, running_server, side_by_side
+from harness import (LONGEST_NOTE, Client, cancel, confirm_everything, give_the_most_verdicts,
+                     list_orders, running_server, side_by_side)
 
-STAFF_NAME, REASON = "n" * 255, "r" * 256
+STAFF_NAME = "s" * 255
 
 
 def check_the_most_verdicts_across_a_kill():
-    steps, order = [f"{i:064}" for i in range(64)], "o" * 64
-    verdicts = [(step, verdict) for verdict in ["done", "kept", "undone"] for step in steps]
+    order = "o" * 64
     with running_server("most", staff_name=STAFF_NAME):
-        staff, keys = Client("staff"), Client("keys")
-        staff.expect("PLAN p " + ";".join(f"{step} by keys timeout 3600" for step in steps), "OK")
-        staff.expect(f"ORDER {order} p {'d' * 4096}", "OK")
-        assert all(reply.startswith("DO") for reply in keys.ask_all(["NEXT"] * 64))
-        cancel([order])
-        for step, verdict in verdicts:
-            staff.expect(f"SETTLE {order} {step} {verdict} {REASON}", "OK")
-            keys.expect(f"REFUSE DO {order} {step} 1 {REASON}", "OK")
+        verdicts = give_the_most_verdicts(Client("staff"), order)
 
     with running_server("most"):
         assert Client("staff").ask_for_lines(f"VERDICTS {order}") == (
-            "OK 192", [f"{step} {verdict} {STAFF_NAME} {REASON}" for step, verdict in verdicts])
+            "OK 192", [f"{step} {verdict} {STAFF_NAME} {LONGEST_NOTE}" for step, verdict in verdicts])
         assert list_orders("unwound") == [order]
 
 
@@ -37,7 +30,7 @@ def check_verdicts_leave_room_for_orders_to_unwind():
             staff.expect(f"ORDER {order} p", "OK")
             messages += keys.ask_all(["NEXT"] * 8)
 
-        replies = (staff.ask(f"SETTLE {order} {step} done {REASON}") for step in range(8) for order in orders)
+        replies = (staff.ask(f"SETTLE {order} {step} done {LONGEST_NOTE}") for step in range(8) for order in orders)
         assert next(reply for reply in replies if reply != "OK") == "ERR try_later"
         staff.expect("SETTLE 0 0 done again", "OK")
         staff.expect("SETTLE 0 0 kept x", "ERR cannot_settle")
@@ -46,11 +39,11 @@ def check_verdicts_leave_room_for_orders_to_unwind():
         def confirm(worker):
             client = Client("keys")
             for message in messages[worker::16]:
-                client.expect(f"CONFIRM {message} {REASON}", "OK")
+                client.expect(f"CONFIRM {message} {LONGEST_NOTE}", "OK")
 
         side_by_side(confirm)
         cancel(orders)
-        confirm_everything(REASON)
+        confirm_everything(LONGEST_NOTE)
         assert list_orders("unwound") == sorted(orders)
 
 
