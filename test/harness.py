@@ -1,11 +1,16 @@
-"""Starts the built server and talks to it. The test runner sets PROGRAM and PORT."""
+"""Starts the built server and talks to it. The test runner sets PROGRAM and PORT.
+
+A check only belongs in a script if a simulation can't show it. If it fills the server's memory, it
+goes in full_server_orders.py when it's about what orders do, and in full_server_clients.py when it's
+about what many clients do. Any other goes in run.py, and one that takes minutes goes in slow/.
+"""
 import contextlib
 import multiprocessing
 import os
 import socket
 import subprocess
 import time
-from concurrent.futures import ThreadPoolExecutor
+from concurrent.futures import ProcessPoolExecutor, ThreadPoolExecutor
 
 PORT = int(os.environ["PORT"])
 SERVICES = ["printer", "keys", "engraver", "warehouse"]
@@ -13,6 +18,7 @@ DELUXE = ("PLAN deluxe book by printer; code by keys; engrave by engraver after 
           "ship by warehouse after engrave,code irreversible")
 LONGEST_DETAILS = "d" * 4096
 LONGEST_NOTE = "n" * 256
+LONGEST_STAFF_NAME = "s" * 255
 
 
 def token_of(name):
@@ -69,15 +75,17 @@ def side_by_side(task, count=16):
 
 def run_checks(checks, at_once):
     """Shares the checks among that many processes, each with a port of its own for its servers."""
-    with multiprocessing.get_context("fork").Pool(at_once) as processes:
-        processes.starmap(run_on_port, [(PORT + i, checks[i::at_once]) for i in range(at_once)])
+    def take_a_port():
+        global PORT
+        PORT = ports.get()
 
-
-def run_on_port(port, checks):
-    global PORT
-    PORT = port
-    for check in checks:
-        check()
+    context = multiprocessing.get_context("fork")
+    ports = context.SimpleQueue()
+    for offset in range(at_once):
+        ports.put(PORT + offset)
+    with ProcessPoolExecutor(at_once, context, take_a_port) as processes:
+        for run in [processes.submit(check) for check in checks]:
+            run.result()
 
 
 def repeat_until(is_done, work, complaint):

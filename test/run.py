@@ -1,12 +1,13 @@
 #!/usr/bin/env python3
-"""Checks the built server for what a simulation can't show: real sockets, a real kill, the largest
-requests and too many connections."""
+"""Checks a server that has memory to spare, with real sockets, a real kill, the largest requests,
+too many connections and 100,000 orders."""
 import socket
 import time
 from concurrent.futures import ThreadPoolExecutor
 
-from harness import (DELUXE, LONGEST_NOTE, SERVICES, Client, list_orders, repeat_until,
-                     running_server, sign_in_until_busy)
+from harness import (DELUXE, LONGEST_NOTE, LONGEST_STAFF_NAME, SERVICES, Client, cancel,
+                     confirm_everything, give_the_most_verdicts, list_orders, repeat_until,
+                     running_server, side_by_side, sign_in_until_busy)
 
 
 def check_largest_order_across_a_kill():
@@ -99,8 +100,49 @@ def check_too_many_connections():
         workers[0].expect("NEXT", "DO 7 code 1")
 
 
+def check_the_most_verdicts_across_a_kill():
+    order = "o" * 64
+    with running_server("most", staff_name=LONGEST_STAFF_NAME):
+        verdicts = give_the_most_verdicts(Client("staff"), order)
+
+    with running_server("most"):
+        assert Client("staff").ask_for_lines(f"VERDICTS {order}") == (
+            "OK 192", [f"{step} {verdict} {LONGEST_STAFF_NAME} {LONGEST_NOTE}" for step, verdict in verdicts])
+        assert list_orders("unwound") == [order]
+
+
+def check_finding_stuck_orders_among_100_000():
+    """It's compared with a phase's list of the same orders, so the machine's speed doesn't matter."""
+    def place(clerk):
+        client = Client("staff")
+        for number in range(clerk, 100_000, 50):
+            client.expect(f"ORDER {number} other", "OK")
+
+    def time_to_list(name):
+        began = time.perf_counter()
+        assert staff.ask_for_lines(f"ORDERS {name}") == ("OK 3", stuck)
+        return time.perf_counter() - began
+
+    with running_server("many"):
+        staff, keys, stuck = Client("staff"), Client("keys"), ["0a", "5a", "z"]
+        staff.expect("PLAN p code by keys", "OK")
+        staff.expect("PLAN other book by printer", "OK")
+        for order in stuck:
+            staff.expect(f"ORDER {order} p", "OK")
+        confirm_everything("")
+        cancel(stuck)
+        for message in keys.ask_all(["NEXT"] * 3):
+            keys.expect(f"REFUSE {message}", "OK")
+
+        side_by_side(place, 50)
+        best = {name: min(time_to_list(name) for _ in range(200)) for name in ["stuck", "unwinding"]}
+        assert best["stuck"] < 10 * best["unwinding"], best
+
+
 check_largest_order_across_a_kill()
 check_many_workers()
 check_an_answer_behind_the_most_nexts()
 check_a_worker_that_answers_and_stops_sending()
 check_too_many_connections()
+check_the_most_verdicts_across_a_kill()
+check_finding_stuck_orders_among_100_000()
