@@ -23,6 +23,19 @@ def check_unwinding_when_memory_is_short():
         assert staff.ask_for_lines("ORDERS unwound") == ("OK 1", ["0"])
 
 
+def check_requests_that_need_no_room_when_memory_is_short():
+    with running_server("repeats", STET_MEMORY="48M"):
+        staff = Client("staff")
+        staff.expect("PLAN p a by keys", "OK")
+        staff.expect("ORDER first p For Sam", "OK")
+        refused = len(add_until_refused(staff, "ORDER", "", f"p {LONGEST_DETAILS[:4000]}"))
+        staff.expect(f"STATUS {refused}", "ERR unknown_order")
+        staff.expect("ORDER first p For Sam", "OK")
+        staff.expect("ORDER first p For Kim", "ERR order_exists")
+        staff.expect("ORDER first missing", "ERR order_exists")
+        staff.expect("PLAN q a by nobody", "ERR unknown_service")
+
+
 def check_a_missing_service_when_memory_is_short():
     with running_server("missing"):
         Client("staff").expect(DELUXE, "OK")
@@ -129,7 +142,8 @@ def check_verdicts_leave_room_for_orders_to_unwind():
             staff.expect(f"ORDER {order} p", "OK")
             messages += keys.ask_all(["NEXT"] * 8)
 
-        replies = (staff.ask(f"SETTLE {order} {step} done {LONGEST_NOTE}") for step in range(8) for order in orders)
+        replies = (staff.ask(f"SETTLE {order} {step} done {LONGEST_NOTE}")
+                   for step in range(8) for order in orders)
         assert next(reply for reply in replies if reply != "OK") == "ERR try_later"
         staff.expect("SETTLE 0 0 done again", "OK")
         staff.expect("SETTLE 0 0 kept x", "ERR cannot_settle")
@@ -150,6 +164,7 @@ SHAPES = [(1, 1, False), (4, 64, False), (16, 1, True), (64, 64, False)]
 
 run_checks([
     check_unwinding_when_memory_is_short,
+    check_requests_that_need_no_room_when_memory_is_short,
     check_a_missing_service_when_memory_is_short,
     check_finishing_a_backlog_that_filled_memory,
     *(partial(check_a_full_server_sees_its_orders_through, *shape) for shape in SHAPES),
