@@ -32,7 +32,7 @@ pub proof fn undoes_in_reverse(order: Order, later: Size, earlier: Size) {
 }
 
 // Whether the step at this position should have a message on offer.
-pub spec fn is_due(order: Order, at: Int) -> Bool {
+pub spec fn is_on_offer(order: Order, at: Int) -> Bool {
   step = order.steps.get(at) else return false
   if step.deadline is not none { return false }
   if order.stop is none {
@@ -55,7 +55,7 @@ pub spec fn running_pause(order: Order, step: Step) -> Moment? {
 // No step has a message on offer, or a deadline or a pause running.
 pub spec fn is_idle(order: Order) -> Bool {
   every at, step in order.steps {
-    step.deadline is none and running_pause(order, step) is none and not is_due(order, at)
+    step.deadline is none and running_pause(order, step) is none and not is_on_offer(order, at)
   }
 }
 

@@ -11,24 +11,24 @@ import ./access { Accounts }
 import ./commands
 import ./orders { Order }
 import ./room { Room }
-import ./state { database, enforce_deadlines }
+import ./state { database, end_deadlines_and_pauses }
 import ./talk
 import ./waiting { Waiting }
 
-// Nothing changes the store but a signed-in client's request, or a deadline.
-claim never uses saved_state.Database.change except [commands.run, enforce_deadlines]
+// Nothing changes the store but a signed-in client's request, or the end of a deadline or a pause.
+claim never uses saved_state.Database.change except [commands.run, end_deadlines_and_pauses]
 claim never uses commands.run except [talk.handle_connection]
 
-// A deadline doesn't cancel an order, hand out a message, answer for a service or give a verdict.
+// Time passing doesn't cancel an order, hand out a message, answer for a service or give a verdict.
 claim never uses Order.cancel except [commands.run]
 claim never uses Order.hand_out except [commands.run]
 claim never uses Order.record_answer except [commands.run]
 claim never uses Order.settle except [commands.run]
 
 // No request puts off a deadline, times a message out without its grace, or cuts a pause short.
-claim never uses Order.give_grace except [enforce_deadlines]
-claim never uses Order.expire except [enforce_deadlines]
-claim never uses Order.end_pauses except [enforce_deadlines]
+claim never uses Order.give_grace except [end_deadlines_and_pauses]
+claim never uses Order.expire except [end_deadlines_and_pauses]
+claim never uses Order.end_pauses except [end_deadlines_and_pauses]
 
 data Options is cli.Cli {
   listen: net.Address,  // where staff and services connect
@@ -44,7 +44,10 @@ fn serve(address: net.Address, accounts: Accounts) {
     connection => talk.handle_connection(edit connection, accounts),
     talk.send_goodbye,
     background: () => {
-      _ = tasks.all(enforce_deadlines, () => waiting.wake_workers_when_due(accounts.service_names))
+      _ = tasks.all(
+        end_deadlines_and_pauses,
+        () => waiting.wake_workers_when_due(accounts.service_names),
+      )
     },
   )
   if not has_listened { tasks.quit(1) }

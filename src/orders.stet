@@ -260,7 +260,7 @@ pub fn Order.new(number: Int, plan_name: Name, plan: Plan, details: Details) -> 
 
 // Returns the message that's waiting for the step at this position, if there is one.
 pub fn Order.offer(self, at: Size) -> Action? {
-  claim (result is not none) == is_due(self, at)
+  claim (result is not none) == is_on_offer(self, at)
   claim if result is some(action) { (action is :undo) == (@stop is not none) }
 
   if @steps[at].deadline is not none { return none }
@@ -300,7 +300,7 @@ pub fn Order.first_offer_to(self, service: Name) -> Size? {
 
   claim if result is some(at) {
     every other, step in @steps {
-      if step.definition.service == service and is_due(self, other) {
+      if step.definition.service == service and is_on_offer(self, other) {
         @place_of(at) <= @place_of(other)
       }
     }
@@ -603,7 +603,7 @@ pub fn Order.end_pauses(edit self, now: Moment) {
 
   // A running order goes on once the pause ends.
   claim every at, step in old @steps {
-    if has_run_out(old self, step, now) { is_due(self, at) }
+    if has_run_out(old self, step, now) { is_on_offer(self, at) }
   }
 
   for at in 0..@steps.size {

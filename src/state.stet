@@ -20,7 +20,7 @@ data OrderIndexes {
   // The services that have a message waiting, each with that message's place in line.
   offers: store.Index<(Name, Int)>,
   offered_to: store.Index<Name>,  // The same services, each with its number of messages.
-  deadlines: store.Due,           // When each order's next deadline or pause ends.
+  next_due: store.Due,            // When each order's next deadline or pause ends.
   phases: store.Index<Text>,      // Each entry's amount is the order's room to grow.
   stuck: store.Index<Bool>,       // Only the orders that are stuck have an entry.
   large: store.Index<Bool>,       // Only the large orders have an entry.
@@ -38,10 +38,10 @@ OrderIndexes is store.Indexes<Name, Order> {
           or holds_place_before(order, order.steps.size, service, place))
     }
 
-    claim if order.next_due() is some(time) { @deadlines.index.has(time) }
+    claim if order.next_due() is some(time) { @next_due.index.has(time) }
 
     @phases.add_amount(order.phase().name, room_to_grow(id, order))
-    @deadlines.add(order.next_due())
+    @next_due.add(order.next_due())
     if order.is_stuck() { @stuck.add(true) }
     if is_large(order) { @large.add(true) }
     for at, step in order.steps {
@@ -95,7 +95,7 @@ pub spec fn has_offer_for(order: Order, service: Name) -> Bool {
 
 spec fn has_offer_before(order: Order, end: Int, service: Name) -> Bool {
   any at, step in order.steps {
-    at < end and step.definition.service == service and orders.is_due(order, at)
+    at < end and step.definition.service == service and orders.is_on_offer(order, at)
   }
 }
 
@@ -104,7 +104,7 @@ spec fn holds_place_before(order: Order, end: Int, service: Name, place: Int) ->
   any at, step in order.steps {
     at < end
       and step.definition.service == service
-      and orders.is_due(order, at)
+      and orders.is_on_offer(order, at)
       and order.place_of(at) == place
   }
 }
@@ -317,7 +317,7 @@ pub spec fn is_handed_out(
   message.details == before.details and after.stop == before.stop and any at, step in before.steps {
     step.definition.name == message.id.step
       and step.definition.service == service
-      and orders.is_due(before, at)
+      and orders.is_on_offer(before, at)
       and (message.id.action is :undo) == (before.stop is not none)
       and after.steps.get(at) is some(sent)
       and sent.deadline == now + Duration.from_seconds(step.definition.timeout)
@@ -378,27 +378,27 @@ fn State.edit_order(edit self, id: Name, make_edit: fn(edit Order) fails Rejecti
 
 // When the next deadline or pause ends, of any order's.
 pub fn State.next_due(self) -> Moment? {
-  @orders.all_by(it => it.deadlines.index).limit(1).values().first()?.next_due()
+  @orders.all_by(it => it.next_due.index).limit(1).values().first()?.next_due()
 }
 
 // Runs from when the server begins to listen until it stops.
-pub fn enforce_deadlines() {
+pub fn end_deadlines_and_pauses() {
   (first_date, first_tick) = (Clock.now(), Clock.monotonic())
   jobs.when_due(
     database,
-    state => state.orders.times(it => it.deadlines),
+    state => state.orders.times(it => it.next_due),
     (state, tx, id) => {
       // If the clock is set back, the start goes back too, or later hand-outs would get a grace.
       uptime = Clock.monotonic() - first_tick
       started_at = min(first_date, Clock.now() - uptime)
-      expire_order(edit state, edit tx, id, started_at)
+      end_what_is_due(edit state, edit tx, id, started_at)
     },
   )
 }
 
 // An order's grace is only saved once a deadline or a pause of its own is due. So a start has
 // nothing to write, however many messages are out, and even if the disk is full.
-fn expire_order(edit state: State, edit tx: saved_state.Tx, id: Name, started_at: Moment) {
+fn end_what_is_due(edit state: State, edit tx: saved_state.Tx, id: Name, started_at: Moment) {
   // Afterward, none of the order's deadlines is overdue.
   claim state.orders.row(id) is some(order)
     and every step in order.steps { not orders.is_overdue(step, tx.now) }
@@ -419,7 +419,7 @@ fn expire_order(edit state: State, edit tx: saved_state.Tx, id: Name, started_at
   claim old state.orders.row(id) is some(before)
     and state.orders.row(id) is some(after)
     and every at, step in before.steps {
-      if orders.has_run_out(after, step, tx.now) { orders.is_due(after, at) }
+      if orders.has_run_out(after, step, tx.now) { orders.is_on_offer(after, at) }
     }
 
   // The order only fails if a message has timed out.
