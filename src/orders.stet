@@ -16,7 +16,7 @@ pub type Stop = canceled | refused(step: Name) | unanswered(step: Name)
 
 // An order has its own copy of the steps, so redefining a plan doesn't affect it.
 pub type Order {
-  pub readonly number: Int,  // Its place in line. Lower places are served first.
+  pub readonly place: Int,  // Its place in line. Lower places are served first.
   pub readonly plan: Name,
   pub readonly details: Details,
   pub readonly steps: List<Step>,
@@ -41,7 +41,7 @@ pub type Order {
 
   // What was ordered stays the same for the life of the order.
   claim every method {
-    @number == old @number
+    @place == old @place
       and @plan == old @plan
       and @details == old @details
       and @steps.size == old @steps.size
@@ -219,7 +219,8 @@ pub type Order {
     if (old self).is_final() { self == old self }
   }
 
-pub Order is store.Row
+// Earlier builds saved the place as the order's number, and their data still has to open.
+pub Order is store.Row { place as "number" }
 
 // The step that's blamed isn't confirmed. Its latest DO was refused, or was the last that staff
 // allowed and is no longer awaited.
@@ -241,8 +242,8 @@ spec fn is_reason_to_stop(order: Order, stop: Stop) -> Bool {
   }
 }
 
-pub fn Order.new(number: Int, plan_name: Name, plan: Plan, details: Details) -> Order {
-  claim result.number == number and result.plan == plan_name and result.details == details
+pub fn Order.new(place: Int, plan_name: Name, plan: Plan, details: Details) -> Order {
+  claim result.place == place and result.plan == plan_name and result.details == details
   claim result.stop is none and result.steps.size == plan.entries.size
   claim result.settlements.is_empty()
   claim every at, step in result.steps {
@@ -253,7 +254,7 @@ pub fn Order.new(number: Int, plan_name: Name, plan: Plan, details: Details) -> 
   }
 
   steps = plan.entries.map(entry => Step { definition: entry.definition, needs: entry.needs })
-  Order { number, plan: plan_name, details, steps }
+  Order { place, plan: plan_name, details, steps }
 }
 
 // ## Handing out messages
@@ -286,7 +287,7 @@ fn Order.is_relied_on(self, at: Size) -> Bool {
 }
 
 // Where the step at this position stands in its service's line.
-pub fn Order.place_of(self, at: Size) -> Int { @steps[at].sent_back_to else @number }
+pub fn Order.place_of(self, at: Size) -> Int { @steps[at].sent_back_to else @place }
 
 // Of the steps that have a message on offer to the service, returns the first in line.
 pub fn Order.first_offer_to(self, service: Name) -> Size? {
@@ -331,7 +332,7 @@ pub fn Order.hand_out(edit self, at: Size, now: Moment, back_of_line: Int) -> (A
       and result.1 == @steps[at].undo_attempts
   }
 
-  claim @place_of(at) == if result.0 is :undo { back_of_line } else { @number }
+  claim @place_of(at) == if result.0 is :undo { back_of_line } else { @place }
   claim @steps[at].deadline == now + Duration.from_seconds(before.definition.timeout)
   claim @stop == old @stop
     and every other, step in old @steps { other == at or @steps[other] == step }

@@ -115,13 +115,15 @@ pub type State {
   last_place: Int = 0,  // Each new order, and each UNDO that's sent back, takes the next in line.
 }
 
+// Before UNDOs were sent back, only orders took places, so this was a count of them. It keeps that
+// name on disk, so that earlier data opens and the places carry on from it.
 pub State is store.Tables { last_place as "orders_placed" }
 
 // No step is past the last place, so whatever takes the next one goes behind all the others.
 spec fn State.is_valid(self) -> Bool {
   every id: Name {
     if @orders.row(id) is some(order) {
-      every step in order.steps { (step.sent_back_to else order.number) <= @last_place }
+      every step in order.steps { (step.sent_back_to else order.place) <= @last_place }
     }
   }
 }
@@ -149,7 +151,7 @@ pub State is saved_state.Stored {
 
 fn remembers(now: Order, was: Order) -> Bool {
   (was.stop is none or now.stop == was.stop)
-    and now.number == was.number
+    and now.place == was.place
     and now.plan == was.plan
     and now.details == was.details
     and now.settlements.starts_with(was.settlements)
