@@ -86,8 +86,7 @@ fn run_for_staff(accounts: Accounts, staff_name: Str, request: StaffRequest) -> 
       settle(id, Settlement { step, verdict, staff_name, reason })
     :status(id) => report.status(database.state().order(id))
     :verdicts(id) => report.verdicts(database.state().order(id))
-    :list(phase, after) => report.listing(database.state().orders_in(phase, after))
-    :list_stuck(after) => report.listing(database.state().stuck_orders(after))
+    :list(filter, after) => report.listing(database.state().list_orders(filter, after))
   }
 }
 

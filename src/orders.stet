@@ -722,6 +722,9 @@ pub type Phase =
   | unwound
   | partly_unwound  // All that's left is irreversible or kept steps, and those that they relied on.
 
+// Which orders staff want listed. One that's stuck is in its phase too.
+pub type Filter = in_phase(Phase) | stuck
+
 pub fn Order.phase(self) -> Phase {
   claim (result is :completed) == (@stop is none and every step in @steps { step.is_confirmed() })
   claim (result is :running | :completed) == (@stop is none)

@@ -1,6 +1,6 @@
 // Parses a line into a request. README.md lists the commands.
 import ./messages { Action, MessageId, PauseSeconds, Response }
-import ./orders { Phase }
+import ./orders { Filter, Phase }
 import ./plans { AttemptLimit, Definition, Plan, TimeoutSeconds }
 import ./rejection { Rejection }
 import ./verdicts { Verdict }
@@ -19,8 +19,7 @@ pub type StaffRequest =
   | settle(id: Name, step: Name, verdict: Verdict, reason: Note)
   | status(id: Name)
   | verdicts(id: Name)
-  | list(phase: Phase, after: Name?)
-  | list_stuck(after: Name?)
+  | list(filter: Filter, after: Name?)
 
 pub type ServiceRequest =
   | next(wait: WaitSeconds)
@@ -35,7 +34,7 @@ pub fn parse(line: [u8]) -> Request {
     "SETTLE" => :staff(:settle(words.name(), words.name(), words.verdict(), words.reason()))
     "STATUS" => :staff(:status(words.name()))
     "VERDICTS" => :staff(:verdicts(words.name()))
-    "ORDERS" => :staff(words.listing())
+    "ORDERS" => :staff(:list(words.filter(), if words.is_empty() { none } else { words.name() }))
     "NEXT" => :service(:next(if words.is_empty() { 0 } else { words.wait() }))
     "CONFIRM" => :service(:answer(words.message_id(), :confirmed, words.note()))
     "REFUSE" => :service(:answer(words.message_id(), :refused, words.note()))
@@ -117,11 +116,10 @@ fn Words.number(edit self) -> Int { @next().parse_digits(10) else fail Rejection
 
 fn Words.wait(edit self) -> WaitSeconds { WaitSeconds.of(@number()) else fail Rejection.malformed }
 
-fn Words.listing(edit self) -> StaffRequest {
+fn Words.filter(edit self) -> Filter {
   word = @next()
-  after: Name? = if @is_empty() { none } else { @name() }
-  if word == "stuck" { return :list_stuck(after) }
-  :list(Phase.from_name(word) else fail Rejection.malformed, after)
+  if word == "stuck" { return :stuck }
+  :in_phase(Phase.from_name(word) else fail Rejection.malformed)
 }
 
 fn Words.message_id(edit self) -> MessageId {

@@ -3,7 +3,7 @@ import server/jobs
 import server/saved_state
 import server/store
 import ./messages { Message, MessageId, Response }
-import ./orders { Order, Phase }
+import ./orders { Filter, Order, Phase }
 import ./plans { Plan }
 import ./rejection { Rejection }
 import ./steps { Step }
@@ -256,15 +256,13 @@ pub fn State.reserved_bytes(self) -> Int {
 pub fn State.has_large_orders(self) -> Bool { @orders.count_by(it => it.large, true) > 0 }
 
 // Returns one page of ids, in ascending order.
-pub fn State.orders_in(self, phase: Phase, after: Name?) -> List<Name> {
-  ids = @orders.all_with_key(it => it.phases, phase.name)
-  (if after is some(id) { ids.after(id) } else { ids }).limit(page_size).keys()
-}
+pub fn State.list_orders(self, filter: Filter, after: Name?) -> List<Name> {
+  ids = match filter {
+    :in_phase(phase) => @orders.all_with_key(it => it.phases, phase.name)
+    :stuck => @orders.all_with_key(it => it.stuck, true)
+  }
 
-// Returns one page of ids, in ascending order.
-pub fn State.stuck_orders(self, after: Name?) -> List<Name> {
-  ids = @orders.all_with_key(it => it.stuck, true)
-  (if after is some(id) { ids.after(id) } else { ids }).limit(page_size).keys()
+  ids.after(after).limit(page_size).keys()
 }
 
 // ## Services

@@ -12,9 +12,9 @@ test "a page has 1,000 orders, and the next begins after its last" {
     state.place_order(number.zero_pad(4), "basic", "", only_keys)
   }
 
-  page = state.orders_in(:running, none)
+  page = state.list_orders(:in_phase(:running), none)
   expect page.size == 1_000 and page.last() == "0999"
-  expect state.orders_in(:running, "0999") == ["1000"]
+  expect state.list_orders(:in_phase(:running), "0999") == ["1000"]
 }
 
 test "stuck orders are sorted and paged too" {
@@ -24,8 +24,9 @@ test "stuck orders are sorted and paged too" {
   }
 
   state.place_order("0500-running", "basic", "", only_keys)
-  expect state.stuck_orders(none) == List.filled_by(1_000, number => Name(number.zero_pad(4)))
-  expect state.stuck_orders("0999") == ["1000"]
+  expect state.list_orders(:stuck, none)
+    == List.filled_by(1_000, number => Name(number.zero_pad(4)))
+  expect state.list_orders(:stuck, "0999") == ["1000"]
 }
 
 test "memory is set aside for an order until nothing can change it" {
