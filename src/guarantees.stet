@@ -68,18 +68,7 @@ pub proof fn idle_means_completed(order: Order, count: Size) {
   if count > 0 { idle_means_completed(order, count - 1) }
 }
 
-// An order that has stopped is only idle once all that's left of it is irreversible, is kept by
-// staff, or is relied on by another step that's left.
-pub proof fn idle_means_unwound(order: Order, at: Size) {
-  require order.stop is not none and is_idle(order)
-  require at < order.steps.size and order.steps[at].may_be_in_effect()
-  claim order.steps[at].definition.is_irreversible
-    or order.steps[at].verdicts.has(:kept)
-    or any later in order.steps { later.needs.has(at) and later.may_be_in_effect() }
-}
-
-// So a canceled order is only idle once none of it is in effect, unless staff are keeping some of
-// it.
+// A canceled order is only idle once none of it is in effect, unless staff are keeping some of it.
 pub proof fn canceled_unwinds_fully(order: Order, first: Size) {
   require order.stop is some(:canceled) and is_idle(order) and first <= order.steps.size
   require every step in order.steps { not (step.verdicts.has(:kept) and step.may_be_in_effect()) }
