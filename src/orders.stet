@@ -23,6 +23,8 @@ pub type Order {
   pub readonly stop: Stop? = none,
   pub readonly settlements: List<Settlement> = [],  // Oldest first.
 }
+  // ## What was ordered
+  // A step only relies on earlier ones.
   claim every at, step in @steps {
     every need in step.needs { need < at }
   }
@@ -50,48 +52,12 @@ pub type Order {
       }
   }
 
+  // ## Handing out
+
   // A step is handed out only after the steps that it relies on are confirmed.
   claim every step in @steps {
     if step.was_handed_out() {
       every need in step.needs { @steps[need].is_confirmed() }
-    }
-  }
-
-  // Nothing is undone while the order goes forward, or if it can't be, or if it surely didn't
-  // happen.
-  claim every step in @steps {
-    if step.undo_attempts > 0 {
-      @stop is not none and not step.definition.is_irreversible and step.may_have_happened()
-    } else {
-      step.undo_answer is none
-    }
-  }
-
-  // Staff only settle a step that was handed out, and only undo or keep it once the order has
-  // stopped.
-  claim every step in @steps {
-    (step.verdicts.is_empty() or step.was_handed_out())
-      and if step.verdicts.has(:undone) or step.verdicts.has(:kept) {
-        @stop is not none and step.deadline is none
-      }
-  }
-
-  // A step that's undone never turns into one that didn't happen.
-  claim every step in @steps { step.may_have_happened() or not step.is_undone() }
-
-  // A step is undone only after the steps that relied on it are undone.
-  claim every step in @steps {
-    if step.may_be_in_effect() {
-      every need in step.needs {
-        @steps[need].undo_attempts == 0 and not @steps[need].is_undone()
-      }
-    }
-  }
-
-  // No order is both canceled and shipped, whichever was asked for first.
-  claim if @stop is some(:canceled) {
-    every step in @steps {
-      not (step.definition.is_irreversible and step.was_handed_out())
     }
   }
 
@@ -103,6 +69,48 @@ pub type Order {
         step.attempts.size < step.definition.max_attempts
       }
   }
+
+  // Only a hand-out adds an attempt.
+  claim every method except [hand_out] {
+    every at, step in old @steps {
+      @steps[at].attempts.size == step.attempts.size
+        and @steps[at].undo_attempts == step.undo_attempts
+    }
+  }
+
+  // ## Places in line
+
+  // Every DO, and each step's first UNDO, has its order's place in line.
+  claim every step in @steps { step.undo_attempts > 0 or step.sent_back_to is none }
+
+  // Only a hand-out moves a step in line.
+  claim every method except [hand_out] {
+    every at, step in old @steps { @steps[at].sent_back_to == step.sent_back_to }
+  }
+
+  // ## Answers
+
+  // Only a service answers a message. Time passing, a cancellation or a verdict clears no answer.
+  claim every method except [record_answer, answer_perform, answer_undo] {
+    every at, step in old @steps {
+      @steps[at].undo_answer == step.undo_answer and @steps[at].attempts.starts_with(step.attempts)
+    }
+  }
+
+  // The answer to a DO never changes once it's recorded, and a step that's undone stays undone.
+  claim every method {
+    every at, step in old @steps {
+      (@steps[at].undo_answer is some(:confirmed) or step.undo_answer is not some(:confirmed))
+        and every i, answer in step.attempts { answer is none or @steps[at].attempts[i] == answer }
+    }
+  }
+
+  // A note is never erased, though a later one can take its place.
+  claim every method {
+    every at, step in old @steps { step.note.is_empty() or not @steps[at].note.is_empty() }
+  }
+
+  // ## Deadlines
 
   // A deadline only runs for a DO that has no answer, or for an UNDO that isn't confirmed.
   claim every step in @steps {
@@ -122,6 +130,8 @@ pub type Order {
     }
   }
 
+  // ## Pauses
+
   // Only a DO is deferred, and a pause only follows the deferral of the latest.
   claim every step in @steps {
     step.undo_answer is not some(:deferred)
@@ -140,6 +150,8 @@ pub type Order {
     }
   }
 
+  // ## Stopping
+
   // An order only stops for a good reason, and gives that reason.
   claim every method {
     if old @stop is none and @stop is some(stop) { is_reason_to_stop(self, stop) }
@@ -148,17 +160,60 @@ pub type Order {
   // An order is only called canceled if it was.
   claim every method except [cancel] { @stop == old @stop or @stop is not some(:canceled) }
 
-  // Only a service answers a message. Time passing, a cancellation or a verdict clears no answer.
-  claim every method except [record_answer, answer_perform, answer_undo] {
-    every at, step in old @steps {
-      @steps[at].undo_answer == step.undo_answer and @steps[at].attempts.starts_with(step.attempts)
+  // No order is both canceled and shipped, whichever was asked for first.
+  claim if @stop is some(:canceled) {
+    every step in @steps {
+      not (step.definition.is_irreversible and step.was_handed_out())
     }
   }
+
+  // An order that has stopped stays stopped, and no more DOs are handed out.
+  claim every method {
+    if old @stop is not none {
+      @stop == old @stop
+        and every at, step in old @steps { @steps[at].attempts.size == step.attempts.size }
+    }
+  }
+
+  // ## Undoing
+
+  // Nothing is undone while the order goes forward, or if it can't be, or if it surely didn't
+  // happen.
+  claim every step in @steps {
+    if step.undo_attempts > 0 {
+      @stop is not none and not step.definition.is_irreversible and step.may_have_happened()
+    } else {
+      step.undo_answer is none
+    }
+  }
+
+  // A step is undone only after the steps that relied on it are undone.
+  claim every step in @steps {
+    if step.may_be_in_effect() {
+      every need in step.needs {
+        @steps[need].undo_attempts == 0 and not @steps[need].is_undone()
+      }
+    }
+  }
+
+  // A step that's undone never turns into one that didn't happen.
+  claim every step in @steps { step.may_have_happened() or not step.is_undone() }
+
+  // ## Verdicts
 
   // Only staff give verdicts.
   claim every method except [settle] {
     @settlements == old @settlements
       and every at, step in old @steps { @steps[at].verdicts == step.verdicts }
+  }
+
+  // Staff only settle a step that was handed out, and only undo or keep it once the order has
+  // stopped.
+  claim every step in @steps {
+    (step.verdicts.is_empty() or step.was_handed_out())
+      and if step.verdicts.has(:undone) or step.verdicts.has(:kept) {
+        @stop is not none and step.deadline is none
+      }
   }
 
   // Every verdict stays on record, unaltered.
@@ -177,42 +232,7 @@ pub type Order {
     }
   }
 
-  // Only a hand-out adds an attempt.
-  claim every method except [hand_out] {
-    every at, step in old @steps {
-      @steps[at].attempts.size == step.attempts.size
-        and @steps[at].undo_attempts == step.undo_attempts
-    }
-  }
-
-  // Every DO, and each step's first UNDO, has its order's place in line.
-  claim every step in @steps { step.undo_attempts > 0 or step.sent_back_to is none }
-
-  // Only a hand-out moves a step in line.
-  claim every method except [hand_out] {
-    every at, step in old @steps { @steps[at].sent_back_to == step.sent_back_to }
-  }
-
-  // The answer to a DO never changes once it's recorded, and a step that's undone stays undone.
-  claim every method {
-    every at, step in old @steps {
-      (@steps[at].undo_answer is some(:confirmed) or step.undo_answer is not some(:confirmed))
-        and every i, answer in step.attempts { answer is none or @steps[at].attempts[i] == answer }
-    }
-  }
-
-  // A note is never erased, though a later one can take its place.
-  claim every method {
-    every at, step in old @steps { step.note.is_empty() or not @steps[at].note.is_empty() }
-  }
-
-  // An order that has stopped stays stopped, and no more DOs are handed out.
-  claim every method {
-    if old @stop is not none {
-      @stop == old @stop
-        and every at, step in old @steps { @steps[at].attempts.size == step.attempts.size }
-    }
-  }
+  // ## Ending
 
   // Nothing changes an order that's final, so it needs no room to grow.
   claim every method {
