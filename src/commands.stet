@@ -1,8 +1,8 @@
 // Carries out requests. One that changes something returns only once that's on disk.
 import server/listener
-import server/rules
 import server/saved_state
 import ./access { Accounts, Caller }
+import ./changes
 import ./messages { Message }
 import ./orders { Order }
 import ./protocol { Request, ServiceRequest, StaffRequest }
@@ -63,8 +63,7 @@ fn run_for_staff(accounts: Accounts, staff_name: Str, request: StaffRequest) -> 
     :define_plan(name, plan) => {
       plan.check_services(with_tokens)
       _admission = room.admit(room_to_add(plan)) else fail room.shortage()
-      database.change(rules.no_caller(), (state, _) => state.define_plan(name, plan))
-      "OK"
+      change(:plan, none, (state, _) => state.define_plan(name, plan))
     }
     :place_order(id, plan, details) => {
       admission = room.admit(database.state().room_to_order(plan))
@@ -74,14 +73,9 @@ fn run_for_staff(accounts: Accounts, staff_name: Str, request: StaffRequest) -> 
         fail room.shortage()
       }
 
-      database.change(
-        rules.no_caller(),
-        (state, _) => state.place_order(id, plan, details, with_tokens),
-      )
-      waiting.wake_workers(id)
-      "OK"
+      change(:order, id, (state, _) => state.place_order(id, plan, details, with_tokens))
     }
-    :cancel(id) => change_order(id, (state, _) => state.cancel(id))
+    :cancel(id) => change(:cancellation, id, (state, _) => state.cancel(id))
     :settle(id, step, verdict, reason) =>
       settle(id, Settlement { step, verdict, staff_name, reason })
     :status(id) => report.status(database.state().order(id))
@@ -100,12 +94,7 @@ fn settle(id: Name, settlement: Settlement) -> Text {
     }
   }
 
-  room.for_change(() => {
-    database.change(rules.no_caller(), (state, _) => state.settle(id, settlement))
-  })
-
-  waiting.wake_workers(id)
-  "OK"
+  change(:verdict, id, (state, _) => state.settle(id, settlement))
 }
 
 fn run_for_service(
@@ -120,19 +109,20 @@ fn run_for_service(
       message = waiting.next_message(edit connection, service, Duration.from_seconds(wait))
       if message is some(taken) { :message(taken) } else { :text("NONE") }
     }
-    :answer(id, response, note) => :text(change_order(id.order, (state, now) => {
+    :answer(id, response, note) => :text(change(:answer, id.order, (state, now) => {
       state.record_answer(service, id, response, note, now)
     }))
   }
 }
 
-// A server that has no room for new orders still lets the ones that it has finish or unwind.
-fn change_order(id: Name, apply: pure fn(edit State, Moment) fails Rejection uses nothing) -> Text {
-  room.for_change(() => database.change(rules.no_caller(), (state, tx) => {
-    tx.allow_when_full()
-    apply(edit state, tx.now)
-  }))
-
-  waiting.wake_workers(id)
+// Saves the change, wakes the workers that its order may now have messages for, and returns the
+// reply.
+fn change(
+  kind: changes.Kind,
+  order_id: Name?,
+  apply: pure fn(edit State, Moment) fails Rejection uses nothing,
+) -> Text {
+  changes.save(kind, apply)
+  if order_id is some(id) { waiting.wake_workers(id) }
   "OK"
 }

@@ -63,15 +63,14 @@ pub fn shortage() -> error.Error {
   error.new(507, "the memory that's left is set aside for clients and their orders")
 }
 
-// Each change keeps a copy of its order until it's on disk. A connection only has room for an
-// ordinary one, so changes take turns while there's a larger one that they might be to.
-pub fn for_change<R, E>(change: fn() -> R fails E | error.Error) -> R fails E | error.Error {
-  if database.state().has_large_orders() { in_slot("changes", change) } else { change() }
+// A connection only has room for a copy of an ordinary order, so a larger one takes a slot.
+pub fn in_turn_to_change<R, E>(change: fn() -> R fails E | error.Error) -> R fails E | error.Error {
+  in_slot("changes", change)
 }
 
 // A list can take more memory than a connection has for it, and keeps it until the client has read
 // it. So `reply` has to both build it and send it.
-pub fn for_list<R, E>(reply: fn() -> R fails E | error.Error) -> R fails E | error.Error {
+pub fn in_turn_to_list<R, E>(reply: fn() -> R fails E | error.Error) -> R fails E | error.Error {
   in_slot("lists", reply)
 }
 

@@ -54,7 +54,7 @@ pub fn handle_connection(edit connection: listener.Connection, accounts: Account
 fn respond(edit connection: listener.Connection, accounts: Accounts, caller: Caller, line: [u8]) {
   request = protocol.parse(line)
   if request is :staff(:verdicts(_) | :list(_, _)) {
-    room.for_list(() => run_and_reply(edit connection, accounts, caller, request))
+    room.in_turn_to_list(() => run_and_reply(edit connection, accounts, caller, request))
   } else {
     run_and_reply(edit connection, accounts, caller, request)
   }

@@ -4,11 +4,10 @@
 import net
 import tasks
 import server/listener
-import server/rules
 import server/saved_state
+import ./changes
 import ./messages { Message }
 import ./protocol
-import ./room
 import ./state { database, State }
 import ./words { Name }
 
@@ -160,8 +159,5 @@ fn take_message(service: Name) -> Message? {
     any saved_state.Database<State>.change<Message?>(_, _) returned saved { saved == message }
   }
 
-  room.for_change(() => database.change(rules.no_caller(), (state, tx) => {
-    tx.allow_when_full()
-    state.take_message(service, tx.now)
-  }))
+  changes.save(:hand_out, (state, now) => state.take_message(service, now))
 }
