@@ -8,8 +8,7 @@ import ./orders { Order }
 import ./protocol { Request, ServiceRequest, StaffRequest }
 import ./rejection { Rejection }
 import ./report
-import ./room
-import ./state { database, room_to_add, room_to_settle, State }
+import ./state { database, State }
 import ./verdicts { Settlement }
 import ./waiting
 import ./words { Name }
@@ -59,42 +58,23 @@ fn run_for_staff(accounts: Accounts, staff_name: Str, request: StaffRequest) -> 
   }
 
   with_tokens = accounts.service_names
+  _admission = changes.admit(request, with_tokens)
   match request {
     :define_plan(name, plan) => {
       plan.check_services(with_tokens)
-      _admission = room.admit(room_to_add(plan)) else fail room.shortage()
       change(:plan, none, (state, _) => state.define_plan(name, plan))
     }
-    :place_order(id, plan, details) => {
-      admission = room.admit(database.state().room_to_order(plan))
-      if admission is none and not database.state().has_order(id) {
-        // Staff aren't told to try later if more room wouldn't help.
-        if database.state().plan(plan) is some(found) { found.check_services(with_tokens) }
-        fail room.shortage()
-      }
-
+    :place_order(id, plan, details) =>
       change(:order, id, (state, _) => state.place_order(id, plan, details, with_tokens))
-    }
     :cancel(id) => change(:cancellation, id, (state, _) => state.cancel(id))
-    :settle(id, step, verdict, reason) =>
-      settle(id, Settlement { step, verdict, staff_name, reason })
+    :settle(id, step, verdict, reason) => {
+      settlement = Settlement { step, verdict, staff_name, reason }
+      change(:verdict, id, (state, _) => state.settle(id, settlement))
+    }
     :status(id) => report.status(database.state().order(id))
     :verdicts(id) => report.verdicts(database.state().order(id))
     :list(filter, after) => report.listing(database.state().list_orders(filter, after))
   }
-}
-
-fn settle(id: Name, settlement: Settlement) -> Text {
-  admission = room.admit(room_to_settle)
-  if admission is none {
-    // A verdict that's rejected, or is a repeat, needs no room.
-    order = database.state().order(id)
-    if order.step_to_settle(settlement.step, settlement.verdict) is not none {
-      fail room.shortage()
-    }
-  }
-
-  change(:verdict, id, (state, _) => state.settle(id, settlement))
 }
 
 fn run_for_service(
