@@ -4,7 +4,7 @@ import server/rules
 import ./protocol { StaffRequest }
 import ./rejection { Rejection }
 import ./room { Admission }
-import ./state { database, room_to_add, room_to_settle, State }
+import ./state { database, State }
 import ./words { Name }
 
 // ## Which requests need room
@@ -13,7 +13,7 @@ import ./words { Name }
 // has ended.
 pub fn admit(request: StaffRequest, with_tokens: Set<Name>) -> Admission? {
   size = try room_needed(request)
-  admission = room.admit(size)
+  admission = room.admit(size, database.state().room_to_grow())
   if admission is none and is_new(request, with_tokens) { fail room.shortage() }
   admission
 }
@@ -21,9 +21,9 @@ pub fn admit(request: StaffRequest, with_tokens: Set<Name>) -> Admission? {
 // A cancellation, like all that a service sends, uses the room that was set aside for its order.
 fn room_needed(request: StaffRequest) -> Size? {
   match request {
-    :define_plan(_, plan) => room_to_add(plan)
+    :define_plan(_, plan) => room.to_add(plan)
     :place_order(_, plan, _) => database.state().room_to_order(plan)
-    :settle(_, _, _, _) => room_to_settle
+    :settle(_, _, _, _) => room.to_add_verdict
     :cancel(_) | :status(_) | :verdicts(_) | :list(_, _) => none
   }
 }

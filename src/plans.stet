@@ -18,10 +18,6 @@ pub data Definition {
   max_attempts: AttemptLimit = 3,  // How many DOs it can get.
 }
 
-// Roughly the bytes that `after` and its positions take in memory. It can repeat a name, so only
-// the length of a line limits this, to about 400 KB.
-pub fn Definition.size_of_needs(self) -> Size { @after.sum(name => name.size + 48) }
-
 // `needs` has the positions of the steps in `definition.after`.
 pub data Entry { definition: Definition, needs: List<Size> }
 

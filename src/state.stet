@@ -6,15 +6,12 @@ import ./messages { Message, MessageId, Response }
 import ./orders { Filter, Order, Phase }
 import ./plans { Plan }
 import ./rejection { Rejection }
+import ./room
 import ./steps { Step }
 import ./verdicts { Settlement }
-import ./words { Details, max_note_size, Name, Note }
+import ./words { Details, Name, Note }
 
 const page_size = 1_000
-
-// Bytes for a step's deadline, its pause, its counts, its place in line, its name as a reason to
-// stop, its order's entry among the stuck ones, and the store's own use.
-const step_overhead = 192
 
 data OrderIndexes {
   // The services that have a message waiting, each with that message's place in line.
@@ -40,10 +37,10 @@ OrderIndexes is store.Indexes<Name, Order> {
 
     claim if order.next_due() is some(time) { @next_due.index.has(time) }
 
-    @phases.add_amount(order.phase().name, room_to_grow(id, order))
+    @phases.add_amount(order.phase().name, room.to_grow(id, order))
     @next_due.add(order.next_due())
     if order.is_stuck() { @stuck.add(true) }
-    if is_large(order) { @large.add(true) }
+    if room.is_large(order) { @large.add(true) }
     for at, step in order.steps {
       invariant every service: Name {
         @offered_to.has(service)
@@ -61,33 +58,6 @@ OrderIndexes is store.Indexes<Name, Order> {
     }
   }
 }
-
-// A generous estimate of the bytes that an order may still add, with its entries in the indexes.
-fn room_to_grow(id: Name, order: Order) -> Size {
-  if order.is_final() { return 0 }
-  growth = order.steps.sum(step => {
-    answers = max_note_size - step.note.size + 4 * step.definition.max_attempts
-    offers = 2 * (id.size + step.definition.service.size)
-    answers + offers + step_overhead
-  })
-
-  2 * growth  // A large row can take twice its size in memory.
-}
-
-// Whether a copy of the order takes more memory than a connection has for it.
-fn is_large(order: Order) -> Bool {
-  needs = order.steps.sum(step => step.definition.size_of_needs())
-  verdicts = order.settlements.sum(given => given.staff_name.size + given.reason.size + 160)
-  needs + verdicts > 16_384
-}
-
-// A generous estimate of the bytes that it takes to save this plan, or an order on it with the
-// longest details and its room to grow.
-pub fn room_to_add(plan: Plan) -> Size {
-  16_384 + plan.entries.sum(entry => 3_072 + 3 * entry.definition.size_of_needs())
-}
-
-pub const room_to_settle = 2_048  // The same for a verdict.
 
 pub spec fn has_offer_for(order: Order, service: Name) -> Bool {
   has_offer_before(order, order.steps.size, service)
@@ -242,14 +212,14 @@ pub fn State.settle(edit self, id: Name, settlement: Settlement) {
 pub fn State.plan(self, name: Name) -> Plan? { @plans.get(name) }
 
 // An order that has no plan is rejected, so it takes no room.
-pub fn State.room_to_order(self, plan: Name) -> Size { @plans.read(plan, room_to_add) else 0 }
+pub fn State.room_to_order(self, plan: Name) -> Size { @plans.read(plan, room.to_add) else 0 }
 
 pub fn State.order(self, id: Name) -> Order { @orders.get(id) else fail Rejection.unknown_order }
 
 pub fn State.has_order(self, id: Name) -> Bool { @orders.has(id) }
 
 // The memory that has to stay free, so that every order can still finish and unwind.
-pub fn State.reserved_bytes(self) -> Int {
+pub fn State.room_to_grow(self) -> Int {
   Phase.all.sum(phase => @orders.sum_by(it => it.phases, phase.name))
 }
 

@@ -36,7 +36,7 @@ test "memory is set aside for an order until nothing can change it" {
     plans.Definition { name: "code", service: "keys", is_irreversible },
   ]))
   state.place_order("7", "p", "", only_keys)
-  expect state.reserved_bytes() > 256
+  expect state.room_to_grow() > 256
 
   for attempt in 1..=attempts {
     state.edit_order("7", order => order.expire(Moment.epoch() + 1h))
@@ -47,15 +47,15 @@ test "memory is set aside for an order until nothing can change it" {
   }
 
   // It's completed, but it may be canceled, or its first attempt may be answered.
-  expect (state.reserved_bytes() > 256) == (not is_irreversible or attempts == 2)
-  if is_irreversible and attempts == 1 { expect state.reserved_bytes() == 0 }
+  expect (state.room_to_grow() > 256) == (not is_irreversible or attempts == 2)
+  if is_irreversible and attempts == 1 { expect state.room_to_grow() == 0 }
 }
 
 test "no memory is set aside for an order that has unwound" {
   var state = state_with_plan()
   state.place_order("7", "basic", "", only_keys)
   state.cancel("7")
-  expect state.reserved_bytes() == 0
+  expect state.room_to_grow() == 0
 }
 
 // Returns whether the rules allow this edit, when order "begun" has a step out and order "canceled"

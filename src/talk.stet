@@ -13,9 +13,7 @@ pub const options: listener.Options = listener.Options {
   request_read_timeout: 30s,
   shutdown_timeout: 4s,
   files_per_connection: 0,
-  // The listener gives half of the memory to connections, which is more than can be set aside for
-  // them. So this is well over what one takes, and lets in one for each 768 KB.
-  memory_per_connection: 384 << 10,
+  memory_per_connection: room.connection_size_for_listener,
 }
 
 pub fn handle_connection(edit connection: listener.Connection, accounts: Accounts) {
