@@ -12,6 +12,7 @@ import ./state { database, State }
 import ./verdicts { Settlement }
 import ./waiting
 import ./words { Name }
+import ./worker_lines
 
 pub type Reply = text(Text) | message(Message)
 
@@ -103,6 +104,6 @@ fn change(
   apply: pure fn(edit State, Moment) fails Rejection uses nothing,
 ) -> Text {
   changes.save(kind, apply)
-  if order_id is some(id) { waiting.wake_workers(id) }
+  if order_id is some(id) { worker_lines.wake_workers(id) }
   "OK"
 }

@@ -13,7 +13,8 @@ import ./orders { Order }
 import ./room { Room }
 import ./state { database, end_deadlines_and_pauses }
 import ./talk
-import ./waiting { Waiting }
+import ./wakeups
+import ./worker_lines { WorkerLines }
 
 // Nothing changes the store but a signed-in client's request, or the end of a deadline or a pause.
 claim never uses saved_state.Database.change except [commands.run, end_deadlines_and_pauses]
@@ -46,7 +47,7 @@ fn serve(address: net.Address, accounts: Accounts) {
     background: () => {
       _ = tasks.all(
         end_deadlines_and_pauses,
-        () => waiting.wake_workers_when_due(accounts.service_names),
+        () => wakeups.wake_workers_when_due(accounts.service_names),
       )
     },
   )
@@ -61,7 +62,7 @@ fn main() {
   accounts = Accounts.from_env()
   folder: Path = options.data?.path() else "data"
   with saved_state.Store = database.open_in(folder),
-      Waiting = waiting.new(),
+      WorkerLines = worker_lines.new(),
       Room = room.new(talk.options.effective_max_connections()) {
     database.upkeep().run(() => serve(options.listen, accounts))
   }
