@@ -67,8 +67,8 @@ pub fn Accounts.sign_in(self, socket: net.Conn, line: [u8]) -> Caller {
   }
 
   text = line.utf8_lossy()
-  (command, rest) = cut_word(text.trim())
-  (role, token) = cut_word(rest)
+  (command, rest) = cut_at_white_space(text.trim())
+  (role, token) = cut_at_white_space(rest)
   match (command, role) {
     ("AUTH", "STAFF") => :staff(owner_of(token, socket, @staff))
     ("AUTH", "SERVICE") =>
@@ -77,8 +77,9 @@ pub fn Accounts.sign_in(self, socket: net.Conn, line: [u8]) -> Caller {
   }
 }
 
-// Returns the first word, and what follows the white space after it.
-fn cut_word(text: Str) -> (Str, Str) {
+// Returns the first word, and what follows the white space after it. In a request only a space ends
+// a word, but an AUTH has always taken tabs and the like too, and clients may sign in that way.
+fn cut_at_white_space(text: Str) -> (Str, Str) {
   end = text.bytes.find_where(byte => byte.is_space()) else text.size
   (text[..end], text[end..].trim_start())
 }

@@ -1,5 +1,5 @@
 // Parses a line into a request. README.md lists the commands.
-import ./messages { Action, MessageId, PauseSeconds, Response }
+import ./messages { Action, Answer, MessageId, PauseSeconds, Response }
 import ./orders { Filter, Phase }
 import ./plans { AttemptLimit, Definition, Plan, TimeoutSeconds }
 import ./rejection { Rejection }
@@ -27,7 +27,8 @@ pub type ServiceRequest =
 
 pub fn parse(line: [u8]) -> Request {
   var words = Words { rest: line.utf8() else fail Rejection.malformed }
-  request: Request = match words.next() {
+  command = words.next()
+  request: Request = match command {
     "PLAN" => :staff(:define_plan(words.name(), parse_plan(words.take_rest())))
     "ORDER" => :staff(:place_order(words.name(), words.name(), words.details()))
     "CANCEL" => :staff(:cancel(words.name()))
@@ -36,22 +37,25 @@ pub fn parse(line: [u8]) -> Request {
     "VERDICTS" => :staff(:verdicts(words.name()))
     "ORDERS" => :staff(:list(words.filter(), if words.is_empty() { none } else { words.name() }))
     "NEXT" => :service(:next(if words.is_empty() { 0 } else { words.wait() }))
-    "CONFIRM" => :service(:answer(words.message_id(), :confirmed, words.note()))
-    "REFUSE" => :service(:answer(words.message_id(), :refused, words.note()))
-    "DEFER" => :service(words.deferral())
-    else => fail Rejection.unknown_command
+    else => :service(words.answer(answer_for(command) else fail Rejection.unknown_command))
   }
 
   if not words.is_empty() { fail Rejection.malformed }
   request
 }
 
+table answer_for(command: [u8]) -> Answer? {
+  "CONFIRM" => :confirmed
+  "REFUSE"  => :refused
+  "DEFER"   => :deferred
+  else      => none
+}
+
 // Whether a whole line of the input begins with an answer's word, whatever the rest of it says.
 pub fn has_answer(input: [u8]) -> Bool {
   end = input.find_last('\n') else return false
   input[..end].split('\n').any(line => {
-    word = (line.strip_suffix("\r") else line).trim_start().cut(' ').0
-    word == "CONFIRM" or word == "REFUSE" or word == "DEFER"
+    answer_for(first_word(line.strip_suffix("\r") else line)) is not none
   })
 }
 
@@ -85,6 +89,10 @@ fn parse_definition(text: Str) -> Definition {
 
 fn parse_name(word: Str) -> Name { Name.of(word) else fail Rejection.malformed }
 
+// Any white space can come before a word, but only a space ends one. This takes bytes because
+// `has_answer` looks at thousands of lines, which needn't be UTF-8.
+fn first_word(text: [u8]) -> [u8] { text.trim_start().cut(' ').0 }
+
 // The part of a line that hasn't been read yet.
 type Words { rest: Str }
 
@@ -92,9 +100,10 @@ fn Words.is_empty(self) -> Bool { @rest.is_blank() }
 
 // Returns "" at the end of the line.
 fn Words.next(edit self) -> Text {
-  (word, rest) = @rest.trim_start().cut(' ')
-  @rest = rest else ""
-  word
+  text = @rest.trim_start()
+  end = first_word(text).size
+  @rest = text[end..]
+  text[..end]
 }
 
 fn Words.take_rest(edit self) -> Text { replace(edit @rest, "").trim() }
@@ -128,9 +137,18 @@ fn Words.message_id(edit self) -> MessageId {
   MessageId { action, order: @name(), step: @name(), attempt: @number() }
 }
 
-fn Words.deferral(edit self) -> ServiceRequest {
+fn Words.pause(edit self) -> PauseSeconds {
+  PauseSeconds.of(@number()) else fail Rejection.malformed
+}
+
+fn Words.answer(edit self, answer: Answer) -> ServiceRequest {
   id = @message_id()
-  if id.action is :undo { fail Rejection.malformed }
-  pause = PauseSeconds.of(@number()) else fail Rejection.malformed
-  :answer(id, :deferred(pause), @note())
+  response: Response = match answer {
+    :confirmed => :confirmed
+    :refused => :refused
+    :deferred if id.action is :undo => fail Rejection.malformed
+    :deferred => :deferred(@pause())
+  }
+
+  :answer(id, response, @note())
 }

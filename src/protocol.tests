@@ -119,6 +119,11 @@ test "a verdict needs a reason, which has a note's limits" {
 
 test "a command takes no more words than it needs" { expect parse("STATUS 7 8") fails :malformed }
 
+test "a line that isn't UTF-8 is still an answer if it begins with an answer's word" {
+  expect has_answer(concat(["CONFIRM ", [0xFF], "\n"]))
+  expect not has_answer(concat(["CONFIRM", [0xFF], "\n"]))
+}
+
 test "no line makes the parser panic" (line: List<u8>) {
   _ = parse(concat([
     each(
