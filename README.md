@@ -1,86 +1,96 @@
 # Collector Edition Undo Queue
 
-A TCP server that sends the steps of an order to different services and, after a failure or a
-cancellation, sends them undo messages in reverse order. Staff define the steps, and services call
-in for their messages and confirm, refuse or defer them. Everything is on disk before it's
-acknowledged.
+A game publisher's collector's edition has a numbered art book, a download code, engraving and
+shipping, and a separate service handles each. If one of them fails, or the order is canceled, the
+others may already have done their part, and that has to be undone.
 
-## Running it
-`stet build` writes the program to tmp/main. Each token is `name:token`. Use long random ones. The
-server exits with code 2 if one could never sign in, because it has a control character, has a space
-at either end, or is over 16,371 bytes (16,373 for staff).
+This TCP server keeps track of it. Staff define a *plan*, which says what the steps are, what each
+relies on and which can't be undone, and then they place orders on it. Each service's *workers* call
+in for their messages, and confirm, refuse or defer them. If an order fails or is canceled, the
+server *unwinds* it, by asking for each step that may have happened to be undone, in reverse order.
 
-    export STAFF_TOKENS=ann:staff-0123456789abcdef
+The rules for doing and undoing steps are proved. Timing, the protocol, the use of memory and
+recovery from a crash are only tested. [What's proved](#whats-proved) has the details.
+
+## An order that fails
+Build the server and start it, with a `name:token` pair for each staff member and each service.
+
+    stet build
+    export STAFF_TOKENS=ann:ann-0123456789abcdef
     export SERVICE_TOKENS=printer:printer-0123456789abcdef,keys:keys-0123456789abcdef,engraver:engraver-0123456789abcdef,warehouse:warehouse-0123456789abcdef
     tmp/main --listen 127.0.0.1:7000 --data data
 
-There's no TLS, so keep it on a private network.
+A client opens a TCP connection, signs in with its token, and sends a line for each request. Once
+the server says that it's listening, run `bash` in a second terminal and paste in this small client.
+It connects for each request, and prints the reply.
 
-**Memory.** The limit is `STET_MEMORY` (as in `2G`), or else all that the machine has. Orders are kept
-for good, in memory as well as on disk. 100,000 like the one below took about 40 MB. New plans, orders
-and verdicts get `ERR try_later` once they'd bring the data, and all that's set aside, to 70% of the
-limit. So a full server still hands out its messages, and saves answers, timeouts and cancellations.
+    send() (
+      exec 3<>/dev/tcp/127.0.0.1/7000
+      echo "AUTH $1" >&3
+      read -r reply <&3
+      [ "$reply" = OK ] || { echo "$reply"; exit 1; }
+      echo "$2" >&3
+      while read -r -t 1 reply <&3; do echo "$reply"; done
+    )
+    staff() { send "STAFF ann-0123456789abcdef" "$1"; }
+    worker() { send "SERVICE $1-0123456789abcdef" "$2"; }
 
-| Set aside for | How much |
-|-|-|
-| An order that can still change | About 1 KB for each step |
-| Connections, whether or not they're open | 160 KB each. One is allowed for each 768 KB of the limit, if there are enough file descriptors, and the next gets `ERR busy` |
-| Working on the largest order | 2 MB |
-| The program's code, if the limit is under 48 MB | 6 MB, less an eighth of the limit |
+Staff define the plan, and place order 1001 on it.
 
-So 48 MB allows 64 connections and leaves 21.6 MB for plans and orders, and 1 GB allows 1,365 and
-leaves about 500 MB. For each 12 MB of the limit, one reply to `ORDERS` or `VERDICTS` is sent at a time,
-and the others wait. Changes take turns in the same way once any order is very large, with some 300
-names after `after` in all, or 16 KB of verdicts.
+    $ staff 'PLAN deluxe book by printer; code by keys; engrave by engraver after book; ship by warehouse after engrave,code irreversible'
+    OK
+    $ staff 'ORDER 1001 deluxe For Sam'
+    OK
 
-Data that was saved under a higher limit, or by a build that set less aside, may already be past
-these figures. If so, raise the limit, or a very large order may not have room to finish.
+The book is printed and engraved, but there are no codes left. A worker has a minute to answer each
+message. The `1` in these says that each is the step's first attempt.
 
-## An order that fails
-Each name is a connection of its own, and the server's replies are indented.
+    $ worker printer 'NEXT'
+    DO 1001 book 1 For Sam
+    $ worker printer 'CONFIRM DO 1001 book 1 copy 17 of 500'
+    OK
+    $ worker engraver 'NEXT'
+    DO 1001 engrave 1 For Sam
+    $ worker engraver 'CONFIRM DO 1001 engrave 1'
+    OK
+    $ worker keys 'NEXT'
+    DO 1001 code 1 For Sam
+    $ worker keys 'REFUSE DO 1001 code 1 out of codes'
+    OK
 
-    staff>     AUTH STAFF staff-0123456789abcdef
-                 OK
-    staff>     PLAN deluxe book by printer; code by keys; engrave by engraver after book; ship by warehouse after engrave,code irreversible
-                 OK
-    staff>     ORDER 1001 deluxe For Sam
-                 OK
-    printer>   AUTH SERVICE printer-0123456789abcdef
-                 OK
-    printer>   NEXT 30
-                 DO 1001 book 1 For Sam
-    printer>   CONFIRM DO 1001 book 1 copy 17 of 500
-                 OK
-    keys>      AUTH SERVICE keys-0123456789abcdef
-                 OK
-    keys>      NEXT 30
-                 DO 1001 code 1 For Sam
-    keys>      REFUSE DO 1001 code 1 out of codes
-                 OK
-    printer>   NEXT 30
-                 UNDO 1001 book 1 For Sam
-    staff>     STATUS 1001
-                 OK 4 unwinding refused:code undone=0 left=1 kept=0
-                 book printer done undo_sent copy 17 of 500
-                 code keys refused - out of codes
-                 engrave engraver not_sent -
-                 ship warehouse not_sent -
-    printer>   CONFIRM UNDO 1001 book 1
-                 OK
-    staff>     ORDERS unwound
-                 OK 1
-                 1001
+That refusal fails the order, so it unwinds. The engraving relied on the book, so the printer gets
+nothing until the engraving is undone.
+
+    $ worker printer 'NEXT'
+    NONE
+    $ worker engraver 'NEXT'
+    UNDO 1001 engrave 1 For Sam
+    $ worker engraver 'CONFIRM UNDO 1001 engrave 1'
+    OK
+    $ worker printer 'NEXT'
+    UNDO 1001 book 1 For Sam
+    $ worker printer 'CONFIRM UNDO 1001 book 1'
+    OK
+    $ staff 'STATUS 1001'
+    OK 4 unwound refused:code undone=2 left=0 kept=0
+    book printer done undone copy 17 of 500
+    code keys refused - out of codes
+    engrave engraver done undone
+    ship warehouse not_sent -
+
+Stop the server with Ctrl-C. The order stays in the folder `data`, so remove that to start over.
 
 ## The protocol
 A request is one line of UTF-8, of up to 16 KB. The first is `AUTH STAFF token` or
 `AUTH SERVICE token`. The token is the rest of the line, without the spaces at either end, and any
-inside it have to match exactly. A name has 1 to 64 letters, digits, `-`, `_` or `.`.
+inside it have to match exactly. A name has 1 to 64 letters, digits, `-`, `_` or `.`. Every change is
+on disk before it's acknowledged.
 
 | Staff send | To |
 |-|-|
 | `PLAN name step; step; …` | Define a plan of up to 64 steps, or replace it for later orders |
 | `ORDER id plan [details]` | Place an order. Each of its messages carries the details, of up to 4,096 bytes |
-| `CANCEL id` | Unwind an order, unless an irreversible step has been handed out |
+| `CANCEL id` | Unwind an order, even a completed one, unless an irreversible step has been handed out |
 | `STATUS id` | Get `OK n phase`, and a line for each of the n steps |
 | `ORDERS phase [id]` | Get `OK n`, and the first n ids in that phase (after `id`), at most 1,000 |
 | `ORDERS stuck [id]` | Get the same for the orders that are stuck |
@@ -100,15 +110,23 @@ Nothing is saved, so the order's id stays free. Orders that were already placed 
 
 | A service sends | To |
 |-|-|
-| `NEXT [seconds]` | Get `DO order step attempt details`, the same with `UNDO`, or `NONE`. It waits for as long as you say, up to an hour, unless an answer comes behind it |
+| `NEXT [seconds]` | Get `DO order step attempt details`, the same with `UNDO`, or `NONE`. It waits for as long as you say, up to an hour, unless an answer comes behind it. Workers that wait are served in turn |
 | `CONFIRM DO order step attempt [note]` | Say that it's done, by repeating the message's first four words. The note is for staff, and has up to 256 bytes |
 | `REFUSE DO order step attempt [note]` | Say that this attempt did nothing. That fails the order |
 | `DEFER DO order step attempt seconds [note]` | Say that this attempt did nothing, and ask for the step again in 1 to 86,400 seconds |
-| `CONFIRM UNDO …`, `REFUSE UNDO …` | Answer an UNDO. It's offered again after each timeout, until it's confirmed or staff settle the step |
+| `CONFIRM UNDO …`, `REFUSE UNDO …` | Answer an UNDO. It's offered again after each timeout, until staff settle the step or any of its UNDOs is confirmed, even one that was refused |
 
 **What a service has to do.** A message can come more than once, so act once for each order and
 step. An UNDO can come for a step that you never saw, so confirm that too. Remember each UNDO, and
 don't carry out a DO for that step afterward, since a slow worker may still be holding one.
+
+**Unknown outcomes.** If a service takes a DO and doesn't answer in time, the step's outcome is
+unknown, and it's offered again while it has attempts left. It counts as possibly done unless every
+attempt was refused or deferred.
+
+**Irreversible steps.** If an order fails after one may have happened, that step gets no UNDO, and
+nor do the steps that it relied on. Every other step is undone, and the order ends as
+`partly_unwound`. So to keep a step whenever shipping goes ahead, have shipping rely on it.
 
 **Sending without waiting for replies.** Replies keep the order of their requests, and a DO or an
 UNDO is sent as soon as its hand-out is saved. A `NEXT` stops waiting once an answer has arrived
@@ -139,9 +157,6 @@ if that's shorter. The message times out at its own deadline or at the end of it
 is later. Until then it's out as usual, so it isn't offered again, and no attempt is added or given
 back. A timeout that took effect before the stop stands. A restart neither lengthens nor shortens a
 pause.
-
-**A server that's up but can't save gives no grace.** Its deadlines keep running while it turns
-answers away, so a disk that stays full past a step's last deadline can fail a good order.
 
 **Reading a status.** The phase is `running`, `completed`, `unwinding`, `unwound` or
 `partly_unwound`, which means that a step that's irreversible, or that staff have kept, may be in
@@ -180,6 +195,45 @@ it. Otherwise the error is the first of these that applies:
 - `cannot_settle`: the verdict isn't for such a step.
 - `still_out`: it's `undone` or `kept`, and the deadline of the step's latest DO is running.
 - `relied_on`: it's `undone`, and a step that relied on this one may be in effect.
+
+## Running it for real
+There's no TLS, so keep the server on a private network.
+
+**Tokens.** Use long random ones. The server won't start with one that could never sign in, because
+it has a control character, has a space at either end, or is over 16,371 bytes (16,373 for staff).
+
+**Exit codes.** The server exits with 0 after a clean stop, 2 for a bad setting, 3 if its data is in
+use by another server, 4 if the data is damaged, and 1 for any other failure.
+
+**Memory.** The limit is `STET_MEMORY` (as in `2G`), or else all that the machine has. Orders are kept
+for good, in memory as well as on disk, so a server that runs for long enough fills up. 100,000 like
+the one above took about 40 MB. New plans, orders and verdicts get `ERR try_later` once they'd bring
+the data, and all that's set aside, to 70% of the limit. So a full server still hands out its
+messages, and saves answers, timeouts and cancellations. The figures below come from src/room.stet.
+
+| Set aside for | How much |
+|-|-|
+| An order that can still change, such as a completed one that could be canceled | About 1 KB for each step |
+| Connections, whether or not they're open | 160 KB each. One is allowed for each 768 KB of the limit, if there are enough file descriptors, and the next gets `ERR busy` |
+| Working on the largest order | 2 MB |
+| The program's code, if the limit is under 48 MB | 6 MB, less an eighth of the limit |
+
+So 48 MB allows 64 connections and leaves 21.6 MB for plans and orders, and 1 GB allows 1,365 and
+leaves about 500 MB. For each 12 MB of the limit, one reply to `ORDERS` or `VERDICTS` is sent at a time,
+and the others wait. Changes to saved orders take turns in the same way once any order is very large,
+with some 300 names after `after` in all, or 16 KB of verdicts.
+
+Data that was saved under a higher limit, or by a build that set less aside, may already be past
+these figures. If so, raise the limit, or a very large order may not have room to finish.
+
+**Known limits**
+- **A log that's cut short after a kill loses orders.** The server takes the damage to its data for a
+  torn write, so it starts without those orders, and only logs a line. After a clean stop, it
+  refuses to start on such a log.
+- **Deadlines, graces and pauses go by the machine's clock.** One that jumps forward can take away a
+  grace, and one that jumps back can stretch a pause.
+- **A server that's up but can't save gives no grace.** Its deadlines keep running while it turns
+  answers away, so a disk that stays full past a step's last deadline can fail a good order.
 
 ## What's proved
 These hold for every plan, and for any sequence of hand-outs, answers, timeouts, graces, pauses,
@@ -261,7 +315,7 @@ The proofs are about what the rules decide and what's saved. All of them share t
   one for that service.
 - A new order, or a step whose UNDO is handed out, gets a place behind every other in line. Until
   its first UNDO is handed out, a step has its order's place. For data that an earlier build saved, this
-  assumes that no order's number is above the count of orders placed.
+  assumes that no order's place is above the count of orders placed.
 - *Checked on every call:* that the index finds the order that it has counted.
 - *Only tested:* that the first in line is served first, so that every message gets its turn, and
   that `NEXT` looks for a message whenever there is one, which includes waking the workers that wait.
@@ -296,34 +350,49 @@ The proofs are about what the rules decide and what's saved. All of them share t
 - *Only tested:* that what was saved is there after a crash or a power failure.
 
 ## What's tested
-- **src/main.tests** runs the real server on a simulated network, disk and clock. It races clients
-  against each other and against a deadline, cuts the power at each write, and times graces and pauses
-  through random outages. Its random runs have up to three orders and three services, with deferrals,
-  verdicts and restarts that may take a token away. They compare each reply, status and list of stuck
-  orders with the plain version in **src/model.tests**. It also draws tokens, batches of requests on a
-  slow disk, and what a worker sends behind a waiting `NEXT`.
-- **test/before-places** and **test/before-verdicts** are data folders from earlier builds, which
-  main.tests starts on.
-- **src/orders.tests** runs one order against unreliable services, without verdicts, and judges it
-  by what they really did.
-- **test/run.py** runs the built server with the largest order, many workers, an answer behind
-  8,190 `NEXT`s, and too many connections.
-- **test/memory.py** fills the built server's memory, and has every order finish and unwind.
-  **test/stuck.py** does that through refused undos and a restart.
-- **test/crowds.py** does it with the largest orders and every connection in use, by workers that work
-  or wait, staff who don't read their replies, or clerks who race for the last of the memory.
-- **test/verdicts.py** gives an order the most verdicts that it can have, fills the memory with
-  verdicts, and times `ORDERS stuck` among 100,000 orders.
-- **test/deferrals.py** pauses every step of a full server, and kills it. **slow/most_deferrals.py**
-  defers each step of the largest orders 99 times. That takes minutes, so it's run by hand.
+`stet prove --thorough` proves the claims, and `stet test --thorough --scripts` runs these tests.
 
-No test covers slowing down a public address that guesses short tokens.
+Most are *scenes*, which run the real server on a simulated network, disk and clock. They race clients
+against each other and against a deadline, cut the power at each write, and time graces and pauses
+through random outages. They also draw tokens, batches of requests on a slow disk, and what a worker
+sends behind a waiting `NEXT`.
+- **src/main.tests** has the scenes of starting, connecting and signing in.
+- **src/scenes/** has a file each for ordering, waiting, places in line, unwinding, settling,
+  deferring, graces and crashes. What they share is in **helpers.tests**. Some start on
+  **test/before-places** or **test/before-verdicts**, which are data folders from earlier builds.
+- **src/scenes/random_runs.tests** has up to three orders and three services, with deferrals, verdicts
+  and restarts that may take a token away. It compares each reply, status and list of stuck orders
+  with the plain version of the server in **src/model.tests**.
+
+The other .tests files in src/ each test the module of the same name. **orders.tests** runs one order
+against unreliable services, without verdicts, and judges it by what they really did.
+
+The scripts run the built server, for what a simulation can't show. They share **test/harness.py**.
+- **test/run.py** has the checks with memory to spare. It tries the largest order, the most verdicts,
+  many workers, an answer behind 8,190 `NEXT`s and too many connections, and it times `ORDERS stuck`
+  among 100,000 orders.
+- **test/full_server_orders.py** fills the memory with plans, orders or verdicts. It checks which
+  requests are refused, and has every order finish or unwind, through refused undos, pauses and kills.
+- **test/full_server_clients.py** has a full server finish the largest orders with every connection in
+  use, by workers that work or wait, staff who don't read their replies, or clerks who race for the
+  last of the memory.
+- **slow/most_deferrals.py** defers each step of the largest orders 99 times. That takes minutes, so
+  it's run by hand.
+
+No test covers slowing down a public address that guesses short tokens, a log that's cut short by
+more than a torn write, or the exit codes 1 and 4.
 
 ## How it's built
+The code is in src/, and **main.stet** reads the settings and starts the server.
 - **orders.stet** has the rules for one order, over **steps.stet**, **plans.stet** and
-  **verdicts.stet**.
-- **state.stet** has the saved tables and their indexes, and enforces deadlines and pauses.
+  **verdicts.stet**. **guarantees.stet** proves what follows from them.
+- **state.stet** has the saved tables and their indexes, and the job that ends deadlines and pauses.
 - **talk.stet** handles a connection, with **access.stet** to sign in, **protocol.stet** to parse,
-  **commands.stet** to act and **report.stet** to write a status.
-- **waiting.stet** keeps the workers that are waiting in line.
-- **room.stet** shares out the memory.
+  **commands.stet** to act and **report.stet** to write a status or a list.
+- **changes.stet** saves a request's change. It says which requests need room, which changes take
+  turns and which may use the store's reserve. **room.stet** shares out the memory, and has its figures.
+- **waiting.stet** carries out a `NEXT`. **worker_lines.stet** keeps the waiting workers in line,
+  **read_ahead.stet** watches their connections for an answer, and **wakeups.stet** wakes them when a
+  deadline or a pause ends.
+- **messages.stet**, **words.stet** and **rejection.stet** have the types for messages and answers,
+  for the text that clients send, and for errors.
